@@ -1,0 +1,58 @@
+// The list of missed pickups.
+import unicode
+import ./names { Names }
+import ./shares { Amount }
+import ./sheet { Problem, Row, Sheet }
+
+pub type Dollars = Decimal(2)
+
+// Positions in a history's `causes`, without repeats.
+pub type CauseIds = List<Size> where it.size >= 1
+
+pub data Incident { cents: Amount, causes: CauseIds }
+
+// There is an incident for each of the sheet's rows, in the same order.
+pub data History { causes: List<Text>, incidents: List<Incident> }
+
+pub fn read(missed: Sheet) -> History {
+  claim if succeeds { result.incidents.size == missed.rows.size }
+
+  route_column = missed.required_column("route")
+  cost_column = missed.required_column("cost")
+  causes_column = missed.required_column("causes")
+  if missed.rows.is_empty() {
+    fail Problem { message: "there are no missed pickups to chart" }
+  }
+
+  var names = Names.new(), incidents = List<Incident>(), bill = 0
+  for row in missed.rows {
+    if row.cells[route_column].is_empty() { fail row.problem("the route is blank") }
+    cost = row.cells[cost_column]
+    cents =
+      parse_cents(cost) else fail row.problem("the cost \"{cost}\" isn't an amount like 12.50")
+
+    // Every later total is a part of this one, so none of them can overflow.
+    bill = bill.checked_add(cents) else fail row.problem("the costs are too large to add up")
+    incidents.push(Incident { cents, causes: read_causes(row, causes_column, edit names) })
+  }
+
+  History { causes: names.labels, incidents }
+}
+
+fn parse_cents(cost: Str) -> Amount? {
+  number = try sheet.without_commas(cost.trim_prefix("$"))
+
+  // This rules out a sign, and an exponent, which is how a spreadsheet shows what it has rounded.
+  if not number.bytes.all(byte => byte.is_digit() or byte == '.') { return none }
+  Amount.of((try Dollars.read(number)).units)
+}
+
+fn read_causes(row: Row, column: Size, edit names: Names) -> CauseIds {
+  var causes = Set<Size>()
+  for part in row.cells[column].split(';') {
+    name = unicode.trim(part)
+    if not name.is_empty() { _ = causes.add(names.add(name)) }
+  }
+
+  CauseIds.of(causes.keys()) else fail row.problem("no cause is given; write Other if it's unknown")
+}

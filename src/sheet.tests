@@ -1,0 +1,14 @@
+test "a spreadsheet's export is tidied, and rows keep their line numbers" {
+  sheet = parse("\u{feff} Route ,COST\r\n R1 ,\"1,200\"\r\n,\r\n\r\nR2,3\r\n")
+  expect sheet.headings == ["route", "cost"]
+  expect sheet.rows
+    == [Row { line: 2, cells: ["R1", "1,200"] }, Row { line: 5, cells: ["R2", "3"] }]
+}
+
+expect parse("a,b\n1,2\n1\n") fails Problem { line: 3, .. }
+expect parse("a,A\n") fails Problem { line: 1, .. }
+expect parse([0xff]) fails Problem { message: "the file isn't UTF-8 text", .. }
+
+expect without_commas("1,200.50") == "1200.50"
+expect without_commas("1200") == "1200"
+expect without_commas(each("12,50", "1.200,50", ",100", "1,2,3")) is none
