@@ -1,0 +1,124 @@
+// Totals the causes, ranks them as bars, and finds the few that lead.
+import unicode
+import ./incidents { History, Incident }
+import ./shares { Amount }
+
+pub type Measure = cost | count
+pub type Percent = Int where 1 <= it <= 100
+
+// Counts are kept in parts of an incident. This many divide evenly among up to 16 causes.
+pub const parts_per_incident = 720_720
+
+pub const leftover_label = "Other"
+
+// `cause` is a position in the history's causes, or none for the leftover group. The amount is in
+// cents or in parts of an incident.
+pub data Bar { cause: Size?, label: Text, amount: Amount }
+
+// The leaders are the first `leader_count` bars.
+pub data Ranking { bars: List<Bar>, total: Amount, leader_count: Size }
+
+pub data Rules { measure: Measure = :cost, top: Size = 8, cutoff: Percent = 80 }
+
+pub fn rank(history: History, rules: Rules) -> Ranking {
+  claim result.total == history.incidents.sum(incident => amount_of(incident, rules.measure))
+  claim height(result.bars) == result.total
+  claim is_in_order(result.bars)
+
+  bars = arrange(bar_for_each_cause(history, rules.measure), rules.top)
+  total = bars.sum(bar => bar.amount)
+  named = bars.filter(bar => bar.cause is not none).map(bar => i128(bar.amount))
+  Ranking { bars, total, leader_count: count_leaders(named, total, rules.cutoff) }
+}
+
+fn amount_of(incident: Incident, measure: Measure) -> Amount {
+  match measure {
+    :cost => incident.cents
+    :count => parts_per_incident
+  }
+}
+
+// Incidents that were logged as Other belong to the leftover group from the start.
+pub fn is_leftover(cause: Str) -> Bool {
+  unicode.name_key(cause) == unicode.name_key(leftover_label)
+}
+
+fn bar_for_each_cause(history: History, measure: Measure) -> List<Bar> {
+  claim height(result) == history.incidents.sum(each => amount_of(each, measure))
+
+  var bars = List<Bar>()
+  for id, label in history.causes {
+    bars.push(Bar { cause: if is_leftover(label) { none } else { id }, label, amount: 0 })
+  }
+
+  for incident in history.incidents {
+    charge(edit bars, incident.causes, amount_of(incident, measure))
+  }
+
+  bars
+}
+
+fn charge(edit bars: List<Bar>, causes: incidents.CauseIds, amount: Amount) {
+  claim height(bars) == height(old bars) + amount
+
+  for at, share in shares.split(amount, causes.size) { bars[causes[at]].amount += share }
+}
+
+spec fn height(bars: [Bar]) -> Int { bars.sum(bar => bar.amount) }
+
+// Only the last bar can be the leftover group, and the named ones never get taller.
+pub spec fn is_in_order(bars: [Bar]) -> Bool {
+  every at in 1..bars.size {
+    bars[at - 1].cause is not none
+      and (bars[at].cause is none or bars[at - 1].amount >= bars[at].amount)
+  }
+}
+
+// Keeps the `top` tallest causes, with ties in order of name, and adds up the rest in a last bar.
+fn arrange(all: [Bar], top: Size) -> List<Bar> {
+  claim height(result) == height(all)
+  claim is_in_order(result)
+
+  var bars = all.filter(bar => bar.cause is not none)
+  unnamed = all.filter(bar => bar.cause is none)
+  prove height(bars) + height(unnamed) == height(all)
+  bars.sort_by(bar => unicode.name_key(bar.label))
+  bars.sort_by(bar => -bar.amount)
+  prove height(bars) + height(unnamed) == height(all)
+  rest = bars.split_off(min(top, bars.size)) + unnamed
+  prove height(bars) + height(rest) == height(all)
+  if not rest.is_empty() {
+    bars.push(Bar { cause: none, label: leftover_label, amount: rest.sum(bar => bar.amount) })
+  }
+
+  bars
+}
+
+pub spec fn reaches(part: Int, total: Int, cutoff: Int) -> Bool { part * 100 >= total * cutoff }
+
+// Returns how many of the amounts, which are tallest first, it takes to reach the cutoff. If they
+// can't reach it, they all lead, apart from those that are zero.
+pub fn count_leaders(amounts: [i128], total: i128, cutoff: Percent) -> Size {
+  claim result <= amounts.size
+  claim result == amounts.size
+    or amounts[result] <= 0
+    or reaches(amounts[..result].sum(), total, cutoff)
+  claim every at in 0..result {
+    amounts[at] > 0 and not reaches(amounts[..at].sum(), total, cutoff)
+  }
+
+  var running: i128 = 0
+  for at, amount in amounts {
+    invariant running == amounts[..at].sum()
+
+    if amount <= 0 or running * 100 >= total * cutoff { return at }
+    running += amount
+  }
+
+  amounts.size
+}
+
+pub fn Ranking.leaders(self) -> [Bar] { @bars[..@leader_count] }
+
+// Returns the sum of the first `count` bars, which is the height of the cumulative line.
+pub fn Ranking.running_total(self, count: Size) -> Amount { @bars[..count].sum(bar => bar.amount) }
