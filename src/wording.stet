@@ -1,0 +1,49 @@
+// The numbers and sentences that the chart and the text report share.
+import ./analysis { Analysis }
+import ./incidents { Dollars }
+import ./ranking { Measure, parts_per_incident }
+import ./shares { Amount }
+
+// A count has decimals only where incidents are shared.
+pub fn amount(units: Amount, measure: Measure) -> Text {
+  match measure {
+    :cost => "${Dollars.units(units).text().with_commas()}"
+    :count =>
+      (F64(units) / F64(parts_per_incident)).to_fixed(2).without_trailing_zeros().with_commas()
+  }
+}
+
+// This rounds down, so that what falls short of a threshold is never shown as reaching it.
+pub fn percent(part: Amount, whole: Amount) -> Text { "{i128(part) * 100 / whole}%" }
+
+pub fn headline(found: Analysis) -> Text {
+  leaders = found.ranking.leader_count
+  if leaders == 0 { return "No named cause leads" }
+
+  covered = found.ranking.running_total(leaders)
+  is_short = i128(covered) * 100 < i128(found.ranking.total) * found.rules.cutoff
+  share = "{if is_short { "only " } else { "" }}{percent(covered, found.ranking.total)}"
+  verb = if leaders == 1 { "accounts" } else { "account" }
+  whole = match found.rules.measure {
+    :cost => "the cost of missed pickups"
+    :count => "missed pickups"
+  }
+
+  "{leaders} of {found.cause_count.with_noun("cause")} {verb} for {share} of {whole}"
+}
+
+pub fn scope(found: Analysis) -> Text {
+  missed = found.incident_count.with_noun("missed pickup")
+  bill = match found.rules.measure {
+    :cost => " cost {amount(found.ranking.total, :cost)}"
+    :count => ""
+  }
+
+  "{missed}{bill}. One with several causes is shared equally among them."
+}
+
+expect amount(123_456_705, :cost) == "$1,234,567.05"
+expect amount(parts_per_incident * 1200, :count) == "1,200"
+expect amount(parts_per_incident / 3, :count) == "0.33"
+expect percent(7999, 10_000) == "79%"
+expect percent(Int.max_value(), Int.max_value()) == "100%"
