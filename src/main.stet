@@ -17,6 +17,7 @@ data Options {
   measure: Measure = :cost,  // what to rank the causes by
   top: BarCount = 8,         // how many causes get a bar of their own
   cutoff: Percent = 80,      // the share of the total that the leading causes cover
+  seed: Int = 1,             // the same seed gives the same resamples
 }
 
 Options is cli.Cli {
@@ -33,7 +34,7 @@ fn run(options: Options) {
   refuse_to_overwrite(options.missed.path(), options.out)
   rules = Rules { measure: options.measure, top: options.top, cutoff: options.cutoff }
   bytes = read_file(options.missed.path())
-  found = analysis.analyze(sheet.parse(bytes), rules) catch problem {
+  found = analysis.analyze(sheet.parse(bytes), rules, options.seed) catch problem {
     fail Failure.bad_data(options.missed.text(), problem)
   }
 

@@ -21,11 +21,13 @@ test "ranks by cost" with scenarios {
     3 of 3 causes account for 93% of the cost of missed pickups
     3 missed pickups cost $160.00. One with several causes is shared equally among them.
 
-    Cause      Cost  Running
-    Blocked  $83.34      52%
-    Late     $33.33      72%
-    Snow     $33.33      93%
+    Cause      Cost  Running  Rank                Leader
+    Blocked  $83.34      52%  1, too few to tell  too few to tell
+    Late     $33.33      72%  2, too few to tell  too few to tell
+    Snow     $33.33      93%  3, too few to tell  too few to tell
     Other    $10.00     100%
+
+    The incidents were resampled 1,000 times (seed 1). A firm rank or a dependable leader held in at least 95% of the resamples.
 
     """
   with_tool(() => {

@@ -31,7 +31,7 @@ pub fn rank(history: History, rules: Rules) -> Ranking {
   Ranking { bars, total, leader_count: count_leaders(named, total, rules.cutoff) }
 }
 
-fn amount_of(incident: Incident, measure: Measure) -> Amount {
+pub fn amount_of(incident: Incident, measure: Measure) -> Amount {
   match measure {
     :cost => incident.cents
     :count => parts_per_incident

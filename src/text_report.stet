@@ -5,20 +5,28 @@ import ./analysis { Analysis }
 import ./wording
 
 pub fn write(found: Analysis) -> Text {
-  "{wording.headline(found)}\n{wording.scope(found)}\n\n{cause_table(found)}"
+  sections = [
+    "{wording.headline(found)}\n{wording.scope(found)}\n",
+    cause_table(found),
+    "{wording.resampling_note(found)}\n",
+  ]
+  sections.join("\n")
 }
 
 fn cause_table(found: Analysis) -> Text {
   ranking = found.ranking
   measure: Text = if found.rules.measure is :cost { "Cost" } else { "Missed" }
-  var rows: List<List<Text>> = [["Cause", measure, "Running"]]
+  var rows: List<List<Text>> = [["Cause", measure, "Running", "Rank", "Leader"]]
   for at, bar in ranking.bars {
+    standing = found.standings.get(at)
     rows.push([
       printf.replace_control_chars(bar.label),
       wording.amount(bar.amount, found.rules.measure),
       wording.percent(ranking.running_total(at + 1), ranking.total),
+      if standing is some(named) { "{at + 1}, {wording.rank_note(named)}" } else { "" },
+      if at < ranking.leader_count { wording.lead_note(found.standings[at]) } else { "" },
     ])
   }
 
-  unicode.format_table(rows, [:left, :right, :right])
+  unicode.format_table(rows, [:left, :right, :right, :left, :left])
 }

@@ -2,6 +2,7 @@
 import ./analysis { Analysis }
 import ./incidents { Dollars }
 import ./ranking { Measure, parts_per_incident }
+import ./resampling { Standing, resamples }
 import ./shares { Amount }
 
 // A count has decimals only where incidents are shared.
@@ -40,6 +41,28 @@ pub fn scope(found: Analysis) -> Text {
   }
 
   "{missed}{bill}. One with several causes is shared equally among them."
+}
+
+pub fn rank_note(standing: Standing) -> Text {
+  match standing.rank_verdict() {
+    :dependable => "firm"
+    :could_be_luck => "could be {standing.best_rank} to {standing.worst_rank}"
+    :too_few => "too few to tell"
+  }
+}
+
+pub fn lead_note(standing: Standing) -> Text {
+  share = percent(standing.times_leading, resamples)
+  match standing.lead_verdict() {
+    :dependable => "dependable ({share})"
+    :could_be_luck => "could be luck ({share})"
+    :too_few => "too few to tell"
+  }
+}
+
+pub fn resampling_note(found: Analysis) -> Text {
+  "The incidents were resampled {resamples.with_commas()} times (seed {found.seed}). "
+    + "A firm rank or a dependable leader held in at least 95% of the resamples."
 }
 
 expect amount(123_456_705, :cost) == "$1,234,567.05"

@@ -1,0 +1,120 @@
+// Tells which rankings could be luck. It draws as many incidents as there are, with replacement,
+// ranks that sample, and repeats (a bootstrap). An incident's causes are always drawn together.
+import random
+import ./incidents { History }
+import ./ranking { Ranking, Rules, parts_per_incident }
+
+pub const resamples = 1000
+
+// A verdict has to hold in 95% of the resamples.
+const allowed_misses = resamples / 20
+
+// A resample can't show what a list lacks: one incident would lead in every resample of itself.
+pub const fewest_incidents = 5
+
+// How a cause did in the resamples. Ranks start at 1, and their range covers the middle 95%.
+pub data Standing { incidents: Size, best_rank: Size, worst_rank: Size, times_leading: Size }
+
+pub type Verdict = dependable | could_be_luck | too_few
+
+// Judges whether the cause belongs among the leaders.
+pub fn Standing.lead_verdict(self) -> Verdict {
+  claim (result is :dependable) == (@incidents >= 5 and @times_leading * 100 >= resamples * 95)
+
+  @verdict(@times_leading >= resamples - allowed_misses)
+}
+
+// Judges the cause's exact place.
+pub fn Standing.rank_verdict(self) -> Verdict {
+  claim (result is :dependable) == (@incidents >= 5 and @best_rank == @worst_rank)
+
+  @verdict(@best_rank == @worst_rank)
+}
+
+fn Standing.verdict(self, holds: Bool) -> Verdict {
+  if @incidents < fewest_incidents {
+    :too_few
+  } else if holds {
+    :dependable
+  } else {
+    :could_be_luck
+  }
+}
+
+// A cause's place in one resample. Tied causes span the same ranks, and lead only if all of them
+// do.
+data Place { best_rank: Size, worst_rank: Size, is_leading: Bool }
+
+// Returns a standing for each named bar, in order.
+pub fn standings(history: History, ranked: Ranking, rules: Rules, seed: Int) -> List<Standing> {
+  shown = ranked.bars.filter_map(bar => bar.cause)
+  rivals = rival_causes(history)
+  shares = fine_shares(history, rules)
+
+  // Each resample has its own stream, so the result doesn't depend on the number of cores.
+  var trials = List.filled(resamples, List<Place>())
+  trials.parallel_each((index, edit trial) => {
+    var rng = random.stream(seed, index)
+    trial = places(resampled_totals(history, shares, edit rng), shown, rivals, rules)
+  })
+
+  var result = List<Standing>()
+  for at, cause in shown {
+    incident_count = history.incidents.count(incident => incident.causes.has(cause))
+    result.push(summarize(trials.map(trial => trial[at]), at + 1, incident_count))
+  }
+
+  result
+}
+
+fn rival_causes(history: History) -> List<Size> {
+  var rivals = List<Size>()
+  for id, cause in history.causes {
+    if not ranking.is_leftover(cause) { rivals.push(id) }
+  }
+
+  rivals
+}
+
+// Returns what each incident gives to each of its causes. These shares are equal, unlike those in
+// whole cents. Otherwise an odd cent would put a cause dependably ahead of one that it always
+// comes with.
+fn fine_shares(history: History, rules: Rules) -> List<i128> {
+  history.incidents.map(incident => {
+    i128(ranking.amount_of(incident, rules.measure)) * parts_per_incident / incident.causes.size
+  })
+}
+
+fn resampled_totals(history: History, shares: [i128], edit rng: random.Rng) -> List<i128> {
+  // Counting the draws first lets the incidents be read in order, which is quicker on a long list.
+  var times_drawn = List.filled(shares.size, u32(0))
+  for _ in 0..shares.size { times_drawn[rng.below(shares.size)] += 1 }
+
+  var totals = List.filled(history.causes.size, i128(0))
+  for at, incident in history.incidents {
+    for cause in incident.causes { totals[cause] += shares[at] * times_drawn[at] }
+  }
+
+  totals
+}
+
+fn places(totals: [i128], shown: [Size], rivals: [Size], rules: Rules) -> List<Place> {
+  tallest_first = rivals.map(cause => totals[cause]).sorted_by(total => -total)
+  leaders = ranking.count_leaders(tallest_first.first_items(rules.top), totals.sum(), rules.cutoff)
+  shown.map(cause => {
+    ahead = tallest_first.partition_point(total => total > totals[cause])
+    worst_rank = tallest_first.partition_point(total => total >= totals[cause])
+    Place { best_rank: ahead + 1, worst_rank, is_leading: worst_rank <= leaders }
+  })
+}
+
+// The range leaves out the rarest ranks at each end, but always includes the rank on the chart.
+fn summarize(trials: [Place], rank: Size, incident_count: Size) -> Standing {
+  tail = allowed_misses / 2
+  Standing {
+    incidents: incident_count,
+    best_rank: min(rank, trials.map(place => place.best_rank).sorted()[tail]),
+    worst_rank: max(rank, trials.map(place => place.worst_rank).sorted()[trials.size - 1 - tail]),
+    times_leading: trials.count(place => place.is_leading),
+  }
+}
