@@ -3,17 +3,17 @@ import cli
 import io
 import system
 import ./analysis
-import ./ranking { Measure, Percent, Rules }
+import ./chart
+import ./ranking { BarCount, Measure, Percent, Rules }
 import ./sheet { Problem }
 import ./text_report
 
-type BarCount = Size where it >= 1
-
-// Finds the few causes behind most missed pickups. MISSED is a CSV file, or - for standard input,
+// Charts the few causes behind most missed pickups. MISSED is a CSV file, or - for standard input,
 // with the columns route, cost and causes. Put semicolons between causes.
 data Options {
   missed: cli.FileOrDash,
   out: cli.File?,            // save to this file, and print nothing
+  text: Bool,                // write the findings as text in place of an SVG chart
   measure: Measure = :cost,  // what to rank the causes by
   top: BarCount = 8,         // how many causes get a bar of their own
   cutoff: Percent = 80,      // the share of the total that the leading causes cover
@@ -38,7 +38,7 @@ fn run(options: Options) {
     fail Failure.bad_data(options.missed.text(), problem)
   }
 
-  output = text_report.write(found)
+  output = if options.text { text_report.write(found) } else { chart.draw(found) }
   io.save_or_print(options.out?.path(), add => add(output)) catch e {
     fail Failure.write_failed("{e}")
   }

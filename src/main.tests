@@ -21,7 +21,7 @@ test "ranks by cost" with scenarios {
     3 of 3 causes account for 93% of the cost of missed pickups
     3 missed pickups cost $160.00. One with several causes is shared equally among them.
 
-    Cause      Cost  Running  Rank                Leader
+    Cause      Cost  Running  Rank                Leader           Led in
     Blocked  $83.34      52%  1, too few to tell  too few to tell
     Late     $33.33      72%  2, too few to tell  too few to tell
     Snow     $33.33      93%  3, too few to tell  too few to tell
@@ -31,19 +31,28 @@ test "ranks by cost" with scenarios {
 
     """
   with_tool(() => {
-    expect run_command("missed.csv") == CommandResult { stdout: expected }
-    expect run_command("-", input: missed) == CommandResult { stdout: expected }
+    expect run_command("missed.csv --text") == CommandResult { stdout: expected }
+    expect run_command("- --text", input: missed) == CommandResult { stdout: expected }
   })
 }
 
 test "the headline follows the options, and admits to falling short" with scenarios {
   with_tool(() => {
-    expect run_command("missed.csv --by count --top 1").stdout
+    expect run_command("missed.csv --text --by count --top 1").stdout
       .starts_with("1 of 3 causes accounts for only 44% of missed pickups\n")
-    expect run_command("missed.csv --cutoff 50").stdout
+    expect run_command("missed.csv --text --cutoff 50").stdout
       .starts_with("1 of 3 causes accounts for 52% of the cost")
-    expect run_command("-", input: "route,cost,causes\nR1,1,other").stdout
+    expect run_command("- --text", input: "route,cost,causes\nR1,1,other").stdout
       .starts_with("No named cause leads\n")
+  })
+}
+
+test "the chart is the same whether it's printed or saved" with scenarios {
+  with_tool(() => {
+    printed = run_command("missed.csv").stdout
+    expect printed.starts_with("<svg ") and printed.ends_with("</svg>\n")
+    expect run_command("missed.csv -o chart.svg") == CommandResult {}
+    expect scenarios.read_file("chart.svg") == printed
   })
 }
 

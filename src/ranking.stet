@@ -4,6 +4,7 @@ import ./incidents { History, Incident }
 import ./shares { Amount }
 
 pub type Measure = cost | count
+pub type BarCount = Int where it >= 1
 pub type Percent = Int where 1 <= it <= 100
 
 // Counts are kept in parts of an incident. This many divide evenly among up to 16 causes.
@@ -18,7 +19,7 @@ pub data Bar { cause: Size?, label: Text, amount: Amount }
 // The leaders are the first `leader_count` bars.
 pub data Ranking { bars: List<Bar>, total: Amount, leader_count: Size }
 
-pub data Rules { measure: Measure = :cost, top: Size = 8, cutoff: Percent = 80 }
+pub data Rules { measure: Measure = :cost, top: BarCount = 8, cutoff: Percent = 80 }
 
 pub fn rank(history: History, rules: Rules) -> Ranking {
   claim result.total == history.incidents.sum(incident => amount_of(incident, rules.measure))
@@ -75,7 +76,7 @@ pub spec fn is_in_order(bars: [Bar]) -> Bool {
 }
 
 // Keeps the `top` tallest causes, with ties in order of name, and adds up the rest in a last bar.
-fn arrange(all: [Bar], top: Size) -> List<Bar> {
+fn arrange(all: [Bar], top: BarCount) -> List<Bar> {
   claim height(result) == height(all)
   claim is_in_order(result)
 

@@ -47,7 +47,7 @@ test "matches a simple model" (rows: List<(u16, Cause, List<Cause>)>, top: u8) {
   }
 
   var expected = List<Text>()
-  for _ in 0..top % 5 {
+  for _ in 0..1 + top % 4 {
     tallest = owed.entry_list()
         .filter(entry => entry.key != "other")
         .min_by(entry => (-entry.value, entry.key[..]))
@@ -57,6 +57,6 @@ test "matches a simple model" (rows: List<(u16, Cause, List<Cause>)>, top: u8) {
   }
 
   expected.push("Other {owed.values().sum()}")
-  expect heights(rank_rows(lines.map(line => line[..]), Rules { top: top % 5 }))
+  expect heights(rank_rows(lines.map(line => line[..]), Rules { top: 1 + top % 4 }))
     == expected.join(", ")
 }

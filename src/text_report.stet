@@ -15,18 +15,20 @@ pub fn write(found: Analysis) -> Text {
 
 fn cause_table(found: Analysis) -> Text {
   ranking = found.ranking
-  measure: Text = if found.rules.measure is :cost { "Cost" } else { "Missed" }
-  var rows: List<List<Text>> = [["Cause", measure, "Running", "Rank", "Leader"]]
+  measure = wording.measure_name(found.rules.measure)
+  var rows: List<List<Text>> = [["Cause", measure, "Running", "Rank", "Leader", "Led in"]]
   for at, bar in ranking.bars {
     standing = found.standings.get(at)
+    is_leader = at < ranking.leader_count
     rows.push([
       printf.replace_control_chars(bar.label),
       wording.amount(bar.amount, found.rules.measure),
       wording.percent(ranking.running_total(at + 1), ranking.total),
       if standing is some(named) { "{at + 1}, {wording.rank_note(named)}" } else { "" },
-      if at < ranking.leader_count { wording.lead_note(found.standings[at]) } else { "" },
+      if is_leader { wording.lead_note(found.standings[at].lead_verdict()) } else { "" },
+      if is_leader { wording.time_in_lead(found.standings[at]) } else { "" },
     ])
   }
 
-  unicode.format_table(rows, [:left, :right, :right, :left, :left])
+  unicode.format_table(rows, [:left, :right, :right, :left, :left, :right])
 }

@@ -2,8 +2,13 @@
 import ./analysis { Analysis }
 import ./incidents { Dollars }
 import ./ranking { Measure, parts_per_incident }
-import ./resampling { Standing, resamples }
+import ./resampling { Standing, Verdict, resamples }
 import ./shares { Amount }
+
+pub table measure_name(measure: Measure) -> Str {
+  :cost  => "Cost"
+  :count => "Missed"
+}
 
 // A count has decimals only where incidents are shared.
 pub fn amount(units: Amount, measure: Measure) -> Text {
@@ -51,13 +56,15 @@ pub fn rank_note(standing: Standing) -> Text {
   }
 }
 
-pub fn lead_note(standing: Standing) -> Text {
-  share = percent(standing.times_leading, resamples)
-  match standing.lead_verdict() {
-    :dependable => "dependable ({share})"
-    :could_be_luck => "could be luck ({share})"
-    :too_few => "too few to tell"
-  }
+pub table lead_note(verdict: Verdict) -> Str {
+  :dependable    => "dependable"
+  :could_be_luck => "could be luck"
+  :too_few       => "too few to tell"
+}
+
+// How often the cause was among the leaders. That means nothing if it has too few incidents.
+pub fn time_in_lead(standing: Standing) -> Text {
+  if standing.lead_verdict() is :too_few { "" } else { percent(standing.times_leading, resamples) }
 }
 
 pub fn resampling_note(found: Analysis) -> Text {

@@ -1,0 +1,30 @@
+import ./ranking { Rules }
+import ./sheet
+
+fn chart_of(rows: Str) -> Text {
+  draw(analysis.analyze(sheet.parse("route,cost,causes\n{rows}"), Rules {}, 1))
+}
+
+// Returns an attribute of the first `tag` in each piece of the picture that follows a `marker`.
+fn attributes(picture: Str, marker: Str, name: Str) -> List<Text> {
+  pieces = picture.split_text(marker).list()
+  pieces[1..].map(piece => {
+    (_, some(rest)) = piece.cut_text(" {name}=\"") else panic("the attribute is missing")
+    copy rest.cut('"').0
+  })
+}
+
+test "bars are drawn to scale with the leftover last, under a line that ends at 100%" {
+  picture = chart_of("R1,50,Other\nR1,12.50,B\n" + "R1,1.25,A\n".repeat(30))
+  expect attributes(picture, "<g><title>", "height") == ["120", "40", "160"]
+  expect attributes(picture, "<g><title>", "fill")
+    == [Paint.leader.value, Paint.unsure.value, Paint.leftover.value]
+
+  // The first dot is the legend's.
+  expect attributes(picture, "<circle", "cy")[1..] == ["228", "188", "28"]
+}
+
+test "a cause's name can't break the file" {
+  picture = chart_of("R1,1,<script>&\u{1}")
+  expect picture.contains("&lt;script&gt;&amp;\u{fffd}") and not picture.contains("<script")
+}
