@@ -1,0 +1,116 @@
+// The ways to divide the fleet's pickups, such as by truck or by weekday. The schedule says how
+// many pickups each group had, and the list of missed pickups says which group each belongs to.
+import time
+import unicode
+import ./names { Names }
+import ./sheet { Problem, Row, Sheet }
+
+pub type Pickups = Int where it >= 1
+
+// One value of a field, such as one truck.
+pub data Group { label: Text, pickups: Pickups }
+
+// `group_of` has a position in `groups` for each incident.
+pub data Field { name: Text, groups: List<Group>, group_of: List<Size> }
+
+// A field as the schedule has it. The groups are in the order of their ids in `names`.
+pub type Scheduled { name: Text, names: Names, groups: List<Group> }
+
+// These columns hold what's measured, so they don't divide the pickups.
+const reserved: List<Text> = ["", "cost", "causes", "pickups"]
+
+const weekdays: List<Text> = [
+  "Monday", "Tuesday", "Wednesday", "Thursday", "Friday", "Saturday", "Sunday",
+]
+
+type Column = plain(Size) | weekday_of_date(Size)
+
+fn find_column(table: Sheet, field: Str) -> Column? {
+  if reserved.any(name => name == field) { return none }
+  if table.find_column(field) is some(at) { return :plain(at) }
+  if field == "weekday" { :weekday_of_date(try table.find_column("date")) } else { none }
+}
+
+fn Column.value(self, row: Row) -> Text {
+  match self {
+    :plain(at) => if row.cells[at].is_empty() { "(blank)" } else { row.cells[at] }
+    :weekday_of_date(at) => {
+      date = time.Date.read(row.cells[at])
+        else fail row.problem("the date \"{row.cells[at]}\" isn't one like 2026-09-30")
+      weekdays[date.weekday() - 1]
+    }
+  }
+}
+
+// Returns the fields that were asked for, or else all that both files have.
+fn choose_fields(schedule: Sheet, missed: Sheet, asked_for: [Text]) -> List<Text> {
+  shared = Set.of(schedule.headings + ["weekday"]).keys().filter(field => {
+    find_column(schedule, field) is not none and find_column(missed, field) is not none
+  })
+
+  if shared.is_empty() {
+    fail Problem { message: "no column, such as route, is also in the list of missed pickups" }
+  }
+
+  wanted = asked_for.map(field => unicode.name_key(field))
+  if wanted.first_where(field => not shared.has(field)) is some(unknown) {
+    fail Problem { message: "\"{unknown}\" isn't a field of both files; try {shared.join(", ")}" }
+  }
+
+  shared.filter(field => wanted.is_empty() or wanted.has(field))
+}
+
+// Adds up the pickups of each group. Any failure is about the schedule.
+pub fn read_schedule(schedule: Sheet, missed: Sheet, asked_for: [Text]) -> List<Scheduled> {
+  counts = read_counts(schedule)
+  choose_fields(schedule, missed, asked_for).map(name => {
+    column = find_column(schedule, name) else panic("the schedule has each chosen field")
+    var names = Names.new(), groups = List<Group>()
+    for at, row in schedule.rows {
+      pickups = Pickups.of(counts[at]) else continue  // A group with no pickups has no rate.
+      label = column.value(row)
+      id = names.add(label)
+      if id == groups.size {
+        groups.push(Group { label, pickups })
+      } else {
+        groups[id].pickups += pickups
+      }
+    }
+
+    Scheduled { name, names, groups }
+  })
+}
+
+fn read_counts(schedule: Sheet) -> List<Int> {
+  column = schedule.required_column("pickups")
+  var counts = List<Int>(), total = 0
+  for row in schedule.rows {
+    cell = row.cells[column]
+    count = parse_count(cell) else fail row.problem("\"{cell}\" isn't a whole number of pickups")
+    total = total.checked_add(count) else fail row.problem("the pickups are too many to add up")
+    counts.push(count)
+  }
+
+  counts
+}
+
+fn parse_count(cell: Str) -> Int? { Int.of(try (try sheet.without_commas(cell)).to_u64()) }
+
+// Finds each incident's group. Any failure is about the list of missed pickups, which has to be the
+// one that the schedule was read with.
+pub fn Scheduled.match_incidents(self, missed: Sheet) -> Field {
+  column = find_column(missed, @name) else panic("the list has each chosen field")
+  var group_of = List<Size>(), misses = List.filled(@groups.size, 0)
+  for row in missed.rows {
+    label = column.value(row)
+    id = @names.find(label) else fail row.problem("{@name} \"{label}\" has no scheduled pickups")
+    misses[id] += 1
+    if misses[id] > @groups[id].pickups {
+      fail row.problem("{@name} \"{label}\" missed more pickups than it was scheduled for")
+    }
+
+    group_of.push(id)
+  }
+
+  Field { name: @name, groups: @groups, group_of }
+}

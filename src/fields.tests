@@ -1,0 +1,50 @@
+fn fields_of(schedule: Str, missed: Str, asked_for: [Text] = []) -> List<Field> {
+  list = sheet.parse(missed)
+  read_schedule(sheet.parse(schedule), list, asked_for).map(field => field.match_incidents(list))
+}
+
+test "pickups are added up by group, for each column that both files have" {
+  schedule = "route,crew,cost,pickups\nR1,A,1,\"1,000\"\nR2,A,1,30\nr1,B,1,5\nR3,B,1,0\n,B,1,2"
+  expect fields_of(schedule, "Route,truck,cost\nr2,T1,1\nR1,T1,1") == [
+    Field {
+      name: "route",
+      groups: [
+        Group { label: "R1", pickups: 1005 },
+        Group { label: "R2", pickups: 30 },
+        Group { label: "(blank)", pickups: 2 },
+      ],
+      group_of: [1, 0],
+    },
+  ]
+}
+
+test "a date gives the weekday" {
+  schedule = each("weekday,pickups\nsunday,5\nFriday,5", "date,pickups\n2027-01-10,5\n2027-01-08,5")
+  found = fields_of(schedule, "date\n2027-01-08\n2027-01-10", ["Weekday"])
+  expect found.size == 1 and found[0].name == "weekday"
+  expect found[0].group_of == [1, 0]
+}
+
+test "a date that isn't needed isn't read" {
+  schedule = "route,weekday,pickups\nR1,Friday,5"
+  expect fields_of(schedule, "route,date\nR1,1/8/27") fails Problem { line: 2, .. }
+  expect fields_of(schedule, "route,date\nR1,1/8/27", ["route"]).size == 1
+}
+
+test "a miss that the schedule can't account for is refused" {
+  schedule = "route,pickups\nR1,1\nR2,0"
+  expect fields_of(schedule, "route\nR1\n{each("R1", "R2", "R3")}") fails Problem { line: 3, .. }
+}
+
+test "a bad number of pickups is refused" {
+  count = each("", "-1", "1.5", "many", "9223372036854775807", "9223372036854775808")
+  expect fields_of("route,pickups\nR1,1\nR2,{count}", "route\nR1") fails Problem { line: 3, .. }
+}
+
+expect fields_of("route,stops\nR1,1", "route\nR1") fails Problem { line: none, .. }
+expect fields_of("truck,pickups\nT1,1", "route\nR1") fails Problem { line: none, .. }
+
+expect fields_of("route,pickups\nR1,1", "route\nR1", ["truck"]) fails Problem {
+  message: "\"truck\" isn't a field of both files; try route",
+  ..,
+}
