@@ -1,4 +1,6 @@
 // Everything that the command finds out, ready to be printed or drawn.
+import ./breakdown { Breakdown }
+import ./fields { Scheduled }
 import ./incidents
 import ./ranking { Ranking, Rules }
 import ./resampling { Standing }
@@ -10,15 +12,23 @@ pub data Analysis {
   incident_count: Size,
   cause_count: Size,
   ranking: Ranking,
-  standings: List<Standing>,  // one for each named bar
+  standings: List<Standing>,            // one for each named bar
+  field_names: List<Text>,              // empty if there's no schedule
+  breakdowns: List<(Text, Breakdown)>,  // each with its leader's name
 }
 
-pub fn analyze(missed: Sheet, rules: Rules, seed: Int) -> Analysis {
+pub fn analyze(missed: Sheet, schedule: [Scheduled], rules: Rules, seed: Int) -> Analysis {
   history = incidents.read(missed)
   ranked = ranking.rank(history, rules)
   if ranked.total == 0 {
     fail Problem { message: "every cost is zero; try --by count" }
   }
+
+  matched = schedule.map(field => field.match_incidents(missed))
+  breakdowns = ranked.leaders().filter_map(leader => {
+    cause = leader.cause else panic("the leftover group never leads")
+    (copy leader.label, try breakdown.choose(history, cause, matched))
+  })
 
   Analysis {
     rules,
@@ -27,5 +37,7 @@ pub fn analyze(missed: Sheet, rules: Rules, seed: Int) -> Analysis {
     cause_count: history.causes.count(cause => not ranking.is_leftover(cause)),
     standings: resampling.standings(history, ranked, rules, seed),
     ranking: ranked,
+    field_names: matched.map(field => copy field.name),
+    breakdowns,
   }
 }

@@ -16,6 +16,14 @@ pub data Breakdown {
   hot_spot_count: Size,
 }
 
+// Returns the bars in the order that they're shown.
+pub fn Breakdown.all_bars(self) -> List<Bar> {
+  claim result.first_items(@bars.size) == @bars
+  claim if @leftover is some(rest) { result.last() == rest }
+
+  if @leftover is some(rest) { @bars + [rest] } else { @bars }
+}
+
 // The bars are in order of rate. However many misses a group has, it's only blamed if its rate is
 // above the fleet's.
 spec fn goes_by_rate(found: Breakdown) -> Bool {

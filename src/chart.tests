@@ -2,7 +2,7 @@ import ./ranking { Rules }
 import ./sheet
 
 fn chart_of(rows: Str) -> Text {
-  draw(analysis.analyze(sheet.parse("route,cost,causes\n{rows}"), Rules {}, 1))
+  draw(analysis.analyze(sheet.parse("route,cost,causes\n{rows}"), [], Rules {}, 1))
 }
 
 // Returns an attribute of the first `tag` in each piece of the picture that follows a `marker`.

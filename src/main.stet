@@ -5,23 +5,31 @@ import system
 import ./analysis
 import ./chart
 import ./ranking { BarCount, Measure, Percent, Rules }
-import ./sheet { Problem }
+import ./sheet { Problem, Sheet }
 import ./text_report
+import ./fields { Scheduled }
 
 // Charts the few causes behind most missed pickups. MISSED is a CSV file, or - for standard input,
 // with the columns route, cost and causes. Put semicolons between causes.
 data Options {
   missed: cli.FileOrDash,
+  pickups: cli.File?,        // a CSV schedule, with a pickups column and fields such as route
+  fields: List<Text>,        // break causes down only by this field
   out: cli.File?,            // save to this file, and print nothing
   text: Bool,                // write the findings as text in place of an SVG chart
   measure: Measure = :cost,  // what to rank the causes by
   top: BarCount = 8,         // how many causes get a bar of their own
   cutoff: Percent = 80,      // the share of the total that the leading causes cover
   seed: Int = 1,             // the same seed gives the same resamples
-}
+} where fields.is_empty() or pickups is not none, "--field needs --pickups"
 
 Options is cli.Cli {
-  missed as "MISSED", out as "-o --out", measure as "--by", cutoff as "--cutoff PERCENT"
+  missed as "MISSED",
+  pickups as "-p --pickups",
+  fields as "--field NAME",
+  out as "-o --out",
+  measure as "--by",
+  cutoff as "--cutoff PERCENT"
 }
 
 type Failure =
@@ -32,10 +40,13 @@ type Failure =
 
 fn run(options: Options) {
   refuse_to_overwrite(options.missed.path(), options.out)
+  refuse_to_overwrite(options.pickups?.path(), options.out)
   rules = Rules { measure: options.measure, top: options.top, cutoff: options.cutoff }
-  bytes = read_file(options.missed.path())
-  found = analysis.analyze(sheet.parse(bytes), rules, options.seed) catch problem {
-    fail Failure.bad_data(options.missed.text(), problem)
+  missed_name = options.missed.text()
+  missed = read_sheet(options.missed.path(), missed_name)
+  schedule = read_schedule(options, missed)
+  found = analysis.analyze(missed, schedule, rules, options.seed) catch problem {
+    fail Failure.bad_data(missed_name, problem)
   }
 
   output = if options.text { text_report.write(found) } else { chart.draw(found) }
@@ -50,8 +61,17 @@ fn refuse_to_overwrite(input: Path?, out: cli.File?) {
   if is_same { fail Failure.output_is_input }
 }
 
-fn read_file(path: Path?) -> List<u8> {
-  io.reader_or_stdin(path).read_all() catch e { fail Failure.read_failed("{e}") }
+fn read_sheet(path: Path?, name: Str) -> Sheet {
+  bytes = io.reader_or_stdin(path).read_all() catch e { fail Failure.read_failed("{e}") }
+  sheet.parse(bytes) catch problem { fail Failure.bad_data(name, problem) }
+}
+
+fn read_schedule(options: Options, missed: Sheet) -> List<Scheduled> {
+  file = options.pickups else return []
+  schedule = read_sheet(file.path(), file.text())
+  fields.read_schedule(schedule, missed, options.fields) catch problem {
+    fail Failure.bad_data(file.text(), problem)
+  }
 }
 
 fn report_error(exit_code: u8, message: Str) -> u8 {

@@ -29,6 +29,8 @@ test "ranks by cost" with scenarios {
 
     The incidents were resampled 1,000 times (seed 1). A firm rank or a dependable leader held in at least 95% of the resamples.
 
+    There are no breakdowns, since a rate per pickup needs the schedule. Name it with --pickups.
+
     """
   with_tool(() => {
     expect run_command("missed.csv --text") == CommandResult { stdout: expected }
@@ -68,6 +70,35 @@ test "each kind of failure has its exit code, and saves nothing" with scenarios 
     expect run_command("missed.csv -o out --top 0").exit_code == 2
     expect run_command("missed.csv -o nowhere/out").exit_code == 3
     expect scenarios.read_file("out") is none
+  })
+}
+
+test "a schedule adds a breakdown for each leader" with scenarios {
+  list = "route,cost,causes\n" + "Big,1,Blocked\n".repeat(30) + "Small,1,Blocked\n".repeat(20)
+  expected = """
+    Blocked. By route: Small stands out
+      Small        40.0    20 of 500  stands out
+      Big          3.33  30 of 9,000
+      Whole fleet  5.26  50 of 9,500
+
+    """
+  with_tool(() => {
+    write_file("pickups.csv", "route,pickups\nBig,9000\nSmall,500")
+    report = run_command("- --text -p pickups.csv", input: list + "Big,1,Dog").stdout
+    expect report.ends_with("out of: route. Rates are misses per 1,000 pickups.\n\n{expected}")
+  })
+}
+
+test "a problem with the schedule names the right file" with scenarios {
+  with_tool(() => {
+    write_file("p.csv", "route,pickups\nR1,9")
+    expect run_command("missed.csv -p p.csv")
+      == refusal(1, "missed.csv, line 3: route \"R2\" has no scheduled pickups")
+    expect run_command("missed.csv -p p.csv -o p.csv") == refusal(2, "--out names an input file")
+    expect run_command("missed.csv --field route").stderr.contains("--field needs --pickups")
+    write_file("p.csv", "route,pickups\nR1,x")
+    expect run_command("missed.csv -p p.csv")
+      == refusal(1, "p.csv, line 2: \"x\" isn't a whole number of pickups")
   })
 }
 

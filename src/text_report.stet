@@ -2,14 +2,17 @@
 import printf
 import unicode
 import ./analysis { Analysis }
+import ./breakdown { Breakdown }
 import ./wording
 
 pub fn write(found: Analysis) -> Text {
-  sections = [
+  var sections: List<Text> = [
     "{wording.headline(found)}\n{wording.scope(found)}\n",
     cause_table(found),
     "{wording.resampling_note(found)}\n",
+    "{printf.replace_control_chars(wording.breakdown_note(found))}\n",
   ]
+  for (cause, by_field) in found.breakdowns { sections.push(breakdown_table(cause, by_field)) }
   sections.join("\n")
 }
 
@@ -31,4 +34,16 @@ fn cause_table(found: Analysis) -> Text {
   }
 
   unicode.format_table(rows, [:left, :right, :right, :left, :left, :right])
+}
+
+fn breakdown_table(cause: Str, found: Breakdown) -> Text {
+  var rows: List<List<Text>> = found.all_bars().map(bar => [
+    "  {printf.replace_control_chars(bar.label)}",
+    wording.rate(bar.rate),
+    wording.counts(bar.rate),
+    if bar.is_hot_spot { "stands out" } else { "" },
+  ])
+  rows.push(["  Whole fleet", wording.rate(found.fleet), wording.counts(found.fleet), ""])
+  title = printf.replace_control_chars("{cause}. {wording.finding(found)}")
+  "{title}\n{unicode.format_table(rows, [:left, :right, :right, :left])}"
 }

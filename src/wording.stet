@@ -1,7 +1,9 @@
 // The numbers and sentences that the chart and the text report share.
 import ./analysis { Analysis }
+import ./breakdown { Breakdown }
 import ./incidents { Dollars }
 import ./ranking { Measure, parts_per_incident }
+import ./rates { Rate }
 import ./resampling { Standing, Verdict, resamples }
 import ./shares { Amount }
 
@@ -72,6 +74,49 @@ pub fn resampling_note(found: Analysis) -> Text {
     + "A firm rank or a dependable leader held in at least 95% of the resamples."
 }
 
+// Misses per 1,000 pickups, to three significant digits.
+pub fn rate(value: Rate) -> Text {
+  per_thousand = value.per_thousand()
+  if value.missed == 0 { return "0" }
+  var decimals = 0
+  while per_thousand * F64(10).powi(decimals) < 99.95 { decimals += 1 }
+  per_thousand.to_fixed(decimals).with_commas()
+}
+
+pub fn counts(value: Rate) -> Text {
+  "{value.missed.with_commas()} of {value.pickups.with_commas()}"
+}
+
+pub fn finding(found: Breakdown) -> Text {
+  verdict = match found.hot_spot_count {
+    0 => "none stands out beyond luck"
+    1 => {
+      hot_spot =
+        found.bars.first_where(bar => bar.is_hot_spot) else panic("hot spots get bars first")
+      "{hot_spot.label} stands out"
+    }
+    else => "{found.hot_spot_count.with_commas()} stand out"
+  }
+
+  "By {found.field}: {verdict}"
+}
+
+pub fn breakdown_note(found: Analysis) -> Text {
+  if found.field_names.is_empty() {
+    "There are no breakdowns, since a rate per pickup needs the schedule. Name it with --pickups."
+  } else if found.ranking.leader_count == 0 {
+    "There are no breakdowns, since no named cause leads."
+  } else if found.breakdowns.is_empty() {
+    "There are no breakdowns, since no field has two groups to compare."
+  } else {
+    "Each leader is shown by the field that concentrates it most, out of: "
+      + "{found.field_names.join(", ")}. Rates are misses per 1,000 pickups."
+  }
+}
+
+expect rate(Rate { missed: 1, pickups: 3 }) == "333"
+expect rate(Rate { missed: 7, pickups: 1000 }) == "7.00"
+expect rate(Rate { missed: 1, pickups: 3_000_000 }) == "0.000333"
 expect amount(123_456_705, :cost) == "$1,234,567.05"
 expect amount(parts_per_incident * 1200, :count) == "1,200"
 expect amount(parts_per_incident / 3, :count) == "0.33"
