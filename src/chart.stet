@@ -1,6 +1,7 @@
 // Draws the Pareto chart. The bars and the cumulative line share one scale, the share of the total.
 import markup
 import ./analysis { Analysis }
+import ./panels
 import ./resampling { Verdict }
 import ./shares { Amount }
 import ./svg { Paint, Section }
@@ -15,10 +16,19 @@ const plot_height = 320
 const baseline = plot_top + plot_height
 const line_height = 16
 const note_height = 20
+const space = Section { height: 12, shapes: [] }
 
 pub fn draw(found: Analysis) -> Text {
   width = max(narrowest_page, plot_left + narrowest_slot * found.ranking.bars.size + margin)
-  sections = [heading(found), plot(found, width), footnote(wording.resampling_note(found))]
+  var sections: List<Section> = [
+    heading(found),
+    plot(found, width),
+    paragraph(wording.resampling_note(found), width),
+    paragraph(wording.breakdown_note(found), width),
+    space,
+  ]
+  sections.append(panels.draw(found.breakdowns, margin, width - margin))
+  sections.push(space)
   svg.document(wording.headline(found), width, sections)
 }
 
@@ -147,6 +157,11 @@ fn cumulative_line(found: Analysis, points: [(Int, Int)]) -> List<Html> {
   shapes
 }
 
-fn footnote(words: Str) -> Section {
-  Section { height: 40, shapes: [svg.text(margin, 12, words, :small, :muted)] }
+fn paragraph(words: Str, width: Int) -> Section {
+  var shapes = List<Html>()
+  for row, line in svg.wrap(words, :small, width - 2 * margin, 3) {
+    shapes.push(svg.text(margin, 12 + line_height * row, line, :small, :muted))
+  }
+
+  Section { height: 4 + line_height * shapes.size, shapes }
 }

@@ -1,3 +1,4 @@
+import ./fields
 import ./ranking { Rules }
 import ./sheet
 
@@ -22,6 +23,15 @@ test "bars are drawn to scale with the leftover last, under a line that ends at 
 
   // The first dot is the legend's.
   expect attributes(picture, "<circle", "cy")[1..] == ["228", "188", "28"]
+}
+
+test "a leader's smaller chart is drawn by rate, and marks only the hot spot" {
+  missed = sheet.parse("route,cost,causes\n" + "Big,1,A\n".repeat(40) + "Small,1,A\n".repeat(20))
+  schedule = fields.read_schedule(sheet.parse("route,pickups\nBig,10000\nSmall,500"), missed, [])
+  picture = draw(analysis.analyze(missed, schedule, Rules {}, 1))
+  (_, some(panel)) = picture.cut_text("By route: Small stands out") else panic("there's no panel")
+  expect attributes(panel, "<rect", "width") == ["190", "19"]
+  expect attributes(panel, "<rect", "fill") == [Paint.accent.value, Paint.minor.value]
 }
 
 test "a cause's name can't break the file" {

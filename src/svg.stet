@@ -16,6 +16,7 @@ pub table Paint | value: Str {
 
 pub table Font | size: Int | weight: Str {
   title        | 24        | "bold"
+  heading      | 16        | "bold"
   body         | 14        | "normal"
   strong       | 13        | "bold"
   small        | 12        | "normal"
