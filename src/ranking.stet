@@ -23,12 +23,16 @@ pub data Rules { measure: Measure = :cost, top: BarCount = 8, cutoff: Percent = 
 
 pub fn rank(history: History, rules: Rules) -> Ranking {
   claim result.total == history.incidents.sum(incident => amount_of(incident, rules.measure))
+  claim if rules.measure is :cost { result.total == history.incidents.sum(each => each.cents) }
   claim height(result.bars) == result.total
   claim is_in_order(result.bars)
+  claim result.leader_count <= result.bars.size
+  claim every at in 0..result.leader_count { result.bars[at].cause is not none }
 
   bars = arrange(bar_for_each_cause(history, rules.measure), rules.top)
   total = bars.sum(bar => bar.amount)
-  named = bars.filter(bar => bar.cause is not none).map(bar => i128(bar.amount))
+  named_count = bars.find_where(bar => bar.cause is none) else bars.size
+  named = bars[..named_count].map(bar => i128(bar.amount))
   Ranking { bars, total, leader_count: count_leaders(named, total, rules.cutoff) }
 }
 
