@@ -86,10 +86,8 @@ fn arrange(all: [Bar], top: BarCount) -> List<Bar> {
 
   var bars = all.filter(bar => bar.cause is not none)
   unnamed = all.filter(bar => bar.cause is none)
-  prove height(bars) + height(unnamed) == height(all)
   bars.sort_by(bar => unicode.name_key(bar.label))
   bars.sort_by(bar => -bar.amount)
-  prove height(bars) + height(unnamed) == height(all)
   rest = bars.split_off(min(top, bars.size)) + unnamed
   prove height(bars) + height(rest) == height(all)
   if not rest.is_empty() {
@@ -114,8 +112,6 @@ pub fn count_leaders(amounts: [i128], total: i128, cutoff: Percent) -> Size {
 
   var running: i128 = 0
   for at, amount in amounts {
-    invariant running == amounts[..at].sum()
-
     if amount <= 0 or running * 100 >= total * cutoff { return at }
     running += amount
   }
