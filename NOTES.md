@@ -18,3 +18,26 @@
 5. A rank that's tied is never called firm, and a handful of incidents is never called dependable.
 6. The same files and seed give the same chart.
 7. A row that can't be read is never skipped or guessed at. I'm told its line, and get no chart.
+
+## Other rules
+- An incident is shared equally among its causes. Odd cents go to the causes listed first, but are
+  ignored in resampling. A cause that's listed twice in a row counts once.
+- In a breakdown, an incident counts in full for each of its causes, and its cost plays no part.
+- Headings, causes and groups are matched ignoring case and surrounding spaces. The first spelling is
+  the one shown, and for a group that's the schedule's.
+- A cause named Other goes in the leftover group. Causes that tie are in order of name.
+- If the named bars can't reach the cutoff, all of them that aren't zero lead, and the headline says
+  "only".
+- In a resample, tied causes span the same ranks, and lead only if all of them do. The order of the
+  rows affects the resamples, as the seed does.
+- Percentages are rounded down.
+- A cost is in dollars, may have a `$` and commas between thousands, and can't be negative or hold a
+  fraction of a cent. A date is written as 2026-09-30, and is only read if its weekday is needed.
+- Rows that are wholly blank are ignored. A blank route or list of causes is refused, and a blank in
+  another field is the group "(blank)".
+- These are refused too: a list with no incidents, ranking by cost when every cost is zero, a group
+  with more misses than scheduled pickups, and an output file that is one of the inputs.
+- A field with only one group isn't used. A leader still gets its smaller chart if no group stands
+  out, and the chart says so.
+- A smaller chart has at most seven bars, counting its leftover group. Groups that stand out get
+  bars first, and a group needs five misses to stand out.
