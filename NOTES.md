@@ -28,9 +28,12 @@
 - A cause named Other goes in the leftover group. Causes that tie are in order of name.
 - If the named bars can't reach the cutoff, all of them that aren't zero lead, and the headline says
   "only".
+- Causes that show the same amount are tied, even if only odd cents or rounding made them so, and
+  even if one has no bar of its own. Each one's range of ranks covers the whole tie. Whether it's a
+  dependable leader goes by the resamples alone.
 - In a resample, tied causes span the same ranks, and lead only if all of them do. The order of the
   rows affects the resamples, as the seed does.
-- Percentages are rounded down.
+- Percentages are rounded down. A count is rounded to two places, with halves going up.
 - A cost is in dollars, may have a `$` and commas between thousands, and can't be negative or hold a
   fraction of a cent. A date is written as 2026-09-30, and is only read if its weekday is needed.
 - Rows that are wholly blank are ignored. A blank route or list of causes is refused, and a blank in

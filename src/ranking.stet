@@ -16,8 +16,12 @@ pub const leftover_label = "Other"
 // cents or in parts of an incident.
 pub data Bar { cause: Size?, label: Text, amount: Amount }
 
-// The leaders are the first `leader_count` bars.
-pub data Ranking { bars: List<Bar>, total: Amount, leader_count: Size }
+pub data Ranking {
+  bars: List<Bar>,
+  causes: List<Bar>,  // every named cause by rank, including those that have no bar of their own
+  total: Amount,
+  leader_count: Size,  // the leaders are the first bars
+}
 
 pub data Rules { measure: Measure = :cost, top: BarCount = 8, cutoff: Percent = 80 }
 
@@ -29,17 +33,29 @@ pub fn rank(history: History, rules: Rules) -> Ranking {
   claim result.leader_count <= result.bars.size
   claim every at in 0..result.leader_count { result.bars[at].cause is not none }
 
-  bars = arrange(bar_for_each_cause(history, rules.measure), rules.top)
+  all = bar_for_each_cause(history, rules.measure)
+  causes = tallest_first(all.filter(bar => bar.cause is not none))
+  unnamed = all.filter(bar => bar.cause is none)
+  prove height(causes) + height(unnamed) == height(all)
+  bars = arrange(causes, unnamed, rules.top)
   total = bars.sum(bar => bar.amount)
   named_count = bars.find_where(bar => bar.cause is none) else bars.size
   named = bars[..named_count].map(bar => i128(bar.amount))
-  Ranking { bars, total, leader_count: count_leaders(named, total, rules.cutoff) }
+  Ranking { bars, causes, total, leader_count: count_leaders(named, total, rules.cutoff) }
 }
 
 pub fn amount_of(incident: Incident, measure: Measure) -> Amount {
   match measure {
     :cost => incident.cents
     :count => parts_per_incident
+  }
+}
+
+// Returns an amount as it's shown, in hundredths of a dollar or of an incident.
+pub fn hundredths(amount: Amount, measure: Measure) -> Int {
+  match measure {
+    :cost => amount
+    :count => amount.mul_div(100, parts_per_incident, :half_up) else never
   }
 }
 
@@ -79,17 +95,23 @@ pub spec fn is_in_order(bars: [Bar]) -> Bool {
   }
 }
 
-// Keeps the `top` tallest causes, with ties in order of name, and adds up the rest in a last bar.
-fn arrange(all: [Bar], top: BarCount) -> List<Bar> {
-  claim height(result) == height(all)
+// Causes that tie are in order of name.
+fn tallest_first(causes: [Bar]) -> List<Bar> {
+  claim is_permutation(result, causes)
+  claim every at in 1..result.size { result[at - 1].amount >= result[at].amount }
+
+  causes.sorted_by(bar => unicode.name_key(bar.label)).sorted_by(bar => -bar.amount)
+}
+
+// Keeps the first `top` causes, and adds up the rest in a last bar.
+fn arrange(causes: [Bar], unnamed: [Bar], top: BarCount) -> List<Bar> {
+  proved require is_in_order(causes), every bar in causes { bar.cause is not none }
+  claim height(result) == height(causes) + height(unnamed)
   claim is_in_order(result)
 
-  var bars = all.filter(bar => bar.cause is not none)
-  unnamed = all.filter(bar => bar.cause is none)
-  bars.sort_by(bar => unicode.name_key(bar.label))
-  bars.sort_by(bar => -bar.amount)
+  var bars = copy causes
   rest = bars.split_off(min(top, bars.size)) + unnamed
-  prove height(bars) + height(rest) == height(all)
+  prove height(bars) + height(rest) == height(causes) + height(unnamed)
   if not rest.is_empty() {
     bars.push(Bar { cause: none, label: leftover_label, amount: rest.sum(bar => bar.amount) })
   }
@@ -120,6 +142,16 @@ pub fn count_leaders(amounts: [i128], total: i128, cutoff: Percent) -> Size {
 }
 
 pub fn Ranking.leaders(self) -> [Bar] { @bars[..@leader_count] }
+
+// Returns the first and last ranks, from 1, of the causes that show the same amount as the one at
+// `at`. Some of them may have no bar of their own.
+pub fn Ranking.tied_ranks(self, at: Size, measure: Measure) -> (Size, Size) {
+  amounts = @causes.map(cause => hundredths(cause.amount, measure))
+  first = amounts.find(amounts[at]) else panic("a cause ties with itself")
+  last =
+    amounts.find_last_where(amount => amount == amounts[at]) else panic("a cause ties with itself")
+  (first + 1, last + 1)
+}
 
 // Returns the sum of the first `count` bars, which is the height of the cumulative line.
 pub fn Ranking.running_total(self, count: Size) -> Amount { @bars[..count].sum(bar => bar.amount) }

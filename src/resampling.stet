@@ -61,7 +61,8 @@ pub fn standings(history: History, ranked: Ranking, rules: Rules, seed: Int) -> 
   var result = List<Standing>()
   for at, cause in shown {
     incident_count = history.incidents.count(incident => incident.causes.has(cause))
-    result.push(summarize(trials.map(trial => trial[at]), at + 1, incident_count))
+    charted = ranked.tied_ranks(at, rules.measure)
+    result.push(summarize(trials.map(trial => trial[at]), charted, incident_count))
   }
 
   result
@@ -108,13 +109,17 @@ fn places(totals: [i128], shown: [Size], rivals: [Size], rules: Rules) -> List<P
   })
 }
 
-// The range leaves out the rarest ranks at each end, but always includes the rank on the chart.
-fn summarize(trials: [Place], rank: Size, incident_count: Size) -> Standing {
+// The range leaves out the rarest ranks at each end, but always includes the `charted` ones, which
+// the cause has or ties for. Odd cents and rounding can make a tie there that no resample has.
+fn summarize(trials: [Place], charted: (Size, Size), incident_count: Size) -> Standing {
   tail = allowed_misses / 2
   Standing {
     incidents: incident_count,
-    best_rank: min(rank, trials.map(place => place.best_rank).sorted()[tail]),
-    worst_rank: max(rank, trials.map(place => place.worst_rank).sorted()[trials.size - 1 - tail]),
+    best_rank: min(charted.0, trials.map(place => place.best_rank).sorted()[tail]),
+    worst_rank: max(
+      charted.1,
+      trials.map(place => place.worst_rank).sorted()[trials.size - 1 - tail],
+    ),
     times_leading: trials.count(place => place.is_leading),
   }
 }

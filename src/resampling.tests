@@ -30,6 +30,26 @@ test "an odd cent doesn't settle a tie" {
   expect found.all(cause => cause.lead_verdict() == :could_be_luck)
 }
 
+test "bars that odd cents make equal aren't firm, though every resample parts them" {
+  // A and B both show $1.00, but in equal shares B has half of that.
+  found = standings_of([(100, "0.01,A"), (100, "0.01,B;Other")])
+  expect found.map(cause => (cause.best_rank, cause.worst_rank)) == [(1, 2), (1, 2)]
+  expect found.all(cause => cause.rank_verdict() == :could_be_luck)
+}
+
+test "a bar isn't firm if it ties with a cause that has no bar" {
+  found = standings_of([(100, "0.01,A"), (100, "0.01,B;Other")], rules: Rules { top: 1 })
+  expect found.map(cause => (cause.best_rank, cause.worst_rank)) == [(1, 2)]
+}
+
+test "counts that are rounded to the same number aren't firm" {
+  // A is ahead in nearly every resample, but by 0.004 of an incident, so both bars show 5.
+  crowd = List.filled_by(1499, number => "c{number}").join(";")
+  rules = Rules { measure: :count, top: 2 }
+  found = standings_of([(10, "1,A;B"), (6, "1,A;{crowd}")], rules: rules)
+  expect found.map(cause => (cause.best_rank, cause.worst_rank)) == [(1, 2), (1, 2)]
+}
+
 test "a handful of incidents proves nothing, though it leads every resample" {
   found = standings_of([(each(1..5), "1,A")])
   expect found[0].times_leading == resamples

@@ -1,11 +1,12 @@
 // The numbers and sentences that the chart and the text report share.
 import ./analysis { Analysis }
 import ./breakdown { Breakdown }
-import ./incidents { Dollars }
 import ./ranking { Measure, parts_per_incident }
 import ./rates { Rate }
 import ./resampling { Standing, Verdict, resamples }
 import ./shares { Amount }
+
+type TwoPlaces = Decimal(2)
 
 pub table measure_name(measure: Measure) -> Str {
   :cost  => "Cost"
@@ -14,10 +15,10 @@ pub table measure_name(measure: Measure) -> Str {
 
 // A count has decimals only where incidents are shared.
 pub fn amount(units: Amount, measure: Measure) -> Text {
+  number = TwoPlaces.units(ranking.hundredths(units, measure)).text()
   match measure {
-    :cost => "${Dollars.units(units).text().with_commas()}"
-    :count =>
-      (F64(units) / F64(parts_per_incident)).to_fixed(2).without_trailing_zeros().with_commas()
+    :cost => "${number.with_commas()}"
+    :count => number.without_trailing_zeros().with_commas()
   }
 }
 
@@ -120,5 +121,6 @@ expect rate(Rate { missed: 1, pickups: 3_000_000 }) == "0.000333"
 expect amount(123_456_705, :cost) == "$1,234,567.05"
 expect amount(parts_per_incident * 1200, :count) == "1,200"
 expect amount(parts_per_incident / 3, :count) == "0.33"
+expect amount(parts_per_incident * 3 / 40, :count) == "0.08"
 expect percent(7999, 10_000) == "79%"
 expect percent(Int.max_value(), Int.max_value()) == "100%"
