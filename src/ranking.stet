@@ -32,6 +32,13 @@ pub fn rank(history: History, rules: Rules) -> Ranking {
   claim is_in_order(result.bars)
   claim result.leader_count <= result.bars.size
   claim every at in 0..result.leader_count { result.bars[at].cause is not none }
+  claim has_fewest_leaders(result, rules.cutoff)
+  claim shows_the_tallest(result, rules.top)
+
+  // Every cause but Other is ranked, under its own name.
+  claim every id, label in history.causes {
+    is_leftover(label) != result.causes.any(bar => bar.cause == id and bar.label == label)
+  }
 
   all = bar_for_each_cause(history, rules.measure)
   causes = tallest_first(all.filter(bar => bar.cause is not none))
@@ -41,7 +48,10 @@ pub fn rank(history: History, rules: Rules) -> Ranking {
   total = bars.sum(bar => bar.amount)
   named_count = bars.find_where(bar => bar.cause is none) else bars.size
   named = bars[..named_count].map(bar => i128(bar.amount))
-  Ranking { bars, causes, total, leader_count: count_leaders(named, total, rules.cutoff) }
+  prove every at in 0..=named_count { named[..at].sum() == height(bars[..at]) }
+  leader_count = count_leaders(named, total, rules.cutoff)
+  prove every at in leader_count..named_count { bars[at].amount <= bars[leader_count].amount }
+  Ranking { bars, causes, total, leader_count }
 }
 
 pub fn amount_of(incident: Incident, measure: Measure) -> Amount {
@@ -66,6 +76,8 @@ pub fn is_leftover(cause: Str) -> Bool {
 
 fn bar_for_each_cause(history: History, measure: Measure) -> List<Bar> {
   claim height(result) == history.incidents.sum(each => amount_of(each, measure))
+  claim result.size == history.causes.size
+  claim every id, bar in result { is_bar_for(bar, id, history.causes[id]) }
 
   var bars = List<Bar>()
   for id, label in history.causes {
@@ -73,19 +85,34 @@ fn bar_for_each_cause(history: History, measure: Measure) -> List<Bar> {
   }
 
   for incident in history.incidents {
+    invariant every id, bar in bars { is_bar_for(bar, id, history.causes[id]) }
+
     charge(edit bars, incident.causes, amount_of(incident, measure))
   }
 
   bars
 }
 
+spec fn is_bar_for(bar: Bar, id: Int, label: Str) -> Bool {
+  bar.label == label
+    and if is_leftover(label) {
+      bar.cause is none
+    } else {
+      bar.cause is some(cause) and cause == id
+    }
+}
+
 fn charge(edit bars: List<Bar>, causes: incidents.CauseIds, amount: Amount) {
   claim height(bars) == height(old bars) + amount
+  claim bars.size == old bars.size
+  claim every at, bar in bars {
+    bar.cause == (old bars)[at].cause and bar.label == (old bars)[at].label
+  }
 
   for at, share in shares.split(amount, causes.size) { bars[causes[at]].amount += share }
 }
 
-spec fn height(bars: [Bar]) -> Int { bars.sum(bar => bar.amount) }
+pub spec fn height(bars: [Bar]) -> Int { bars.sum(bar => bar.amount) }
 
 // Only the last bar can be the leftover group, and the named ones never get taller.
 pub spec fn is_in_order(bars: [Bar]) -> Bool {
@@ -93,6 +120,30 @@ pub spec fn is_in_order(bars: [Bar]) -> Bool {
     bars[at - 1].cause is not none
       and (bars[at].cause is none or bars[at - 1].amount >= bars[at].amount)
   }
+}
+
+// The leaders reach the cutoff, and wouldn't without the last of them. They only fall short if no
+// other named bar has anything to add.
+pub spec fn has_fewest_leaders(ranked: Ranking, cutoff: Int) -> Bool {
+  count = ranked.leader_count
+  count <= ranked.bars.size
+    and (every at in 0..count {
+      ranked.bars[at].amount > 0 and not reaches(height(ranked.bars[..at]), ranked.total, cutoff)
+    })
+    and (reaches(height(ranked.bars[..count]), ranked.total, cutoff)
+      or every at in count..ranked.bars.size {
+        ranked.bars[at].cause is none or ranked.bars[at].amount == 0
+      })
+}
+
+// The named bars are the `top` tallest causes, so none in the leftover group is taller than a bar.
+pub spec fn shows_the_tallest(ranked: Ranking, top: Int) -> Bool {
+  shown = min(top, ranked.causes.size)
+  is_in_order(ranked.causes)
+    and (every bar in ranked.causes { bar.cause is not none })
+    and shown <= ranked.bars.size
+    and (every at in 0..shown { ranked.bars[at] == ranked.causes[at] })
+    and every at in shown..ranked.bars.size { ranked.bars[at].cause is none }
 }
 
 // Causes that tie are in order of name.
@@ -108,6 +159,9 @@ fn arrange(causes: [Bar], unnamed: [Bar], top: BarCount) -> List<Bar> {
   proved require is_in_order(causes), every bar in causes { bar.cause is not none }
   claim height(result) == height(causes) + height(unnamed)
   claim is_in_order(result)
+  claim min(top, causes.size) <= result.size
+  claim every at in 0..min(top, causes.size) { result[at] == causes[at] }
+  claim every at in min(top, causes.size)..result.size { result[at].cause is none }
 
   var bars = copy causes
   rest = bars.split_off(min(top, bars.size)) + unnamed

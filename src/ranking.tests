@@ -33,6 +33,28 @@ test "the leaders stop at the bar that reaches the cutoff" {
 
 type Cause = a | b | c | d | other
 
+type Dollar = Int where 0 <= it <= 9  // Small amounts often tie, or land on the cutoff.
+
+test "no smaller choice of causes reaches the cutoff" (
+  costs: [Dollar; 5],
+  other: Dollar,
+  cutoff: Percent,
+) {
+  rows = List.filled_by(5, at => "{costs[at]},c{at}") + ["{other},Other"]
+  ranking = rank_rows(rows.map(row => row[..]), Rules { cutoff })
+
+  // Each bit of `choice` says whether one cause is in it.
+  var fewest = costs.count(cost => cost > 0)
+  for choice in 0..32 {
+    chosen = [0, 1, 2, 3, 4].filter(at => ((choice >> at) & 1) == 1)
+    if chosen.sum(at => costs[at]) * 100 >= (costs.sum() + other) * cutoff {
+      fewest = min(fewest, chosen.size)
+    }
+  }
+
+  expect ranking.leaders().size == fewest
+}
+
 test "matches a simple model" (rows: List<(u16, Cause, List<Cause>)>, top: u8) {
   var lines: List<Text> = ["0,other"], owed = Map<Text, Int>()
   owed["other"] = 0
