@@ -100,26 +100,74 @@ fn resampled_totals(history: History, shares: [i128], edit rng: random.Rng) -> L
 }
 
 fn places(totals: [i128], shown: [Size], rivals: [Size], rules: Rules) -> List<Place> {
+  require shown.all(cause => cause < totals.size), rivals.all(cause => cause < totals.size)
+  claim result.size == shown.size
+  claim every at, cause in shown {
+    result[at].best_rank == 1 + rivals.count(rival => totals[rival] > totals[cause])
+      and result[at].worst_rank == rivals.count(rival => totals[rival] >= totals[cause])
+  }
+
   tallest_first = rivals.map(cause => totals[cause]).sorted_by(total => -total)
   leaders = ranking.count_leaders(tallest_first.first_items(rules.top), totals.sum(), rules.cutoff)
-  shown.map(cause => {
-    ahead = tallest_first.partition_point(total => total > totals[cause])
-    worst_rank = tallest_first.partition_point(total => total >= totals[cause])
-    Place { best_rank: ahead + 1, worst_rank, is_leading: worst_rank <= leaders }
-  })
+  shown.map(cause => place_of(totals[cause], tallest_first, leaders))
+}
+
+fn place_of(own: i128, tallest_first: [i128], leaders: Size) -> Place {
+  proved require every at in 1..tallest_first.size { tallest_first[at - 1] >= tallest_first[at] }
+  claim result.best_rank == 1 + tallest_first.count(total => total > own)
+  claim result.worst_rank == tallest_first.count(total => total >= own)
+
+  ahead = tallest_first.partition_point(total => total > own)
+  worst_rank = tallest_first.partition_point(total => total >= own)
+  Place { best_rank: ahead + 1, worst_rank, is_leading: worst_rank <= leaders }
 }
 
 // The range leaves out the rarest ranks at each end, but always includes the `charted` ones, which
 // the cause has or ties for. Odd cents and rounding can make a tie there that no resample has.
 fn summarize(trials: [Place], charted: (Size, Size), incident_count: Size) -> Standing {
+  require trials.size == resamples
+  claim result.incidents == incident_count
+  claim result.times_leading == trials.count(place => place.is_leading)
+  claim result.best_rank <= charted.0 and result.worst_rank >= charted.1
+
+  // At most 1 resample in 40 is beyond each end of the range.
+  claim trials.count(place => place.best_rank < result.best_rank) * 40 <= trials.size
+  claim trials.count(place => place.worst_rank > result.worst_rank) * 40 <= trials.size
+
+  // A narrower range would leave out more than that, or a charted rank.
+  claim result.best_rank == charted.0
+    or trials.count(place => place.best_rank <= result.best_rank) * 40 > trials.size
+  claim result.worst_rank == charted.1
+    or trials.count(place => place.worst_rank >= result.worst_rank) * 40 > trials.size
+
+  // This is what the chart's note promises of a firm rank.
+  claim if result.rank_verdict() is :dependable {
+    higher = trials.count(place => place.best_rank < result.best_rank)
+    lower = trials.count(place => place.worst_rank > result.best_rank)
+    (higher + lower) * 100 <= trials.size * 5
+  }
+
   tail = allowed_misses / 2
+  best = nth_smallest(trials.map(place => place.best_rank), tail)
+  worst = nth_smallest(trials.map(place => place.worst_rank), trials.size - 1 - tail)
   Standing {
     incidents: incident_count,
-    best_rank: min(charted.0, trials.map(place => place.best_rank).sorted()[tail]),
-    worst_rank: max(
-      charted.1,
-      trials.map(place => place.worst_rank).sorted()[trials.size - 1 - tail],
-    ),
+    best_rank: min(charted.0, best),
+    worst_rank: max(charted.1, worst),
     times_leading: trials.count(place => place.is_leading),
   }
+}
+
+// Returns the rank that would be at index `at` if they were sorted.
+fn nth_smallest(ranks: [Size], at: Size) -> Size {
+  require at < ranks.size
+  claim ranks.count(rank => rank < result) <= at
+  claim ranks.count(rank => rank <= result) > at
+  claim ranks.count(rank => rank > result) < ranks.size - at
+  claim ranks.count(rank => rank >= result) >= ranks.size - at
+
+  sorted = ranks.sorted()
+  prove every rank in sorted[..at + 1] { rank <= sorted[at] }
+  prove every rank in sorted[at..] { rank >= sorted[at] }
+  sorted[at]
 }

@@ -68,3 +68,94 @@ test "the seed decides the resamples" {
   expect standings_of(rows, seed: 7) == standings_of(rows, seed: 7)
   expect standings_of(rows, seed: 7) != standings_of(rows, seed: 8)
 }
+
+test "a rank is firm with 25 stray resamples on each side, and not with 26 on either" {
+  (above, below) = (each(25, 26), each(25, 26))
+  ranks = List.filled(below, 3) + List.filled(1000 - above - below, 2) + List.filled(above, 1)
+  trials = ranks.map(rank => Place { best_rank: rank, worst_rank: rank, is_leading: rank == 2 })
+  found = summarize(trials, (2, 2), 5)
+  expect found.best_rank == if above == 25 { 2 } else { 1 }
+  expect found.worst_rank == if below == 25 { 2 } else { 3 }
+
+  verdict: Verdict = if above + below == 50 { :dependable } else { :could_be_luck }
+  expect found.rank_verdict() == verdict and found.lead_verdict() == verdict
+}
+
+type Cause = a | b | c | d | other
+type Cents = Int where 0 <= it <= 12  // Small costs make ties and odd cents common.
+type Copies = Int where 1 <= it <= 8
+data Entry { copies: Copies, cents: Cents, first: Cause, more: List<Cause> }
+type Entries = List<Entry> where 1 <= it.size <= 5
+
+fn Entry.causes(self) -> List<Size> {
+  Set.of(([@first] + @more).map(cause => Size(Int(cause)))).keys()
+}
+
+fn history_of(entries: Entries) -> History {
+  History {
+    causes: Cause.all.map(cause => "{cause.name}"),
+    incidents: entries.flat_map(entry => {
+      List.filled(entry.copies, incidents.Incident { cents: entry.cents, causes: entry.causes() })
+    }),
+  }
+}
+
+// Returns each cause's total in one resample, in sixtieths, which divide among up to five causes.
+fn model_totals(history: History, rules: Rules, seed: Int, index: Int) -> [Int; 5] {
+  var rng = random.stream(seed, index), totals = [0; 5]
+  for _ in history.incidents {
+    drawn = history.incidents[rng.below(history.incidents.size)]
+    weight = if rules.measure is :cost { drawn.cents } else { 1 }
+    for cause in drawn.causes { totals[cause] += weight * 60 / drawn.causes.size }
+  }
+
+  totals
+}
+
+// `charted` has the named causes' amounts as the chart shows them.
+fn model_standing(cause: Size, samples: [[Int; 5]], charted: [Int], rules: Rules) -> Standing {
+  var times_best = [0; 5], times_worst = [0; 5], times_leading = 0
+  for totals in samples {
+    own = totals[cause]
+    level_or_ahead = totals[..4].filter(total => total >= own)
+    times_best[1 + level_or_ahead.count(total => total > own)] += 1
+    times_worst[level_or_ahead.size] += 1
+
+    // It leads if it would still be needed, and have a bar, after losing every tie.
+    is_needed = (level_or_ahead.sum() - own) * 100 < totals.sum() * rules.cutoff
+    if own > 0 and is_needed and level_or_ahead.size <= rules.top { times_leading += 1 }
+  }
+
+  var best_rank = 1 + charted.count(amount => amount > charted[cause])
+  var worst_rank = charted.count(amount => amount >= charted[cause])
+  while times_best[..best_rank].sum() > 25 { best_rank -= 1 }
+  while times_worst[worst_rank + 1..].sum() > 25 { worst_rank += 1 }
+  Standing { incidents: 0, best_rank, worst_rank, times_leading }
+}
+
+type Top = Int where 1 <= it <= 5
+
+test "the tally matches a plain bootstrap" (
+  entries: Entries,
+  measure: ranking.Measure,
+  top: Top,
+  cutoff: ranking.Percent,
+  seed: Int,
+) {
+  history = history_of(entries)
+  rules = Rules { measure, top, cutoff }
+  var charted = [0; 5], listed = [0; 5]
+  for incident in history.incidents {
+    for cause in incident.causes { listed[cause] += 1 }
+    units = if measure is :cost { incident.cents } else { 60 }
+    for unit in 0..units { charted[incident.causes[unit % incident.causes.size]] += 1 }
+  }
+
+  samples = List.filled_by(1000, index => model_totals(history, rules, seed, index))
+  by_rank = [0, 1, 2, 3].sorted_by(cause => -charted[cause])
+  expected = by_rank.first_items(top).map(cause => {
+    Standing { ..model_standing(cause, samples, charted[..4], rules), incidents: listed[cause] }
+  })
+
+  expect standings(history, ranking.rank(history, rules), rules, seed) == expected
+}
