@@ -1,7 +1,7 @@
 // Everything that the command finds out, ready to be printed or drawn.
 import ./breakdown { Breakdown }
 import ./fields { Scheduled }
-import ./incidents
+import ./incidents { History }
 import ./ranking { Ranking, Rules }
 import ./resampling { Standing }
 import ./sheet { Problem, Sheet }
@@ -17,7 +17,27 @@ pub data Analysis {
   breakdowns: List<(Text, Breakdown)>,  // each with its leader's name
 }
 
+spec fn is_fairly_ranked(found: Analysis) -> Bool {
+  ranking.is_in_order(found.ranking.bars)
+    and ranking.shows_the_tallest(found.ranking, found.rules.top)
+    and ranking.has_fewest_leaders(found.ranking, found.rules.cutoff)
+    and found.standings.size == min(found.rules.top, found.ranking.causes.size)
+    and resampling.no_tie_is_firm(found.standings, found.ranking, found.rules.measure)
+}
+
+spec fn agrees_with(found: Analysis, history: History) -> Bool {
+  resampling.handfuls_are_too_few(found.standings, found.ranking, history)
+    and if found.rules.measure is :cost {
+      ranking.height(found.ranking.bars) == history.incidents.sum(incident => incident.cents)
+    }
+}
+
 pub fn analyze(missed: Sheet, schedule: [Scheduled], rules: Rules, seed: Int) -> Analysis {
+  claim if succeeds { result.rules == rules and is_fairly_ranked(result) }
+  claim if succeeds {
+    incidents.read(missed) returns read and agrees_with(result, read)
+  }
+
   history = incidents.read(missed)
   ranked = ranking.rank(history, rules)
   if ranked.total == 0 {

@@ -14,6 +14,10 @@ pub data Incident { cents: Amount, causes: CauseIds }
 // There is an incident for each of the sheet's rows, in the same order.
 pub data History { causes: List<Text>, incidents: List<Incident> }
 
+pub spec fn times_listed(history: History, cause: Size) -> Int {
+  history.incidents.count(incident => incident.causes.has(cause))
+}
+
 pub fn read(missed: Sheet) -> History {
   claim if succeeds { result.incidents.size == missed.rows.size }
 

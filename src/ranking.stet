@@ -200,6 +200,13 @@ pub fn Ranking.leaders(self) -> [Bar] { @bars[..@leader_count] }
 // Returns the first and last ranks, from 1, of the causes that show the same amount as the one at
 // `at`. Some of them may have no bar of their own.
 pub fn Ranking.tied_ranks(self, at: Size, measure: Measure) -> (Size, Size) {
+  require at < @causes.size
+  claim every other, cause in @causes {
+    if hundredths(cause.amount, measure) == hundredths(@causes[at].amount, measure) {
+      result.0 <= other + 1 <= result.1
+    }
+  }
+
   amounts = @causes.map(cause => hundredths(cause.amount, measure))
   first = amounts.find(amounts[at]) else panic("a cause ties with itself")
   last =

@@ -1,8 +1,8 @@
 // Tells which rankings could be luck. It draws as many incidents as there are, with replacement,
 // ranks that sample, and repeats (a bootstrap). An incident's causes are always drawn together.
 import random
-import ./incidents { History }
-import ./ranking { Ranking, Rules, parts_per_incident }
+import ./incidents { History, times_listed }
+import ./ranking { Measure, Ranking, Rules, hundredths, parts_per_incident }
 
 pub const resamples = 1000
 
@@ -45,9 +45,36 @@ fn Standing.verdict(self, holds: Bool) -> Verdict {
 // do.
 data Place { best_rank: Size, worst_rank: Size, is_leading: Bool }
 
+// A bar's rank isn't firm if any other cause shows the same amount, with or without a bar.
+pub spec fn no_tie_is_firm(found: [Standing], ranked: Ranking, measure: Measure) -> Bool {
+  found.size <= ranked.bars.size and every at, standing in found {
+    every other, cause in ranked.causes {
+      if other != at
+          and hundredths(cause.amount, measure) == hundredths(ranked.bars[at].amount, measure) {
+        standing.rank_verdict() is not :dependable
+      }
+    }
+  }
+}
+
+// A bar has too few to tell exactly when fewer than five incidents list its cause.
+pub spec fn handfuls_are_too_few(found: [Standing], ranked: Ranking, history: History) -> Bool {
+  found.size <= ranked.bars.size and every at, standing in found {
+    ranked.bars[at].cause is some(cause)
+      and (standing.rank_verdict() is :too_few) == (times_listed(history, cause) < 5)
+      and (standing.lead_verdict() is :too_few) == (times_listed(history, cause) < 5)
+  }
+}
+
 // Returns a standing for each named bar, in order.
 pub fn standings(history: History, ranked: Ranking, rules: Rules, seed: Int) -> List<Standing> {
-  shown = ranked.bars.filter_map(bar => bar.cause)
+  proved require ranking.shows_the_tallest(ranked, rules.top)
+  claim result.size == min(rules.top, ranked.causes.size)
+  claim no_tie_is_firm(result, ranked, rules.measure)
+  claim handfuls_are_too_few(result, ranked, history)
+
+  named_bars = ranked.causes.first_items(rules.top)
+  shown = named_bars.map(bar => bar.cause else panic("only named causes are ranked"))
   rivals = rival_causes(history)
   shares = fine_shares(history, rules)
 
@@ -58,14 +85,17 @@ pub fn standings(history: History, ranked: Ranking, rules: Rules, seed: Int) -> 
     trial = places(resampled_totals(history, shares, edit rng), shown, rivals, rules)
   })
 
-  var result = List<Standing>()
+  var found = List<Standing>()
   for at, cause in shown {
+    invariant no_tie_is_firm(found, ranked, rules.measure)
+    invariant handfuls_are_too_few(found, ranked, history)
+
     incident_count = history.incidents.count(incident => incident.causes.has(cause))
     charted = ranked.tied_ranks(at, rules.measure)
-    result.push(summarize(trials.map(trial => trial[at]), charted, incident_count))
+    found.push(summarize(trials.map(trial => trial[at]), charted, incident_count))
   }
 
-  result
+  found
 }
 
 fn rival_causes(history: History) -> List<Size> {
