@@ -1,6 +1,6 @@
 // Chooses the field that concentrates a cause most, and ranks its groups by rate per pickup.
 import ./fields { Field }
-import ./incidents { History }
+import ./incidents { History, Incident, times_listed }
 import ./rates { Rate, exceeds }
 
 // This includes the leftover group's bar, and is enough for the days of the week.
@@ -33,19 +33,63 @@ spec fn goes_by_rate(found: Breakdown) -> Bool {
     }
 }
 
+// No miss or pickup is lost or counted twice.
+spec fn adds_up(found: Breakdown) -> Bool {
+  rest_missed = if found.leftover is some(rest) { rest.rate.missed } else { 0 }
+  rest_pickups = if found.leftover is some(rest) { rest.rate.pickups } else { 0 }
+  found.bars.sum(bar => bar.rate.missed) + rest_missed == found.fleet.missed
+    and found.bars.sum(bar => bar.rate.pickups) + rest_pickups == found.fleet.pickups
+}
+
+// Counts those of the `listed` incidents that are in a group and list the cause, in any position.
+spec fn misses_in(listed: [Incident], cause: Size, field: Field, group: Int) -> Int {
+  range_list(0, listed.size).count(at => {
+    listed.get(at) is some(incident)
+      and incident.causes.has(cause)
+      and field.group_of.get(at) is some(own)
+      and own == group
+  })
+}
+
+spec fn is_bar_for(bar: Bar, history: History, cause: Size, field: Field, group: Int) -> Bool {
+  field.groups.get(group) is some(scheduled)
+    and bar.label == scheduled.label
+    and bar.rate.pickups == scheduled.pickups
+    and bar.rate.missed == misses_in(history.incidents, cause, field, group)
+}
+
+// Each bar has one group's own misses and pickups, and the fleet has them all.
+spec fn is_counted_from(found: Breakdown, history: History, cause: Size, field: Field) -> Bool {
+  found.field == field.name
+    and found.fleet.missed == times_listed(history, cause)
+    and found.fleet.pickups == field.groups.sum(group => group.pickups)
+    and every bar in found.bars {
+      any group in 0..field.groups.size { is_bar_for(bar, history, cause, field, group) }
+    }
+}
+
 // Returns none if no field has two groups to compare.
 pub fn choose(history: History, cause: Size, all_fields: [Field]) -> Breakdown? {
   claim (result is not none) == all_fields.any(field => field.groups.size >= 2)
   claim if result is some(found) { goes_by_rate(found) }
+  claim if result is some(found) { adds_up(found) }
+  claim if result is some(found) {
+    any field in all_fields { is_counted_from(found, history, cause, field) }
+  }
 
   usable = all_fields.filter(field => field.groups.size >= 2)
-  candidates = usable.map(field => {
-    groups = count_misses(history, cause, field)
-    (rank_groups(field.name, groups, usable.size), rates.concentration(groups.map(bar => bar.rate)))
-  })
-
+  candidates = usable.map(field => break_down(history, cause, field, usable.size))
   best = try candidates.max_by(((found, score)) => (found.strength(), score))
   best.0
+}
+
+// Returns the breakdown by one field, and its score.
+fn break_down(history: History, cause: Size, field: Field, field_count: Size) -> (Breakdown, F64) {
+  claim goes_by_rate(result.0) and adds_up(result.0)
+  claim is_counted_from(result.0, history, cause, field)
+
+  groups = count_misses(history, cause, field)
+  (rank_groups(field.name, groups, field_count), rates.concentration(groups.map(bar => bar.rate)))
 }
 
 // The score only decides between fields of the same strength. So a hot spot is never passed over
@@ -56,23 +100,47 @@ fn Breakdown.strength(self) -> Int {
 
 // An incident counts in full for each of its causes, since each of them did stop that pickup.
 fn count_misses(history: History, cause: Size, field: Field) -> List<Bar> {
+  claim result.size == field.groups.size
+  claim every group, bar in result { is_bar_for(bar, history, cause, field, group) }
+  claim result.sum(bar => bar.rate.missed) == times_listed(history, cause)
+  claim result.sum(bar => bar.rate.pickups) == field.groups.sum(group => group.pickups)
+
   var bars = field.groups.map(group => {
     Bar { label: group.label, rate: Rate { missed: 0, pickups: group.pickups } }
   })
 
   for at, incident in history.incidents {
+    invariant bars.size == field.groups.size
+    invariant every group, bar in bars {
+      bar.label == field.groups[group].label and bar.rate.pickups == field.groups[group].pickups
+    }
+
+    invariant every group, bar in bars {
+      bar.rate.missed == misses_in(history.incidents[..at], cause, field, group)
+    }
+
+    invariant bars.sum(bar => bar.rate.missed)
+      == history.incidents[..at].count(each => each.causes.has(cause))
+    invariant bars.sum(bar => bar.rate.pickups) == field.groups.sum(group => group.pickups)
+
     if incident.causes.has(cause) { bars[field.group_of[at]].rate.missed += 1 }
   }
 
   bars
 }
 
+spec fn is_one_of(bar: Bar, groups: [Bar]) -> Bool {
+  any group in groups { group.label == bar.label and group.rate == bar.rate }
+}
+
 fn rank_groups(field: Str, groups: [Bar], field_count: Size) -> Breakdown {
   require not groups.is_empty()
   claim result.fleet.missed == groups.sum(group => group.rate.missed)
   claim result.fleet.pickups == groups.sum(group => group.rate.pickups)
-
+  claim result.field == field
   claim goes_by_rate(result)
+  claim adds_up(result)
+  claim every bar in result.bars { is_one_of(bar, groups) }
 
   fleet = rates.combine(groups.map(group => group.rate))
   var bars = groups.map(group => {
@@ -84,12 +152,21 @@ fn rank_groups(field: Str, groups: [Bar], field_count: Size) -> Breakdown {
   // Hot spots get bars first, or tiny groups with one unlucky miss could crowd them out.
   sort_by_rate(edit bars)
   bars.sort_by(bar => not bar.is_hot_spot)
+
+  // These steps keep the proof of `adds_up` short.
+  prove bars.sum(bar => bar.rate.missed) == fleet.missed
+  prove bars.sum(bar => bar.rate.pickups) == fleet.pickups
   rest = bars.split_off(if bars.size > most_bars { most_bars - 1 } else { bars.size })
   sort_by_rate(edit bars)
   Breakdown { field, fleet, bars, leftover: leftover_bar(rest), hot_spot_count }
 }
 
-fn sort_by_rate(edit bars: List<Bar>) { bars.sort_with((a, b) => a.rate.is_above(b.rate)) }
+fn sort_by_rate(edit bars: List<Bar>) {
+  claim is_permutation(bars, old bars)
+  claim every at in 1..bars.size { not exceeds(bars[at].rate, bars[at - 1].rate) }
+
+  bars.sort_with((a, b) => a.rate.is_above(b.rate))
+}
 
 fn leftover_bar(rest: [Bar]) -> Bar? {
   if rest.is_empty() { return none }
