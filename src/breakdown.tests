@@ -102,7 +102,7 @@ fn made_up_fleet(seed: Int) -> List<Shift> {
     if at < odd_shifts {
       Shift {
         groups,
-        pickups: rng.between(40, 400),
+        pickups: rng.between(26, 120),
         misses: arrays.map([11, 11, 4, 4], limit => rng.below(limit)),
       }
     } else {
@@ -174,4 +174,175 @@ test "an incident counts in full for each of its causes, in its own group" (seed
 
     expect found.leftover == leftover
   }
+}
+
+fn fraction(rate: Rate) -> F64 { F64(rate.missed) / F64(rate.pickups) }
+
+// Chernoff's bound on the group's luck has to be below its equal part of the 1 in 20.
+fn model_stands_out(group: Rate, fleet: Rate, comparisons: Int) -> Bool {
+  expected = F64(group.pickups) / F64(fleet.pickups)
+  seen = F64(group.missed) / F64(fleet.missed)
+  if group.missed < 5 or seen <= expected { return false }
+
+  var bound = (expected / seen).powi(group.missed)
+  for _ in group.missed..fleet.missed { bound *= (1.0 - expected) / (1.0 - seen) }
+  bound < 0.05 / F64(comparisons)
+}
+
+// Multiplies, a miss at a time, its chance given the earlier ones over its chance at equal rates.
+fn model_bayes_factor(groups: [Bar], fleet: Rate) -> F64 {
+  var sum = 0.0
+  for level in -1..5 {
+    weight = F64(4).powi(level) * F64(groups.size)
+    var factor = 1.0, earlier = 0
+    for group in groups {
+      share = F64(group.rate.pickups) / F64(fleet.pickups)
+      for own in 0..group.rate.missed {
+        factor *= (weight * share + F64(own)) / (weight + F64(earlier)) / share
+        earlier += 1
+      }
+    }
+
+    sum += factor
+  }
+
+  sum / 6.0
+}
+
+// In order, from the last to be chosen to the first.
+type Evidence = equal_rates | unequal_rates | hot_spot
+
+data Candidate { field: Size, groups: List<Bar>, evidence: Evidence, bayes_factor: F64 }
+
+fn model_candidates(shifts: [Shift], cause: Str) -> List<Candidate> {
+  fleet = model_rate(shifts, cause)
+  usable = [0, 1, 2].filter(field => model_groups(shifts, cause, field).size >= 2)
+  usable.map(field => {
+    var groups = model_groups(shifts, cause, field)
+    comparisons = usable.size * groups.size
+    for edit group in groups {
+      group.is_hot_spot = model_stands_out(group.rate, fleet, comparisons)
+    }
+
+    var evidence = Evidence.equal_rates
+    if groups.any(group => fraction(group.rate) != fraction(fleet)) { evidence = :unequal_rates }
+    if groups.any(group => group.is_hot_spot) { evidence = :hot_spot }
+    Candidate { field, groups, evidence, bayes_factor: model_bayes_factor(groups, fleet) }
+  })
+}
+
+// Compares each cause's breakdown with the model's, and returns the evidence for each choice.
+fn check_choices(shifts: [Shift]) -> List<Evidence> {
+  var seen = List<Evidence>()
+  for (cause, chosen) in breakdowns_of(shifts) {
+    candidates = model_candidates(shifts, cause)
+    expect (chosen is none) == candidates.is_empty()
+    found = chosen else continue
+    winner = candidates.first_where(candidate => candidate.field == found.field_number())
+      else panic("a field with one group was chosen")
+    for rival in candidates {
+      expect Int(rival.evidence) <= Int(winner.evidence)
+
+      // Two fields that divide the fleet in the same way tie, apart from rounding.
+      if rival.evidence == winner.evidence {
+        expect rival.bayes_factor / winner.bayes_factor < 1.0 + 1e-9
+      }
+    }
+
+    by_priority = winner.groups.sorted_by(bar => (not bar.is_hot_spot, -fraction(bar.rate)))
+    kept = by_priority.first_items(if by_priority.size > 7 { 6 } else { 7 })
+    expect found.bars == kept.sorted_by(bar => -fraction(bar.rate))
+    expect found.hot_spot_count == winner.groups.count(bar => bar.is_hot_spot)
+    seen.push(winner.evidence)
+  }
+
+  seen
+}
+
+test "the field with the best evidence is chosen, and its hot spots are marked" (seed: Int) {
+  _ = check_choices(made_up_fleet(seed))
+}
+
+test "the made-up fleets have every kind of evidence" {
+  seen = List.filled_by(400, seed => check_choices(made_up_fleet(seed))).join([])
+  for kind in Evidence.all { expect seen.count(found => found == kind) >= 100 }
+}
+
+test "a field with a hot spot is chosen over one with a better score" {
+  // The routes differ widely, but none by enough to stand out among so many.
+  shifts = List.filled_by(40, route => {
+    misses = if route % 2 == 0 { 8 } else { 0 }
+    truck = if route % 2 == 0 and route < 8 { 1 } else { 0 }
+    Shift { groups: [route, truck, 0], pickups: 1000, misses: [misses, 0, 0, 0] }
+  })
+
+  [by_route, by_truck] = model_candidates(shifts, "Late") else panic("two fields are usable")
+  expect by_route.bayes_factor > by_truck.bayes_factor
+  expect breakdowns_of(shifts)[0].1?.field == "truck"
+}
+
+test "a field whose rates are all the same is chosen last, though its score is better" {
+  shifts = List.filled_by(8, route => {
+    Shift { groups: [route, route / 4, 0], pickups: 1000, misses: [50 + route % 2, 0, 0, 0] }
+  })
+
+  [by_route, by_truck] = model_candidates(shifts, "Late") else panic("two fields are usable")
+  expect by_truck.bayes_factor > by_route.bayes_factor
+  expect breakdowns_of(shifts)[0].1?.field == "route"
+}
+
+// Returns a field whose groups get the misses by luck, in proportion to their sizes.
+fn field_by_luck(sizes: [Int], misses: Size, edit rng: random.Rng) -> Field {
+  weights = sizes.map(size => F64(size))
+  Field {
+    name: "luck",
+    groups: sizes.map(size => fields.Group { label: "{size}", pickups: size }),
+    group_of: List.filled_by(misses, _ => rng.weighted(weights) else panic("sizes are positive")),
+  }
+}
+
+test "luck alone blames someone for at most 1 cause in 20, however many fields there are" {
+  (field_count, misses) = (each(2, 5, 40), each(12, 80))
+  sizes = [9000, 8000, 50_000, 4000, 2000, 400]
+  history = History {
+    causes: ["Late"],
+    incidents: List.filled(misses, Incident { cents: 1, causes: [0] }),
+  }
+
+  var rng = random.new(5), false_alarms = 0
+  for _ in 0..200 {
+    drawn = List.filled_by(field_count, at => field_by_luck(sizes[..2 + at % 5], misses, edit rng))
+    found = choose(history, 0, drawn) else panic("each field has two groups")
+    if found.hot_spot_count > 0 { false_alarms += 1 }
+  }
+
+  expect false_alarms <= 10
+}
+
+// Returns the exact chance that a group of `size` stands out by luck, in a field with one other.
+fn chance_of_blame(size: Int, other_size: Int, misses: Size, field_count: Size) -> F64 {
+  share = F64(size) / F64(size + other_size)
+  var chance = 0.0, ways = 1.0
+  for own in 0..=misses {
+    groups = [
+      Bar { label: "own", rate: Rate { missed: own, pickups: size } },
+      Bar { label: "other", rate: Rate { missed: misses - own, pickups: other_size } },
+    ]
+    found = rank_groups("luck", groups, field_count)
+    if found.bars.any(bar => bar.label == "own" and bar.is_hot_spot) {
+      chance += ways * share.powi(own) * (1.0 - share).powi(misses - own)
+    }
+
+    ways *= F64(misses - own) / F64(own + 1)
+  }
+
+  chance
+}
+
+// Adding the chances covers fields that depend on each other too, as routes and trucks do.
+test "the exact chances of a false alarm in each field add up to at most 1 in 20" {
+  (field_count, misses, size) = (each(1, 3, 40), each(20, 90, 300), each(500, 2000, 5000))
+  per_field = chance_of_blame(size, 10_000 - size, misses, field_count)
+    + chance_of_blame(10_000 - size, size, misses, field_count)
+  expect 0.0 < per_field * F64(field_count) <= 0.05
 }
