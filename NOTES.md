@@ -35,7 +35,8 @@
   rows affects the resamples, as the seed does.
 - Percentages are rounded down. A count is rounded to two places, with halves going up.
 - A cost is in dollars, may have a `$` and commas between thousands, and can't be negative or hold a
-  fraction of a cent. A date is written as 2026-09-30, and is only read if its weekday is needed.
+  fraction of a cent. A number such as 0,500 is refused, since its comma may be a decimal point.
+- A date is written as 2026-09-30, and is only read if its weekday is needed.
 - Rows that are wholly blank are ignored. A blank route or list of causes is refused, and a blank in
   another field is the group "(blank)".
 - These are refused too: a list with no incidents, ranking by cost when every cost is zero, a group

@@ -63,6 +63,8 @@ test "each kind of failure has its exit code, and saves nothing" with scenarios 
     write_file("bad.csv", "route,cost,causes\nR1,lots,Snow")
     expect run_command("bad.csv -o out")
       == refusal(1, "bad.csv, line 2: the cost \"lots\" isn't an amount like 12.50")
+    write_file("bad.csv", concat(["route,cost,causes\nR1,1,Caf", [0xe9]]))
+    expect run_command("bad.csv -o out") == refusal(1, "bad.csv, line 2: the file isn't UTF-8 text")
     expect run_command("- -o out", input: "route,cost,causes\nR1,0,Snow")
       == refusal(1, "-: every cost is zero; try --by count")
     expect run_command("x -o out") == refusal(2, "\"x\": no such file or folder")

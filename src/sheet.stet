@@ -11,7 +11,12 @@ pub data Row { line: Size, cells: List<Text> }
 pub data Sheet { headings: List<Text>, rows: List<Row> }
 
 pub fn parse(bytes: [u8]) -> Sheet {
-  text = bytes.utf8() else fail Problem { message: "the file isn't UTF-8 text" }
+  text = bytes.utf8() else {
+    at = bytes.find_invalid_utf8() else panic("some byte isn't UTF-8")
+    line = 1 + bytes[..at].count(byte => byte == '\n')
+    fail Problem { line, message: "the file isn't UTF-8 text" }
+  }
+
   read_rows(text) catch e { fail Problem { line: e.line, message: "{e.kind.message()}" } }
 }
 
@@ -40,8 +45,9 @@ pub fn Sheet.required_column(self, heading: Str) -> Size {
 pub fn Row.problem(self, take message: Text) -> Problem { Problem { line: @line, message } }
 
 // Removes the commas from a number such as 1,200.50. Returns none if one is out of place, since
-// 12,50 may mean twelve and a half.
+// 12,50 may mean twelve and a half, and 0,125 an eighth.
 pub fn without_commas(number: Str) -> Text? {
   plain = number.replace(",", "")
-  if plain == number or plain.with_commas() == number { plain } else { none }
+  if plain == number { return plain }
+  if plain.with_commas() == number and not number.starts_with("0") { plain } else { none }
 }

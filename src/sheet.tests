@@ -8,7 +8,12 @@ test "a spreadsheet's export is tidied, and rows keep their line numbers" {
 expect parse("a,b\n1,2\n1\n") fails Problem { line: 3, .. }
 expect parse("a,A\n") fails Problem { line: 1, .. }
 expect parse([0xff]) fails Problem { message: "the file isn't UTF-8 text", .. }
+expect parse(concat(["a,b\r\n1,2\r\nCaf", [0xe9], ",3\r\n"])) fails Problem { line: 3, .. }
+
+test "a line break inside quotes counts toward the next row's line" {
+  expect parse("a,b\n\"x\ny\",1\nz,2").rows.map(row => row.line) == [2, 4]
+}
 
 expect without_commas("1,200.50") == "1200.50"
 expect without_commas("1200") == "1200"
-expect without_commas(each("12,50", "1.200,50", ",100", "1,2,3")) is none
+expect without_commas(each("12,50", "1.200,50", ",100", "1,2,3", "0,125", "00,500")) is none
