@@ -99,9 +99,22 @@ fn parse_count(cell: Str) -> Int? { Int.of(try (try sheet.without_commas(cell)).
 // Finds each incident's group. Any failure is about the list of missed pickups, which has to be the
 // one that the schedule was read with.
 pub fn Scheduled.match_incidents(self, missed: Sheet) -> Field {
+  claim if succeeds {
+    result.groups == @groups and result.group_of.size == missed.rows.size
+  }
+
+  // No rate is above 1,000 per 1,000.
+  claim if succeeds {
+    every id, group in result.groups { result.group_of.count(own => own == id) <= group.pickups }
+  }
+
   column = find_column(missed, @name) else panic("the list has each chosen field")
   var group_of = List<Size>(), misses = List.filled(@groups.size, 0)
   for row in missed.rows {
+    invariant every id, group in @groups {
+      misses[id] == group_of.count(own => own == id) and misses[id] <= group.pickups
+    }
+
     label = column.value(row)
     id = @names.find(label) else fail row.problem("{@name} \"{label}\" has no scheduled pickups")
     misses[id] += 1

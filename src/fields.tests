@@ -31,6 +31,20 @@ test "a date that isn't needed isn't read" {
   expect fields_of(schedule, "route,date\nR1,1/8/27", ["route"]).size == 1
 }
 
+test "each day of the week has its own group" {
+  days = ["Monday", "Tuesday", "Wednesday", "Thursday", "Friday", "Saturday", "Sunday"]
+  schedule = "weekday,pickups\n" + days.map(day => "{day},1\n").join("")
+  missed = "date\n" + List.filled_by(7, day => "2027-01-{11 + day}\n").join("")
+  expect fields_of(schedule, missed)[0].group_of == [0, 1, 2, 3, 4, 5, 6]
+}
+
+test "a date that can't be read is refused by its line, in either file" {
+  bad = "date,pickups\n2027-03-01,9\n{each("", "2027-02-29", "2027-13-01", "03/01/2027")},9"
+  good = "date,pickups\n2027-03-01,9"
+  expect fields_of(bad, good, ["weekday"]) fails Problem { line: 3, .. }
+  expect fields_of(good, bad, ["weekday"]) fails Problem { line: 3, .. }
+}
+
 test "a miss that the schedule can't account for is refused" {
   schedule = "route,pickups\nR1,1\nR2,0"
   expect fields_of(schedule, "route\nR1\n{each("R1", "R2", "R3")}") fails Problem { line: 3, .. }

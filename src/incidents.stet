@@ -20,6 +20,10 @@ pub spec fn times_listed(history: History, cause: Size) -> Int {
 
 pub fn read(missed: Sheet) -> History {
   claim if succeeds { result.incidents.size == missed.rows.size }
+  claim if succeeds {
+    missed.find_column("cost") is some(column)
+      and every at, row in missed.rows { has_cost(row, column, result.incidents[at].cents) }
+  }
 
   route_column = missed.required_column("route")
   cost_column = missed.required_column("cost")
@@ -29,7 +33,11 @@ pub fn read(missed: Sheet) -> History {
   }
 
   var names = Names.new(), incidents = List<Incident>(), bill = 0
-  for row in missed.rows {
+  for at, row in missed.rows {
+    invariant every done in 0..at {
+      has_cost(missed.rows[done], cost_column, incidents[done].cents)
+    }
+
     if row.cells[route_column].is_empty() { fail row.problem("the route is blank") }
     cost = row.cells[cost_column]
     cents =
@@ -41,6 +49,10 @@ pub fn read(missed: Sheet) -> History {
   }
 
   History { causes: names.labels, incidents }
+}
+
+spec fn has_cost(row: Row, column: Size, cents: Amount) -> Bool {
+  row.cells.get(column) is some(cell) and parse_cents(cell) == cents
 }
 
 fn parse_cents(cost: Str) -> Amount? {

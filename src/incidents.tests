@@ -21,6 +21,13 @@ test "a bad row is refused by its line" {
   expect read_rows("R1,1,Snow\n{bad_row}") fails Problem { line: 3, .. }
 }
 
+test "a row with only one cell filled in isn't skipped as blank" {
+  expect read_rows("R1,1,Snow\n{each("R1,,", ",1,", ",,Snow")}\nR1,1,Snow") fails Problem {
+    line: 3,
+    ..,
+  }
+}
+
 expect read_rows("") fails Problem { message: "there are no missed pickups to chart", .. }
 
 expect read(sheet.parse("route,causes\nR1,Snow")) fails Problem {

@@ -39,6 +39,10 @@ type Failure =
   | write_failed(Text)
 
 fn run(options: Options) {
+  // Nothing is printed or saved if either file was refused.
+  claim before io.save_or_print(_, _) { analysis.analyze returned _ }
+  claim before io.save_or_print(_, _) { options.pickups is none or fields.read_schedule returned _ }
+
   refuse_to_overwrite(options.missed.path(), options.out)
   refuse_to_overwrite(options.pickups?.path(), options.out)
   rules = Rules { measure: options.measure, top: options.top, cutoff: options.cutoff }
