@@ -32,7 +32,9 @@ spec fn agrees_with(found: Analysis, history: History) -> Bool {
     }
 }
 
-pub fn analyze(missed: Sheet, schedule: [Scheduled], rules: Rules, seed: Int) -> Analysis {
+// This uses no clock or other port, so the same files and seed give the same findings.
+pub fn analyze(missed: Sheet, schedule: [Scheduled], rules: Rules, seed: Int) -> Analysis
+    uses nothing {
   claim if succeeds { result.rules == rules and is_fairly_ranked(result) }
   claim if succeeds {
     incidents.read(missed) returns read and agrees_with(result, read)

@@ -18,7 +18,7 @@ const line_height = 16
 const note_height = 20
 const space = Section { height: 12, shapes: [] }
 
-pub fn draw(found: Analysis) -> Text {
+pub fn draw(found: Analysis) -> Text uses nothing {
   width = max(narrowest_page, plot_left + narrowest_slot * found.ranking.bars.size + margin)
   var sections: List<Section> = [
     heading(found),

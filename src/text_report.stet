@@ -5,7 +5,7 @@ import ./analysis { Analysis }
 import ./breakdown { Breakdown }
 import ./wording
 
-pub fn write(found: Analysis) -> Text {
+pub fn write(found: Analysis) -> Text uses nothing {
   var sections: List<Text> = [
     "{wording.headline(found)}\n{wording.scope(found)}\n",
     cause_table(found),

@@ -38,6 +38,10 @@ with open("missed.csv", "w") as file:
 
 command = [os.environ["PROGRAM"], "missed.csv", "--pickups", "pickups.csv"]
 picture = subprocess.check_output(command)
+
+# The second run gets one core, where the system allows that, and has to draw the same chart.
+if hasattr(os, "sched_setaffinity"):
+    os.sched_setaffinity(0, {min(os.sched_getaffinity(0))})
 assert picture == subprocess.check_output(command), "two runs drew different charts"
 
 texts = [node.text for node in xml.fromstring(picture).findall(".//{*}text")]
