@@ -34,3 +34,112 @@ test "the largest bill and schedule don't overflow" {
     Rules { cutoff: 100 },
   )
 }
+
+// Returns the cells of each row in the text report's table of causes.
+fn printed_rows(found: Analysis) -> List<List<Text>> {
+  report = text_report.write(found)
+  lines = report.split_text("\n\n").list()[1].lines()
+  lines[1..].map(
+    line => line.split_text("  ").filter(cell => not cell.is_blank()).map(cell => copy cell.trim())
+  )
+}
+
+// Returns the words that go with each bar of the picture.
+fn drawn_rows(found: Analysis) -> List<List<Text>> {
+  picture = chart.draw(found)
+  picture.split_text("<g><title>").list()[1..].map(piece => {
+    texts = piece.cut_text("</g>").0.split_text("<text ").list()
+    texts[1..].map(text => copy text.split_in(brackets).list()[1])
+  })
+}
+
+const brackets = ascii_set("<>")
+
+test "each bar gets its own verdicts, in the text and in the picture" {
+  rows = "R,1,A\n".repeat(100) + "R,1,B;C\n".repeat(60) + "R,1,D\n".repeat(4) + "R,10,Other"
+  found = analyze(sheet.parse("route,cost,causes\n{rows}"), [], Rules { cutoff: 60 }, 1)
+  expect printed_rows(found).map(cells => cells.join("|")) == [
+    "A|$100.00|57%|1, firm|dependable|100%",
+    "B|$30.00|74%|2, could be 2 to 3|could be luck|0%",
+    "C|$30.00|91%|3, could be 2 to 3",
+    "D|$4.00|94%|4, too few to tell",
+    "Other|$10.00|100%",
+  ]
+  expect drawn_rows(found).map(cells => cells.join("|")) == [
+    "A|$100.00|firm|dependable|100%",
+    "B|$30.00|could be 2 to 3|could be luck|0%",
+    "C|$30.00|could be 2 to 3",
+    "D|$4.00|too few to tell",
+    "Other|$10.00",
+  ]
+}
+
+type Cause = a | b | c | other
+type Cents = Int where 1 <= it <= 3  // With these, odd cents often make or break a tie.
+type Entries = List<(Cents, Cause, Cause)> where 1 <= it.size <= 4
+
+test "what's shown adds up to the bill, is in order and calls no tie firm" (
+  entries: Entries,
+  seed: Int,
+) {
+  lines =
+    entries.map(((cents, first, second)) => "R,0.0{cents},{first.name};{second.name}\n".repeat(40))
+  found = analyze(sheet.parse("route,cost,causes\n{lines.join("")}"), [], Rules {}, seed)
+  for rows in [printed_rows(found), drawn_rows(found)] {
+    amounts =
+      rows.map(cells => cells[1][1..].replace(".", "").to_int() else panic("it isn't a cost"))
+    expect amounts.sum() == 40 * entries.sum(entry => entry.0)
+
+    named_count = rows.count(cells => cells[0] != "Other")
+    expect rows[..named_count].all(cells => cells[0] != "Other")
+    expect amounts[..named_count].reversed().is_sorted()
+    for at in 0..named_count {
+      is_tied = amounts[..named_count].count(amount => amount == amounts[at]) > 1
+      expect not (is_tied and rows[at].any(cell => cell.contains("firm")))
+    }
+  }
+}
+
+test "a smaller chart shows each group's counts, with its leftover last" {
+  var pickups = "route,pickups\nBad,1000\nWorse,1000\nBig,90000\n"
+  var rows = "Bad,1,A\n".repeat(20) + "Worse,1,B;A\n".repeat(30) + "Big,1,A\n".repeat(45)
+  for number in 1..=5 {
+    pickups.add("t{number},{number}\n")
+    rows.add("t{number},1,A\n")
+  }
+
+  missed = sheet.parse("route,cost,causes\n{rows}")
+  found = analyze(missed, fields.read_schedule(sheet.parse(pickups), missed, []), Rules {}, 1)
+  expect drawn_rows(found)[2..].map(cells => cells.join("|")) == [
+    "t1|1,000|(1 of 1)",
+    "t2|500|(1 of 2)",
+    "t3|333|(1 of 3)",
+    "t4|250|(1 of 4)",
+    "Worse|30.0|(30 of 1,000)",
+    "Bad|20.0|(20 of 1,000)",
+    "2 others|0.511|(46 of 90,005)",
+  ]
+
+  expected = """
+    A. By route: 2 stand out
+      t1           1,000         1 of 1
+      t2             500         1 of 2
+      t3             333         1 of 3
+      t4             250         1 of 4
+      Worse         30.0    30 of 1,000  stands out
+      Bad           20.0    20 of 1,000  stands out
+      2 others     0.511   46 of 90,005
+      Whole fleet   1.09  100 of 92,015
+
+    """
+  expect text_report.write(found).ends_with(expected)
+}
+
+test "each leader gets its own breakdown, whatever order the causes came in" {
+  rows = "R1,0,Dog\n" + "R1,1,Snow\n".repeat(20) + "R2,1,Late\n".repeat(30)
+  missed = sheet.parse("route,cost,causes\n{rows}")
+  scheduled = fields.read_schedule(sheet.parse("route,pickups\nR1,500\nR2,500"), missed, [])
+  found = analyze(missed, scheduled, Rules {}, 1)
+  expect found.breakdowns.map(((cause, by_route)) => "{cause}: {by_route.bars[0].label}")
+    == ["Late: R2", "Snow: R1"]
+}
