@@ -74,6 +74,12 @@ test "each bar gets its own verdicts, in the text and in the picture" {
   ]
 }
 
+test "a cause can be a dependable leader though its rank could be luck" {
+  found = analyze(sheet.parse("route,cost,causes\n" + "R,1,A;B\n".repeat(10)), [], Rules {}, 1)
+  expect printed_rows(found)[0].join("|") == "A|$5.00|50%|1, could be 1 to 2|dependable|100%"
+  expect drawn_rows(found)[0].join("|") == "A|$5.00|could be 1 to 2|dependable|100%"
+}
+
 type Cause = a | b | c | other
 type Cents = Int where 1 <= it <= 3  // With these, odd cents often make or break a tie.
 type Entries = List<(Cents, Cause, Cause)> where 1 <= it.size <= 4

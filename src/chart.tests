@@ -32,6 +32,26 @@ test "a leader's smaller chart is drawn by rate, and marks only the hot spot" {
   (_, some(panel)) = picture.cut_text("By route: Small stands out") else panic("there's no panel")
   expect attributes(panel, "<rect", "width") == ["190", "19"]
   expect attributes(panel, "<rect", "fill") == [Paint.accent.value, Paint.minor.value]
+
+  // The bars start at 140, and the fleet's rate is a seventh of the highest.
+  expect attributes(panel, "<line", "x1") == ["167"]
+}
+
+test "a smaller chart's leftover group is drawn last, in its own color" {
+  routes = List.filled_by(8, number => "R{number},10\n").join("")
+  missed = sheet.parse("route,cost,causes\nR7,1,A")
+  schedule = fields.read_schedule(sheet.parse("route,pickups\n{routes}"), missed, [])
+  picture = draw(analysis.analyze(missed, schedule, Rules {}, 1))
+  (_, some(panel)) = picture.cut_text("By route") else panic("there's no panel")
+  fills = attributes(panel, "<rect", "fill")
+  expect fills[..6].all(fill => fill == Paint.minor.value)
+  expect fills[6..] == [Paint.leftover.value]
+}
+
+test "leaders that reach the cutoff exactly don't fall short, and the next bar is a lesser cause" {
+  picture = chart_of("R1,80,A\nR1,20,B")
+  expect picture.contains("<title>1 of 2 causes accounts for 80% of the cost")
+  expect attributes(picture, "<g><title>", "fill") == [Paint.unsure.value, Paint.minor.value]
 }
 
 test "a cause's name can't break the file" {

@@ -11,6 +11,8 @@ expect is_hot_spot(rate(40, 1000), rate(40, 4000), 2)
 expect not is_hot_spot(rate(13, 1000), rate(40, 4000), 2)
 expect not is_hot_spot(rate(0, 3000), rate(40, 4000), 2)
 expect not is_hot_spot(rate(1, 1), rate(40, 4_000_000), 2)
+expect not is_hot_spot(rate(4, 5), rate(40, 4_000_000), 2)
+expect is_hot_spot(rate(5, 5), rate(40, 4_000_000), 2)
 
 test "misses in proportion to size are no sign of concentration" (sizes: List<u8>, last: u8) {
   groups = (sizes + [last]).map(size => rate(Int(size) + 1, (Int(size) + 1) * 500))
