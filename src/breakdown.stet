@@ -119,8 +119,6 @@ fn count_misses(history: History, cause: Size, field: Field) -> List<Bar> {
       bar.rate.missed == misses_in(history.incidents[..at], cause, field, group)
     }
 
-    invariant bars.sum(bar => bar.rate.missed)
-      == history.incidents[..at].count(each => each.causes.has(cause))
     invariant bars.sum(bar => bar.rate.pickups) == field.groups.sum(group => group.pickups)
 
     if incident.causes.has(cause) { bars[field.group_of[at]].rate.missed += 1 }

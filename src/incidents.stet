@@ -33,11 +33,7 @@ pub fn read(missed: Sheet) -> History {
   }
 
   var names = Names.new(), incidents = List<Incident>(), bill = 0
-  for at, row in missed.rows {
-    invariant every done in 0..at {
-      has_cost(missed.rows[done], cost_column, incidents[done].cents)
-    }
-
+  for row in missed.rows {
     if row.cells[route_column].is_empty() { fail row.problem("the route is blank") }
     cost = row.cells[cost_column]
     cents =

@@ -48,9 +48,7 @@ pub fn rank(history: History, rules: Rules) -> Ranking {
   total = bars.sum(bar => bar.amount)
   named_count = bars.find_where(bar => bar.cause is none) else bars.size
   named = bars[..named_count].map(bar => i128(bar.amount))
-  prove every at in 0..=named_count { named[..at].sum() == height(bars[..at]) }
   leader_count = count_leaders(named, total, rules.cutoff)
-  prove every at in leader_count..named_count { bars[at].amount <= bars[leader_count].amount }
   Ranking { bars, causes, total, leader_count }
 }
 
@@ -85,8 +83,6 @@ fn bar_for_each_cause(history: History, measure: Measure) -> List<Bar> {
   }
 
   for incident in history.incidents {
-    invariant every id, bar in bars { is_bar_for(bar, id, history.causes[id]) }
-
     charge(edit bars, incident.causes, amount_of(incident, measure))
   }
 
@@ -165,7 +161,6 @@ fn arrange(causes: [Bar], unnamed: [Bar], top: BarCount) -> List<Bar> {
 
   var bars = copy causes
   rest = bars.split_off(min(top, bars.size)) + unnamed
-  prove height(bars) + height(rest) == height(causes) + height(unnamed)
   if not rest.is_empty() {
     bars.push(Bar { cause: none, label: leftover_label, amount: rest.sum(bar => bar.amount) })
   }

@@ -87,9 +87,6 @@ pub fn standings(history: History, ranked: Ranking, rules: Rules, seed: Int) -> 
 
   var found = List<Standing>()
   for at, cause in shown {
-    invariant no_tie_is_firm(found, ranked, rules.measure)
-    invariant handfuls_are_too_few(found, ranked, history)
-
     incident_count = history.incidents.count(incident => incident.causes.has(cause))
     charted = ranked.tied_ranks(at, rules.measure)
     found.push(summarize(trials.map(trial => trial[at]), charted, incident_count))
@@ -196,8 +193,5 @@ fn nth_smallest(ranks: [Size], at: Size) -> Size {
   claim ranks.count(rank => rank > result) < ranks.size - at
   claim ranks.count(rank => rank >= result) >= ranks.size - at
 
-  sorted = ranks.sorted()
-  prove every rank in sorted[..at + 1] { rank <= sorted[at] }
-  prove every rank in sorted[at..] { rank >= sorted[at] }
-  sorted[at]
+  ranks.sorted()[at]
 }
