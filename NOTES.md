@@ -8,6 +8,8 @@
   `--by count` ranks by missed pickups.
 - **How much is "most", and how sure is "dependable"?** 80%, which an option changes, and 95% of the
   resamples.
+- **Should incidents that cost nothing count toward the five that a verdict needs?** They do. So by
+  cost, a cause with four costly incidents and one free one can be a dependable leader.
 
 ## Rules that must always hold
 1. The shares of an incident's cost add up to that cost to the cent, and the bars add up to the
@@ -37,8 +39,8 @@
 - A cost is in dollars, may have a `$` and commas between thousands, and can't be negative or hold a
   fraction of a cent. A number such as 0,500 is refused, since its comma may be a decimal point.
 - A date is written as 2026-09-30, and is only read if its weekday is needed.
-- Rows that are wholly blank are ignored. A blank route or list of causes is refused, and a blank in
-  another field is the group "(blank)".
+- Rows that are wholly blank are ignored. A missed pickup with a blank route or list of causes is
+  refused. Any other blank in a field, even a route in the schedule, is the group "(blank)".
 - These are refused too: a list with no incidents, ranking by cost when every cost is zero, a group
   with more misses than scheduled pickups, and an output file that is one of the inputs.
 - A field with only one group isn't used. A leader still gets its smaller chart if no group stands

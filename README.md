@@ -42,8 +42,8 @@ a `weekday` field (Monday to Sunday).
 ## Reading the chart
 - **Leaders** are the fewest causes that reach the cutoff. Other is always last, and never leads.
 - The incidents are resampled 1,000 times. A leader is **dependable** if it led in at least 95% of
-  the resamples. A rank is **firm** if the middle 95% all gave it, and otherwise its range is shown.
-  A cause with fewer than five incidents has **too few to tell**.
+  the resamples. A rank is **firm** if the middle 95% all gave it and no other cause shows the same
+  amount. Otherwise its range is shown. A cause with fewer than five incidents has **too few to tell**.
 - A smaller chart ranks one field's groups by misses per 1,000 pickups. A group **stands out** if its
   rate is further above the fleet's than luck explains. If all pickups are equally and independently
   at risk, that's a false alarm for at most 1 cause in 20.
@@ -55,18 +55,35 @@ a `weekday` field (Monday to Sunday).
 
 ## What's proved and what's tested
 Proved, for the numbers that go into the chart:
-- An incident's shares add up to its cost to the cent, and differ by at most a cent. The bars add up
-  to the total cost of the incidents.
-- Named causes go from tallest to shortest. The leftover group can only be last, and never leads.
-- The count of leaders stops at the first amount that reaches the cutoff, or when the amounts above
-  zero run out. Giving it the right amounts is only tested.
-- A verdict is dependable or firm exactly when the resamples' tally meets the thresholds above.
-  Making the tally is only tested.
-- A breakdown's named groups are in order of rate per pickup, and its leftover group is listed after
-  them. No group stands out unless its rate is above the fleet's. Counting each group's misses and
-  pickups is only tested.
+- **Cents.** An incident's shares add up to its cost to the cent, and differ by at most a cent. By
+  cost, the bars add up to the whole bill. Which cause gets which share is only tested.
+- **Order.** Every named cause is ranked, from tallest to shortest, and the tallest get the bars. The
+  leftover group can only be last, and never leads. The order of causes that tie is only tested.
+- **Leaders.** They reach the cutoff, and fewer bars wouldn't. They only fall short if every named
+  bar above zero already leads.
+- **Ties and handfuls.** A rank is never firm if another cause has the same amount to two places,
+  even a cause with no bar. A cause has too few to tell exactly when fewer than five incidents list it.
+- **The tally.** A cause's rank in a resample follows from that resample's totals. Its range is the
+  narrowest that covers its ranks on the chart and leaves out at most 25 resamples at each end. Its
+  times as a leader are counted exactly, and the verdicts follow the thresholds above. Drawing and
+  totaling each resample, finding its leaders and giving each cause its own results are only tested,
+  against a plain bootstrap.
+- **Smaller charts.** Each named bar has one group's pickups, and that group's incidents that list
+  the cause, alone or with others. The bars and the leftover add up to the fleet's misses and pickups.
+  Named bars are in order of rate, with the leftover after them, and no group stands out unless its
+  rate is above the fleet's. Adding up the schedule, matching a row to its group, showing no group
+  twice and giving each leader its own chart are only tested.
+- **Rows.** Once the CSV is split into rows, each becomes one incident with its own cost, or the file
+  is refused. No group is accepted with more misses than pickups. Output is only written after both
+  files are accepted. Reading the CSV, numbers, dates and names is only tested, as is which rows are
+  refused and the line that's reported.
 
-Only tested: reading the files and refusing bad rows, which cause gets which share and which causes
-get bars (against a simple model), the resampling and its repeatability, the choice of field, finding
-the groups that stand out, the rate of false alarms, and all the drawing and wording. Indexes and
-overflow are checked at run time.
+The compiler also checks that the analysis and the drawing use no clock, file or unseeded random
+number. A script tests that one core and several draw the same chart.
+
+Only tested:
+- The choice of field and the groups that stand out, against a model on made-up fleets.
+- The rate of false alarms, with 1 to 40 fields, by simulation and by adding up exact chances.
+- All the drawing and wording, including that they show the amounts and verdicts that were found.
+
+Indexes and overflow are checked at run time, and the proofs say nothing about a run that panics.
