@@ -1,4 +1,3 @@
-import arrays
 import random
 import ./sheet
 
@@ -94,16 +93,16 @@ fn Shift.misses_from(self, cause: Str) -> Int {
 // all, some have small ones, and some have hot spots.
 fn made_up_fleet(seed: Int) -> List<Shift> {
   var rng = random.new(seed)
-  group_counts = [rng.between(1, 14), rng.between(1, 4), rng.between(1, 2)]
+  (routes, trucks, crews) = (rng.between(1, 14), rng.between(1, 4), rng.between(1, 2))
   odd_shifts = rng.below(4)
   List.filled_by(rng.between(1, 16), at => {
     size = rng.between(1, 4)
-    groups = arrays.map(group_counts, count => rng.below(count))
+    groups = [rng.below(routes), rng.below(trucks), rng.below(crews)]
     if at < odd_shifts {
       Shift {
         groups,
         pickups: rng.between(26, 120),
-        misses: arrays.map([11, 11, 4, 4], limit => rng.below(limit)),
+        misses: [rng.below(11), rng.below(11), rng.below(4), rng.below(4)],
       }
     } else {
       Shift { groups, pickups: size * 100, misses: [size; 4] }
