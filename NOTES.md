@@ -42,7 +42,8 @@
 - Rows that are wholly blank are ignored. A missed pickup with a blank route or list of causes is
   refused. Any other blank in a field, even a route in the schedule, is the group "(blank)".
 - These are refused too: a list with no incidents, ranking by cost when every cost is zero, a group
-  with more misses than scheduled pickups, and an output file that is one of the inputs.
+  with more misses than scheduled pickups, and an output file that is one of the inputs, even one
+  that's read by `- < FILE`. What feeds a pipe can't be seen, so that file isn't protected.
 - A field with only one group isn't used. A leader still gets its smaller chart if no group stands
   out, and the chart says so.
 - A smaller chart has at most seven bars, counting its leftover group. Groups that stand out get

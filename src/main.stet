@@ -43,8 +43,7 @@ fn run(options: Options) {
   claim before io.save_or_print(_, _) { analysis.analyze returned _ }
   claim before io.save_or_print(_, _) { options.pickups is none or fields.read_schedule returned _ }
 
-  refuse_to_overwrite(options.missed.path(), options.out)
-  refuse_to_overwrite(options.pickups?.path(), options.out)
+  refuse_to_overwrite(options)
   rules = Rules { measure: options.measure, top: options.top, cutoff: options.cutoff }
   missed_name = options.missed.text()
   missed = read_sheet(options.missed.path(), missed_name)
@@ -59,10 +58,21 @@ fn run(options: Options) {
   }
 }
 
-fn refuse_to_overwrite(input: Path?, out: cli.File?) {
-  (some(path), some(file)) = (input, out) else return
-  is_same = io.is_same_file(path, file.path()) catch e { fail Failure.read_failed("{e}") }
-  if is_same { fail Failure.output_is_input }
+fn refuse_to_overwrite(options: Options) {
+  out = options.out else return
+  found = io.stat(out.path()) catch e { fail Failure.read_failed("{e}") }
+  existing = found else return
+  if is_read_from(options.missed.path(), existing)
+      or (options.pickups is some(schedule) and is_read_from(schedule.path(), existing)) {
+    fail Failure.output_is_input
+  }
+}
+
+// An input with no path is standard input, which may be redirected from a file.
+fn is_read_from(input: Path?, file: io.Stat) -> Bool {
+  path = input else return Stdin.stat_file() is :ok(source) and source.is_same_file(file)
+  found = io.stat(path) catch e { fail Failure.read_failed("{e}") }
+  found is some(source) and source.is_same_file(file)
 }
 
 fn read_sheet(path: Path?, name: Str) -> Sheet {
