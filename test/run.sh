@@ -25,6 +25,12 @@ expect_text out '$0.34'
 expect_exit 2 "$PROGRAM" missing
 expect_text err 'no such file or folder'
 
+ln -s loop loop
+for unwritable in loop . in.csv/chart.svg nowhere/chart.svg "$(printf '%0300d' 0)"; do
+  expect_exit 3 "$PROGRAM" in.csv -o "$unwritable"
+  expect_text err "couldn't write the output"
+done
+
 expect_exit 0 "$PROGRAM" --help
 expect_text out usage
 
