@@ -60,7 +60,7 @@ fn run(options: Options) {
 
 fn refuse_to_overwrite(options: Options) {
   out = options.out else return
-  found = io.stat(out.path()) catch e { fail Failure.read_failed("{e}") }
+  found = io.stat(out.path()) catch e { fail Failure.write_failed("{e}") }
   existing = found else return
   if is_read_from(options.missed.path(), existing)
       or (options.pickups is some(schedule) and is_read_from(schedule.path(), existing)) {
