@@ -104,6 +104,19 @@ test "a problem with the schedule names the right file" with scenarios {
   })
 }
 
+test "a sum at the foot of the schedule isn't taken for a route" with scenarios {
+  // Both routes miss 10 in 1,000.
+  list = "route,cost,causes\n" + "Big,1,Blocked\n".repeat(500) + "Small,1,Blocked\n".repeat(10)
+  with_tool(() => {
+    write_file("p.csv", "route,pickups\nBig,50000\nSmall,1000\n,51000")
+    expect run_command("- --text -p p.csv", input: list)
+      == refusal(1, "p.csv, line 4: the route is blank")
+    write_file("p.csv", "route,pickups\nBig,50000\nSmall,1000\nTotal,51000")
+    expect run_command("- --text -p p.csv", input: list)
+      == refusal(1, "p.csv, line 4: this row is the total of the others; remove it")
+  })
+}
+
 test "whatever fails, the saved file is the old one or the new one" with scenarios {
   with_tool(() => {
     write_file("out", "last month's")
