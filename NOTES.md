@@ -40,7 +40,10 @@
   fraction of a cent. A number such as 0,500 is refused, since its comma may be a decimal point.
 - A date is written as 2026-09-30, and is only read if its weekday is needed.
 - Rows that are wholly blank are ignored. A missed pickup with a blank route or list of causes is
-  refused. Any other blank in a field, even a route in the schedule, is the group "(blank)".
+  refused, and so are scheduled pickups with a blank route. Any other blank in a field is the group
+  "(blank)".
+- A row of the schedule is refused as a total if it says "total" and its pickups are the sum of the
+  rows above it, or of all the others. A sum under any other name counts as a group.
 - These are refused too: a list with no incidents, ranking by cost when every cost is zero, a group
   with more misses than scheduled pickups, and an output file that is one of the inputs, even one
   that's read by `- < FILE`. What feeds a pipe can't be seen, so that file isn't protected.

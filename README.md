@@ -31,7 +31,8 @@ Both are UTF-8 CSV. The **missed pickups** (or `-` for standard input) need `rou
     2026-09-11,Old Town,T-17,41.05,Blocked by parked cars;Ran out of shift time
 
 The **schedule** needs `pickups`, which counts all the pickups that were due over the same period,
-whether they were made or missed. Its rows can be as coarse or as fine as you like:
+whether they were made or missed. Its rows can be as coarse or as fine as you like, but leave out
+any totals:
 
     route,truck,weekday,pickups
     Old Town,T-17,Friday,624

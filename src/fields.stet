@@ -63,6 +63,7 @@ fn choose_fields(schedule: Sheet, missed: Sheet, asked_for: [Text]) -> List<Text
 // Adds up the pickups of each group. Any failure is about the schedule.
 pub fn read_schedule(schedule: Sheet, missed: Sheet, asked_for: [Text]) -> List<Scheduled> {
   counts = read_counts(schedule)
+  refuse_stray_rows(schedule, counts)
   choose_fields(schedule, missed, asked_for).map(name => {
     column = find_column(schedule, name) else panic("the schedule has each chosen field")
     var names = Names.new(), groups = List<Group>()
@@ -92,6 +93,28 @@ fn read_counts(schedule: Sheet) -> List<Int> {
   }
 
   counts
+}
+
+// Pickups that no miss could belong to would lower the fleet's rate, and then a large route would
+// stand out for having the same rate as the rest.
+fn refuse_stray_rows(schedule: Sheet, counts: [Int]) {
+  route_column = schedule.find_column("route")
+  total = counts.sum()
+  var above = 0
+  for at, row in schedule.rows {
+    count = counts[at]
+    if count == 0 { continue }
+    if route_column is some(column) and row.cells[column].is_empty() {
+      fail row.problem("the route is blank")
+    }
+
+    is_a_sum = count == above or count == total - count
+    if is_a_sum and row.cells.any(cell => cell.lower_ascii().contains("total")) {
+      fail row.problem("this row is the total of the others; remove it")
+    }
+
+    above += count
+  }
 }
 
 fn parse_count(cell: Str) -> Int? { Int.of(try (try sheet.without_commas(cell)).to_u64()) }

@@ -4,18 +4,21 @@ fn fields_of(schedule: Str, missed: Str, asked_for: [Text] = []) -> List<Field> 
 }
 
 test "pickups are added up by group, for each column that both files have" {
-  schedule = "route,crew,cost,pickups\nR1,A,1,\"1,000\"\nR2,A,1,30\nr1,B,1,5\nR3,B,1,0\n,B,1,2"
+  schedule = "route,crew,cost,pickups\nR1,A,1,\"1,000\"\nR2,A,1,30\nr1,B,1,5\nR3,B,1,0"
   expect fields_of(schedule, "Route,truck,cost\nr2,T1,1\nR1,T1,1") == [
     Field {
       name: "route",
-      groups: [
-        Group { label: "R1", pickups: 1005 },
-        Group { label: "R2", pickups: 30 },
-        Group { label: "(blank)", pickups: 2 },
-      ],
+      groups: [Group { label: "R1", pickups: 1005 }, Group { label: "R2", pickups: 30 }],
       group_of: [1, 0],
     },
   ]
+}
+
+test "a blank in any field but the route is a group" {
+  found = fields_of("route,truck,pickups\nR1,T1,5\nR1,,2", "route,truck\nR1,", ["truck"])
+  expect found[0].groups
+    == [Group { label: "T1", pickups: 5 }, Group { label: "(blank)", pickups: 2 }]
+  expect found[0].group_of == [1]
 }
 
 test "a date gives the weekday" {
