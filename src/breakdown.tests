@@ -1,5 +1,6 @@
 import random
 import ./sheet
+import ./wording
 
 // Each row is a route, a truck, its pickups and its misses. All the misses have one cause.
 fn breakdown_of(rows: [(Text, Text, Int, Int)]) -> Breakdown? {
@@ -72,6 +73,16 @@ test "a route is never blamed for its size" (sizes: List<u8>, first: u8) {
   }
 
   expect not outline(rows).contains("!")
+}
+
+test "a large route isn't named alone when smaller ones miss as often" {
+  // The cause never arises on Rural, which puts every other route above the fleet's rate.
+  var rows: List<(Text, Text, Int, Int)> = [("Big", "T1", 50_000, 500), ("Rural", "T1", 10_000, 0)]
+  misses = each(10, 13)
+  for number in 1..=4 { rows.push(("s{number}", "T1", 1000, misses)) }
+  found = breakdown_of(rows) else panic("there are six routes")
+  expect wording.finding(found)
+    == "By route: Big stands out, but 4 with fewer pickups have a rate at least as high"
 }
 
 const field_names: List<Text> = ["route", "truck", "crew"]
