@@ -273,6 +273,55 @@ test "the field with the best evidence is chosen, and its hot spots are marked" 
   _ = check_choices(made_up_fleet(seed))
 }
 
+// Checks each cause's finding, and returns how many of them had groups that were spared.
+fn check_findings(shifts: [Shift]) -> Int {
+  var with_spared = 0
+  for (cause, chosen) in breakdowns_of(shifts) {
+    found = chosen else continue
+    groups = model_candidates(shifts, cause)
+        .first_where(candidate => candidate.field == found.field_number())?.groups
+      else panic("a field with one group was chosen")
+
+    // These groups did no better than one that stands out, and only their size spared them.
+    var spared = Set<Text>()
+    for blamed in groups.filter(group => group.is_hot_spot) {
+      for other in groups {
+        if other.is_hot_spot or fraction(other.rate) < fraction(blamed.rate) { continue }
+        expect other.rate.pickups < blamed.rate.pickups
+        _ = spared.add(other.label)
+      }
+    }
+
+    finding = wording.finding(found)
+    if spared.is_empty() {
+      expect not finding.contains("but")
+    } else {
+      expect finding.contains(", but {spared.size} with fewer pickups ")
+      with_spared += 1
+    }
+  }
+
+  with_spared
+}
+
+// Sizes differ a thousandfold, and the rates are often level.
+fn uneven_fleet(seed: Int) -> List<Shift> {
+  var rng = random.new(seed)
+  List.filled_by(rng.between(2, 12), route => {
+    size = [1, 2, 5, 40, 1000][rng.below(5)]
+    misses = min(size * rng.below(4), 120)
+    Shift { groups: [route, rng.below(3), 0], pickups: size * 100, misses: [misses, 0, 0, 0] }
+  })
+}
+
+test "whoever stands out, the finding counts the other groups that did no better" (seed: Int) {
+  _ = check_findings(uneven_fleet(seed))
+}
+
+test "the uneven fleets often have such groups" {
+  expect List.filled_by(100, seed => check_findings(uneven_fleet(seed))).sum() >= 20
+}
+
 test "the made-up fleets have every kind of evidence" {
   seen = List.filled_by(400, seed => check_choices(made_up_fleet(seed))).join([])
   for kind in Evidence.all { expect seen.count(found => found == kind) >= 100 }
