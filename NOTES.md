@@ -16,7 +16,8 @@
    whole bill.
 2. Causes go from tallest to shortest, and the leftover group comes last, however tall it is.
 3. The leaders are the fewest causes that reach the cutoff.
-4. A route is never blamed just for being large. Breakdowns go by rate per pickup.
+4. A route is never blamed just for being large. Breakdowns go by rate per pickup, and if a group
+   stands out while smaller ones that did no better don't, the chart says so.
 5. A rank that's tied is never called firm, and a handful of incidents is never called dependable.
 6. The same files and seed give the same chart.
 7. A row that can't be read is never skipped or guessed at. I'm told its line, and get no chart.

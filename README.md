@@ -48,6 +48,8 @@ a `weekday` field (Monday to Sunday).
 - A smaller chart ranks one field's groups by misses per 1,000 pickups. A group **stands out** if its
   rate is further above the fleet's than luck explains. If all pickups are equally and independently
   at risk, that's a false alarm for at most 1 cause in 20.
+- It takes many pickups to rule out luck, so a large group can stand out without being the worst. The
+  chart then says how many smaller groups have a rate at least as high as one that stands out.
 - A field with a group that stands out is chosen first, and a field whose rates are all the same is
   chosen last. Beyond that, it's the one with the best evidence that its groups' rates differ (a
   Bayes factor), so a field doesn't win by having many small groups.

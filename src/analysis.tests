@@ -127,7 +127,7 @@ test "a smaller chart shows each group's counts, with its leftover last" {
   ]
 
   expected = """
-    A. By route: 2 stand out
+    A. By route: 2 stand out, but 5 with fewer pickups have a rate at least as high
       t1           1,000         1 of 1
       t2             500         1 of 2
       t3             333         1 of 3

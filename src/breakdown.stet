@@ -14,6 +14,8 @@ pub data Breakdown {
   bars: List<Bar>,  // highest rate first
   leftover: Bar?,   // the groups that have no bar of their own
   hot_spot_count: Size,
+  // the groups that are too small to stand out, but no better than one that does
+  spared_count: Size,
 }
 
 // Returns the bars in the order that they're shown.
@@ -146,9 +148,10 @@ fn rank_groups(field: Str, groups: [Bar], field_count: Size) -> Breakdown {
   })
 
   hot_spot_count = bars.count(bar => bar.is_hot_spot)
+  sort_by_rate(edit bars)
+  spared_count = count_spared(bars)
 
   // Hot spots get bars first, or tiny groups with one unlucky miss could crowd them out.
-  sort_by_rate(edit bars)
   bars.sort_by(bar => not bar.is_hot_spot)
 
   // These steps keep the proof of `adds_up` short.
@@ -156,7 +159,12 @@ fn rank_groups(field: Str, groups: [Bar], field_count: Size) -> Breakdown {
   prove bars.sum(bar => bar.rate.pickups) == fleet.pickups
   rest = bars.split_off(if bars.size > most_bars { most_bars - 1 } else { bars.size })
   sort_by_rate(edit bars)
-  Breakdown { field, fleet, bars, leftover: leftover_bar(rest), hot_spot_count }
+  Breakdown { field, fleet, bars, leftover: leftover_bar(rest), hot_spot_count, spared_count }
+}
+
+fn count_spared(highest_first: [Bar]) -> Size {
+  mildest = highest_first.last_where(bar => bar.is_hot_spot) else return 0
+  highest_first.count(bar => not bar.is_hot_spot and not mildest.rate.is_above(bar.rate))
 }
 
 fn sort_by_rate(edit bars: List<Bar>) {

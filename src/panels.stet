@@ -10,7 +10,8 @@ const panel_width = 484
 const gap = 48
 const label_width = 108
 const longest_bar = 190
-const bars_top = 66
+const finding_top = 52
+const line_height = 18
 const row_height = 22
 
 // Returns a section for each row of panels that fits between `left` and `right`.
@@ -30,13 +31,17 @@ pub fn draw(breakdowns: [(Text, Breakdown)], left: Int, right: Int) -> List<Sect
 
 fn draw_panel(cause: Str, found: Breakdown, left: Int) -> Section {
   right = left + panel_width
-  finding = svg.fit(wording.finding(found), :body, panel_width)
   var shapes: List<Html> = [
     svg.line((left, 8), (right, 8), :grid),
     svg.text(left, 32, svg.fit(cause, :heading, panel_width), :heading, :ink),
-    svg.text(left, 52, finding, :body, if found.hot_spot_count > 0 { :accent } else { :muted }),
   ]
+  finding = svg.wrap(wording.finding(found), :body, panel_width, 3)
+  finding_paint: Paint = if found.hot_spot_count > 0 { :accent } else { :muted }
+  for row, line in finding {
+    shapes.push(svg.text(left, finding_top + row * line_height, line, :body, finding_paint))
+  }
 
+  bars_top = finding_top + finding.size * line_height - 4
   bars = found.all_bars()
   highest = bars.map(bar => bar.rate.per_thousand()).max() else panic("a field has groups")
   for row, bar in bars {

@@ -99,7 +99,14 @@ pub fn finding(found: Breakdown) -> Text {
     else => "{found.hot_spot_count.with_commas()} stand out"
   }
 
-  "By {found.field}: {verdict}"
+  "By {found.field}: {verdict}{caveat(found.spared_count)}"
+}
+
+// It takes many pickups to rule out luck, so a large group can stand out without being the worst.
+fn caveat(spared_count: Size) -> Text {
+  if spared_count == 0 { return "" }
+  verb = if spared_count == 1 { "has" } else { "have" }
+  ", but {spared_count.with_commas()} with fewer pickups {verb} a rate at least as high"
 }
 
 pub fn breakdown_note(found: Analysis) -> Text {
