@@ -58,3 +58,27 @@ test "a cause's name can't break the file" {
   picture = chart_of("R1,1,<script>&\u{1}")
   expect picture.contains("&lt;script&gt;&amp;\u{fffd}") and not picture.contains("<script")
 }
+
+// Returns what a printed page shows, which has no tooltips, without its spaces and line breaks.
+fn printed_letters(picture: Str) -> Text {
+  pieces = picture.split_text("<text ").list()
+  texts = pieces[1..].map(piece => {
+    (_, some(rest)) = piece.cut('>') else panic("the tag isn't closed")
+    copy rest.cut('<').0
+  })
+
+  texts.join("").replace(" ", "")
+}
+
+fn chart_by_route(rows: Str, routes: Str) -> Text {
+  missed = sheet.parse("route,cost,causes\n{rows}")
+  schedule = fields.read_schedule(sheet.parse("route,pickups\n{routes}"), missed, [])
+  draw(analysis.analyze(missed, schedule, Rules { cutoff: 100 }, 1))
+}
+
+test "routes whose names begin alike can be told apart" {
+  routes = List.filled_by(5, number => "Residential North {number},10000\n").join("")
+  rows = "Residential North 1,1,A\nResidential North 3,1,A\n".repeat(40)
+  shown = printed_letters(chart_by_route(rows, routes))
+  expect shown.contains("ResidentialNorth1") and shown.contains("ResidentialNorth3")
+}
