@@ -82,3 +82,17 @@ test "routes whose names begin alike can be told apart" {
   shown = printed_letters(chart_by_route(rows, routes))
   expect shown.contains("ResidentialNorth1") and shown.contains("ResidentialNorth3")
 }
+
+type WordSizes = List<u8> where 1 <= it.size <= 8
+
+test "every cause, group and finding is printed in full, however long its name" (sizes: WordSizes) {
+  stem = sizes.map(size => "W" + "o".repeat(size % 40)).join(" ")
+  rows = List.filled_by(8, number => "{stem} r0,1,{stem} c{number}\n".repeat(10)).join("")
+  shown = printed_letters(chart_by_route(rows, "{stem} r0,1000\n{stem} r1,1000"))
+  letters = stem.replace(" ", "")
+
+  // A cause is named under its bar and over its smaller chart.
+  for number in 0..8 { expect shown.count("{letters}c{number}") == 2 }
+  expect shown.count("Byroute:{letters}r0standsout") == 8
+  expect shown.count("{letters}r0") == 16 and shown.count("{letters}r1") == 8
+}
