@@ -28,6 +28,7 @@
 - In a breakdown, an incident counts in full for each of its causes, and its cost plays no part.
 - Headings, causes and groups are matched ignoring case and surrounding spaces. The first spelling is
   the one shown, and for a group that's the schedule's.
+- Names are printed in full, on as many lines as they need.
 - A cause named Other goes in the leftover group. Causes that tie are in order of name.
 - If the named bars can't reach the cutoff, all of them that aren't zero lead, and the headline says
   "only".

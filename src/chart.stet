@@ -71,7 +71,7 @@ fn plot(found: Analysis, width: Int) -> Section {
   ranking = found.ranking
   slot = (width - margin - plot_left) / ranking.bars.size
   bar_width = min(slot - 16, 160)
-  labels = ranking.bars.map(bar => svg.wrap(bar.label, :strong, slot - 8, 3))
+  labels = ranking.bars.map(bar => svg.wrap(bar.label, :strong, slot - 8))
   notes_top = baseline + 30 + line_height * (labels.map(lines => lines.size).max() else 0)
 
   var shapes = grid(width - margin), points = List<(Int, Int)>()
@@ -159,7 +159,7 @@ fn cumulative_line(found: Analysis, points: [(Int, Int)]) -> List<Html> {
 
 fn paragraph(words: Str, width: Int) -> Section {
   var shapes = List<Html>()
-  for row, line in svg.wrap(words, :small, width - 2 * margin, 3) {
+  for row, line in svg.wrap(words, :small, width - 2 * margin) {
     shapes.push(svg.text(margin, 12 + line_height * row, line, :small, :muted))
   }
 

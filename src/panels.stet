@@ -10,8 +10,8 @@ const panel_width = 484
 const gap = 48
 const label_width = 108
 const longest_bar = 190
-const finding_top = 52
-const line_height = 18
+const title_height = 20
+const line_height = 14
 const row_height = 22
 
 // Returns a section for each row of panels that fits between `left` and `right`.
@@ -30,18 +30,21 @@ pub fn draw(breakdowns: [(Text, Breakdown)], left: Int, right: Int) -> List<Sect
 }
 
 fn draw_panel(cause: Str, found: Breakdown, left: Int) -> Section {
-  right = left + panel_width
-  var shapes: List<Html> = [
-    svg.line((left, 8), (right, 8), :grid),
-    svg.text(left, 32, svg.fit(cause, :heading, panel_width), :heading, :ink),
-  ]
-  finding = svg.wrap(wording.finding(found), :body, panel_width, 3)
-  finding_paint: Paint = if found.hot_spot_count > 0 { :accent } else { :muted }
-  for row, line in finding {
-    shapes.push(svg.text(left, finding_top + row * line_height, line, :body, finding_paint))
+  var shapes: List<Html> = [svg.line((left, 8), (left + panel_width, 8), :grid)]
+  var y = 12
+  for line in svg.wrap(cause, :heading, panel_width) {
+    y += title_height
+    shapes.push(svg.text(left, y, line, :heading, :ink))
   }
 
-  bars_top = finding_top + finding.size * line_height - 4
+  finding_paint: Paint = if found.hot_spot_count > 0 { :accent } else { :muted }
+  for line in svg.wrap(wording.finding(found), :body, panel_width) {
+    y += title_height
+    shapes.push(svg.text(left, y, line, :body, finding_paint))
+  }
+
+  bars_top = y + 14
+  var bottom = bars_top
   bars = found.all_bars()
   highest = bars.map(bar => bar.rate.per_thousand()).max() else panic("a field has groups")
   for row, bar in bars {
@@ -53,12 +56,11 @@ fn draw_panel(cause: Str, found: Breakdown, left: Int) -> Section {
       :minor
     }
 
-    shapes.push(
-      draw_bar(bar, length_of(bar.rate, highest), paint, left, bars_top + row * row_height)
-    )
+    drawn = draw_bar(bar, length_of(bar.rate, highest), paint, left, bottom)
+    shapes.append(drawn.shapes)
+    bottom += drawn.height
   }
 
-  bottom = bars_top + bars.size * row_height
   x = left + label_width + length_of(found.fleet, highest)
   shapes.push(svg.line((x, bars_top - 4), (x, bottom), :ink, dash: 3))
   shapes.push(
@@ -72,14 +74,23 @@ fn length_of(rate: Rate, highest: F64) -> Int {
     else panic("a leader has misses, so the highest rate isn't zero")
 }
 
-fn draw_bar(bar: Bar, length: Int, paint: Paint, left: Int, top: Int) -> Html {
+fn draw_bar(bar: Bar, length: Int, paint: Paint, left: Int, top: Int) -> Section {
   start = left + label_width
   y = top + 12
   font: svg.Font = if bar.is_hot_spot { :strong } else { :small }
-  svg.titled("{bar.label}: {wording.counts(bar.rate)} pickups", [
-    svg.text(start - 8, y, svg.fit(bar.label, font, label_width - 8), font, :ink, :end),
+  label = svg.wrap(bar.label, font, label_width - 8)
+  var shapes = List<Html>()
+  for row, line in label {
+    shapes.push(svg.text(start - 8, y + row * line_height, line, font, :ink, :end))
+  }
+
+  shapes.append([
     svg.box(start, top, length, 16, paint),
     svg.text(start + longest_bar + 56, y, wording.rate(bar.rate), font, :ink, :end),
     svg.text(start + longest_bar + 62, y, "({wording.counts(bar.rate)})", :small, :muted),
   ])
+  Section {
+    height: row_height + (label.size - 1) * line_height,
+    shapes: [svg.titled("{bar.label}: {wording.counts(bar.rate)} pickups", shapes)],
+  }
 }

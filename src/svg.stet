@@ -80,49 +80,52 @@ pub fn document(title: Str, width: Int, sections: [Section]) -> Text {
 }
 
 // The viewer chooses the font, so this is an estimate for Helvetica that errs on the wide side.
+// It's in hundredths of the font's size.
+fn advance(c: Char) -> Int {
+  match c {
+    ' ' | '.' | ',' | 'f' | 'i' | 'j' | 'l' | 'r' | 't' => 33
+    'M' | 'W' | 'm' | 'w' | '%' | '…' => 95
+    'A'..='Z' => 72
+    else => 58 * unicode.char_width(c)
+  }
+}
+
 pub fn text_width(words: Str, font: Font) -> Int {
   var hundredths = 0
-  for c in words.chars {
-    hundredths += match c {
-      ' ' | '.' | ',' | 'f' | 'i' | 'j' | 'l' | 'r' | 't' => 33
-      'M' | 'W' | 'm' | 'w' | '%' | '…' => 95
-      'A'..='Z' => 72
-      else => 58 * unicode.char_width(c)
-    }
-  }
-
+  for c in words.chars { hundredths += advance(c) }
   (hundredths * font.size).ceil_div(100)
 }
 
-// Cuts the end off text that's too wide.
-pub fn fit(words: Str, font: Font, width: Int) -> Text {
-  if text_width(words, font) <= width { return words }
-  var kept = ""
-  for grapheme in unicode.graphemes(words) {
-    if text_width("{kept}{grapheme}…", font) > width { break }
-    kept.add(grapheme)
-  }
-
-  "{kept.trim_end()}…"
+// Breaks text at its spaces, and inside a word that's too wide. Nothing is cut off, since two names
+// may differ only at their ends.
+pub fn wrap(words: Str, font: Font, width: Int) -> List<Text> {
+  lines = wrapping.at_spaces(words, F64(width), line => F64(text_width(line, font)))
+  lines.flat_map(line => break_up(line, font, width))
 }
 
-// Breaks text at its spaces, and cuts off what doesn't fit in `max_lines`.
-pub fn wrap(words: Str, font: Font, width: Int, max_lines: Size) -> List<Text> {
-  require max_lines >= 1
+fn break_up(line: Str, font: Font, width: Int) -> List<Text> {
+  var pieces = List<Text>(), piece = "", hundredths = 0
+  for c in line.chars {
+    if (hundredths + advance(c)) * font.size > width * 100 {
+      pieces.push(replace(edit piece, ""))
+      hundredths = 0
+    }
 
-  var lines = wrapping.at_spaces(words, F64(width), line => F64(text_width(line, font)))
-  if lines.size > max_lines {
-    overflow = lines.split_off(max_lines - 1)
-    lines.push(overflow.join(" "))
+    piece.push_char(c)
+    hundredths += advance(c)
   }
 
-  lines.map(line => fit(line, font, width))
+  pieces.push(piece)
+  pieces
 }
 
-expect wrap("Blocked by parked cars", :small, 70, 2) == ["Blocked by", "parked cars"]
-expect wrap("Blocked by parked cars and vans", :small, 70, 2) == ["Blocked by", "parked ca…"]
+expect wrap("Blocked by parked cars", :small, 70) == ["Blocked by", "parked cars"]
+
+expect wrap("Blocked by parked cars and vans", :small, 70)
+  == ["Blocked by", "parked cars", "and vans"]
+
+expect wrap("Contaminated", :small, 70) == ["Contaminat", "ed"]
 
 test "wrapped text keeps to its space" (words: Text) {
-  lines = wrap(words, :strong, 90, 3)
-  expect lines.size <= 3 and lines.all(line => text_width(line, :strong) <= 90)
+  expect wrap(words, :strong, 90).all(line => text_width(line, :strong) <= 90)
 }
