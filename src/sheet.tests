@@ -17,3 +17,7 @@ test "a line break inside quotes counts toward the next row's line" {
 expect without_commas("1,200.50") == "1200.50"
 expect without_commas("1200") == "1200"
 expect without_commas(each("12,50", "1.200,50", ",100", "1,2,3", "0,125", "00,500")) is none
+
+test "a line with only a space on it is ignored" {
+  expect parse("a,b\n1,2\n \n").rows == [Row { line: 2, cells: ["1", "2"] }]
+}
