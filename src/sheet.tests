@@ -21,3 +21,30 @@ expect without_commas(each("12,50", "1.200,50", ",100", "1,2,3", "0,125", "00,50
 test "a line with only a space on it is ignored" {
   expect parse("a,b\n1,2\n \n").rows == [Row { line: 2, cells: ["1", "2"] }]
 }
+
+type Blank = space | tab | comma | empty_quotes
+
+test "a blank row changes only the line numbers, wherever it is" (blanks: List<Blank>) {
+  blank_row = blanks
+      .map(blank => match blank {
+        :space => " ,"
+        :tab => "\t,"
+        :comma => ","
+        :empty_quotes => "\"\","
+      })
+      .join("")
+    + each("", " ")
+  var lines: List<Text> = ["a,b", "1,2", "3,4"]
+  at = each(0..=3)
+  lines.insert(at, blank_row)
+  expect parse(lines.join("\n")) == Sheet {
+    headings: ["a", "b"],
+    rows: [
+      Row { line: if at <= 1 { 3 } else { 2 }, cells: ["1", "2"] },
+      Row { line: if at <= 2 { 4 } else { 3 }, cells: ["3", "4"] },
+    ],
+  }
+}
+
+expect parse("a,b\n1,2,{each("", "3")}\n") fails Problem { line: 2, .. }
+expect parse("a, ,, \n1,,,").headings == ["a", "", "", ""]
