@@ -11,27 +11,43 @@ pub data Row { line: Size, cells: List<Text> }
 pub data Sheet { headings: List<Text>, rows: List<Row> }
 
 pub fn parse(bytes: [u8]) -> Sheet {
+  claim if succeeds {
+    every row in result.rows { row.cells.size == result.headings.size }
+  }
+
   text = bytes.utf8() else {
     at = bytes.find_invalid_utf8() else panic("some byte isn't UTF-8")
     line = 1 + bytes[..at].count(byte => byte == '\n')
     fail Problem { line, message: "the file isn't UTF-8 text" }
   }
 
-  read_rows(text) catch e { fail Problem { line: e.line, message: "{e.kind.message()}" } }
+  var rows = filled_rows(text) catch e { fail problem_at(e.line, e.kind) }
+  if rows.is_empty() { return Sheet { headings: [], rows } }
+
+  header = rows.remove(0)
+  headings = header.cells.map(heading => unicode.name_key(heading))
+  named = headings.filter(heading => not heading.is_empty())
+  if Set.of(named).size < named.size { fail problem_at(header.line, :duplicate_column) }
+  if rows.first_where(row => row.cells.size != headings.size) is some(uneven) {
+    fail problem_at(uneven.line, :wrong_cell_count)
+  }
+
+  Sheet { headings, rows }
 }
 
-fn read_rows(text: Str) -> Sheet {
-  var reader = csv.named_reader(text, ',')
-  reader.rename_columns(heading => unicode.name_key(heading))
-  var rows = List<Row>()
+// Blank rows are dropped before any cells are counted, since they may have any number.
+fn filled_rows(text: Str) -> List<Row> {
+  var reader = csv.reader(text, ','), rows = List<Row>()
   while reader.next() {
     cells: List<Text> = reader.row.map(cell => copy unicode.trim(cell))
-
-    // A spreadsheet writes an empty row as a line of commas.
     if cells.any(cell => not cell.is_empty()) { rows.push(Row { line: reader.line, cells }) }
   }
 
-  Sheet { headings: reader.names, rows }
+  rows
+}
+
+fn problem_at(line: Size, kind: csv.ErrorKind) -> Problem {
+  Problem { line, message: "{kind.message()}" }
 }
 
 pub fn Sheet.find_column(self, heading: Str) -> Size? {
