@@ -20,6 +20,7 @@ pub data Breakdown {
 
 // Returns the bars in the order that they're shown.
 pub fn Breakdown.all_bars(self) -> List<Bar> {
+  claim result.size == @bars.size + if @leftover is none { 0 } else { 1 }
   claim result.first_items(@bars.size) == @bars
   claim if @leftover is some(rest) { result.last() == rest }
 

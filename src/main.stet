@@ -43,6 +43,10 @@ fn run(options: Options) {
   claim before io.save_or_print(_, _) { analysis.analyze returned _ }
   claim before io.save_or_print(_, _) { options.pickups is none or fields.read_schedule returned _ }
 
+  // That's the only way to write a file, and it comes after the check on the inputs.
+  claim never uses files except [files.read, io.save_or_print]
+  claim before io.save_or_print(_, _) { refuse_to_overwrite returned _ }
+
   refuse_to_overwrite(options)
   rules = Rules { measure: options.measure, top: options.top, cutoff: options.cutoff }
   missed_name = options.missed.text()

@@ -91,6 +91,16 @@ test "a schedule adds a breakdown for each leader" with scenarios {
   })
 }
 
+test "--seed and --field reach the analysis" with scenarios {
+  list = "route,truck,cost,causes\n" + "R1,T1,1,A\n".repeat(30) + "R2,T1,1,B\n".repeat(9)
+  with_tool(() => {
+    write_file("p.csv", "route,truck,pickups\nR1,T1,500\nR2,T1,4000\nR2,T2,500")
+    expect run_command("- --text -p p.csv", input: list).stdout.contains("A. By route: ")
+    report = run_command("- --text -p p.csv --field truck --seed 7", input: list).stdout
+    expect report.contains("(seed 7)") and report.contains("A. By truck: ")
+  })
+}
+
 test "a problem with the schedule names the right file" with scenarios {
   with_tool(() => {
     write_file("p.csv", "route,pickups\nR1,9")

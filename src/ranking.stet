@@ -61,6 +61,11 @@ pub fn amount_of(incident: Incident, measure: Measure) -> Amount {
 
 // Returns an amount as it's shown, in hundredths of a dollar or of an incident.
 pub fn hundredths(amount: Amount, measure: Measure) -> Int {
+  claim if measure is :cost { result == amount }
+  claim if measure is :count {
+    (result * parts_per_incident - amount * 100).abs() * 2 <= parts_per_incident
+  }
+
   match measure {
     :cost => amount
     :count => amount.mul_div(100, parts_per_incident, :half_up) else never
@@ -200,6 +205,12 @@ pub fn Ranking.tied_ranks(self, at: Size, measure: Measure) -> (Size, Size) {
     if hundredths(cause.amount, measure) == hundredths(@causes[at].amount, measure) {
       result.0 <= other + 1 <= result.1
     }
+  }
+
+  // The range is no wider than the tie.
+  claim 1 <= result.0 <= result.1 <= @causes.size
+  claim every rank in [result.0, result.1] {
+    hundredths(@causes[rank - 1].amount, measure) == hundredths(@causes[at].amount, measure)
   }
 
   amounts = @causes.map(cause => hundredths(cause.amount, measure))
