@@ -9,7 +9,19 @@
 - **How much is "most", and how sure is "dependable"?** 80%, which an option changes, and 95% of the
   resamples.
 - **Should incidents that cost nothing count toward the five that a verdict needs?** They do. So by
-  cost, a cause with four costly incidents and one free one can be a dependable leader.
+  cost, a lone cause with three $100 incidents has too few to tell, but with two free ones as well
+  it's a dependable leader. Counting only costly ones would stop that, though a cent would still count.
+- **Should a large route stand out when smaller ones did no better?** It does, and the chart adds
+  "but 4 with fewer pickups have a rate at least as high". This happens when a cause never arises on
+  some route, which puts the rest above the fleet's rate. Marking nobody would follow "never blamed
+  just for being large" more strictly, but one unlucky small route could then hide a real fault.
+- **Should every named cause lead when the cutoff is out of reach?** They all do. If more than 20% was
+  logged as Other, a cause that cost 50 cents of $8,000 can be a dependable leader. The alternative is
+  to take the cutoff from the named causes alone.
+- **Should `--top` limit who can lead?** It does, in the resamples too. So with fewer bars, a
+  dependable leader can become one that could be luck. The alternative is a bar for every leader.
+- **Can a leader that ties on the chart be dependable?** Yes, if only odd cents made the tie, since
+  the resamples share costs exactly. Its rank is never firm. The alternative is to say "could be luck".
 
 ## Rules that must always hold
 1. The shares of an incident's cost add up to that cost to the cent, and the bars add up to the
@@ -41,6 +53,8 @@
 - A cost is in dollars, may have a `$` and commas between thousands, and can't be negative or hold a
   fraction of a cent. A number such as 0,500 is refused, since its comma may be a decimal point.
 - A date is written as 2026-09-30, and is only read if its weekday is needed.
+- A quoted cell may hold line breaks, as CSV allows. So a stray quote that opens one cell, and another
+  that ends a later one, make the rows between them a part of that cell.
 - Rows that are wholly blank are ignored. A missed pickup with a blank route or list of causes is
   refused, and so are scheduled pickups with a blank route. Any other blank in a field is the group
   "(blank)".

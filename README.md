@@ -69,15 +69,15 @@ Proved, for the numbers that go into the chart:
 - **The tally.** A cause's rank in a resample follows from that resample's totals. Its range is the
   narrowest that covers its ranks on the chart and leaves out at most 25 resamples at each end. Its
   times as a leader are counted exactly, and the verdicts follow the thresholds above. Drawing and
-  totaling each resample, finding its leaders and giving each cause its own results are only tested,
-  against a plain bootstrap.
+  totaling each resample, finding its leaders, and giving each cause its own results and its own ranks
+  on the chart are only tested, against a plain bootstrap.
 - **Smaller charts.** Each named bar has one group's pickups, and that group's incidents that list
   the cause, alone or with others. The bars and the leftover add up to the fleet's misses and pickups.
   Named bars are in order of rate, with the leftover after them, and no group stands out unless its
   rate is above the fleet's. Adding up the schedule, matching a row to its group, showing no group
   twice and giving each leader its own chart are only tested.
 - **Rows.** Once the CSV is split into rows, each becomes one incident with its own cost, or the file
-  is refused. No group is accepted with more misses than pickups. Output is only written after both
+  is refused. No group is accepted with more misses than pickups. No file is written until both
   files are accepted. Reading the CSV, numbers, dates and names is only tested, as is which rows are
   refused and the line that's reported.
 
@@ -86,7 +86,10 @@ number. A script tests that one core and several draw the same chart.
 
 Only tested:
 - The choice of field and the groups that stand out, against a model on made-up fleets.
+- The count of smaller groups that did no better than one that stands out. No proof keeps a large
+  route from being blamed, beyond that its rate has to be above the fleet's.
+- Refusing a schedule's totals, and an output file that is one of the inputs.
 - The rate of false alarms, with 1 to 40 fields, by simulation and by adding up exact chances.
-- All the drawing and wording, including that they show the amounts and verdicts that were found.
+- All the drawing and wording, including that they show the names, amounts and verdicts that were found.
 
 Indexes and overflow are checked at run time, and the proofs say nothing about a run that panics.
