@@ -91,6 +91,88 @@ test "a schedule adds a breakdown for each leader" with scenarios {
   })
 }
 
+// Each route has a name, a number of misses and its pickups. Returns the text of the smaller chart.
+fn smaller_chart(routes: [(Str, Int, Int)]) -> Text {
+  var list = "route,cost,causes\n", schedule = "route,pickups\n"
+  for (route, misses, pickups) in routes {
+    list.add("{route},1,Late\n".repeat(misses))
+    schedule.add("{route},{pickups}\n")
+  }
+
+  write_file("p.csv", schedule)
+  report = run_command("- --text --pickups p.csv", input: list).stdout
+  (_, some(table_text)) = report.cut_text("per 1,000 pickups.\n\n") else panic("there's no chart")
+  copy table_text
+}
+
+test "a large route isn't blamed when most of the others did no better" with scenarios {
+  expected = """
+    Late. By route: none stands out beyond luck
+      S1           12.0      6 of 500
+      S2           12.0      6 of 500
+      S3           12.0      6 of 500
+      S4           12.0      6 of 500
+      Big          10.0   60 of 6,000
+      Rural           0    0 of 6,000
+      Whole fleet  6.00  84 of 14,000
+
+    """
+  with_tool(() => {
+    expect smaller_chart([
+      ("S1", 6, 500),
+      ("S2", 6, 500),
+      ("S3", 6, 500),
+      ("S4", 6, 500),
+      ("Big", 60, 6000),
+      ("Rural", 0, 6000),
+    ]) == expected
+  })
+}
+
+test "a route still stands out if just half of the others did no better" with scenarios {
+  expected = """
+    Late. By route: Big stands out, but 2 with fewer pickups have a rate at least as high
+      S1           12.0      6 of 500
+      S2           12.0      6 of 500
+      Big          10.0   60 of 6,000  stands out
+      Farm            0    0 of 2,500
+      Rural           0    0 of 2,500
+      Whole fleet  6.00  72 of 12,000
+
+    """
+  with_tool(() => {
+    expect smaller_chart([
+      ("S1", 6, 500),
+      ("S2", 6, 500),
+      ("Big", 60, 6000),
+      ("Farm", 0, 2500),
+      ("Rural", 0, 2500),
+    ]) == expected
+  })
+}
+
+test "routes that stand out don't excuse each other" with scenarios {
+  expected = """
+    Late. By route: 4 stand out
+      East         23.0   23 of 1,000  stands out
+      North        22.0   22 of 1,000  stands out
+      South        21.0   21 of 1,000  stands out
+      West         20.0   20 of 1,000  stands out
+      Rural           0   0 of 16,000
+      Whole fleet  4.30  86 of 20,000
+
+    """
+  with_tool(() => {
+    expect smaller_chart([
+      ("East", 23, 1000),
+      ("North", 22, 1000),
+      ("South", 21, 1000),
+      ("West", 20, 1000),
+      ("Rural", 0, 16_000),
+    ]) == expected
+  })
+}
+
 test "--seed and --field reach the analysis" with scenarios {
   list = "route,truck,cost,causes\n" + "R1,T1,1,A\n".repeat(30) + "R2,T1,1,B\n".repeat(9)
   with_tool(() => {
