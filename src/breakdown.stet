@@ -144,12 +144,8 @@ fn rank_groups(field: Str, groups: [Bar], field_count: Size) -> Breakdown {
   claim every bar in result.bars { is_one_of(bar, groups) }
 
   fleet = rates.combine(groups.map(group => group.rate))
-  var bars = groups.map(group => {
-    Bar { ..group, is_hot_spot: rates.is_hot_spot(group.rate, fleet, field_count * groups.size) }
-  })
-
+  var bars = mark_hot_spots(groups, fleet, field_count)
   hot_spot_count = bars.count(bar => bar.is_hot_spot)
-  sort_by_rate(edit bars)
   spared_count = count_spared(bars)
 
   // Hot spots get bars first, or tiny groups with one unlucky miss could crowd them out.
@@ -161,6 +157,24 @@ fn rank_groups(field: Str, groups: [Bar], field_count: Size) -> Breakdown {
   rest = bars.split_off(if bars.size > most_bars { most_bars - 1 } else { bars.size })
   sort_by_rate(edit bars)
   Breakdown { field, fleet, bars, leftover: leftover_bar(rest), hot_spot_count, spared_count }
+}
+
+// More than half of the other groups are unmarked, and have a rate at least as high as this one's.
+spec fn most_did_no_better(marked: Bar, all: [Bar]) -> Bool {
+  all.count(other => not other.is_hot_spot and not exceeds(marked.rate, other.rate)) * 2
+    > all.size - 1
+}
+
+// Returns all the groups, highest rate first.
+fn mark_hot_spots(groups: [Bar], fleet: Rate, field_count: Size) -> List<Bar> {
+  claim every bar in result { not (bar.is_hot_spot and most_did_no_better(bar, result)) }
+
+  var bars = groups.map(group => {
+    Bar { ..group, is_hot_spot: rates.is_hot_spot(group.rate, fleet, field_count * groups.size) }
+  })
+
+  sort_by_rate(edit bars)
+  bars
 }
 
 fn count_spared(highest_first: [Bar]) -> Size {

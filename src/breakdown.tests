@@ -189,7 +189,7 @@ test "an incident counts in full for each of its causes, in its own group" (seed
 fn fraction(rate: Rate) -> F64 { F64(rate.missed) / F64(rate.pickups) }
 
 // Chernoff's bound on the group's luck has to be below its equal part of the 1 in 20.
-fn model_stands_out(group: Rate, fleet: Rate, comparisons: Int) -> Bool {
+fn model_is_beyond_luck(group: Rate, fleet: Rate, comparisons: Int) -> Bool {
   expected = F64(group.pickups) / F64(fleet.pickups)
   seen = F64(group.missed) / F64(fleet.missed)
   if group.missed < 5 or seen <= expected { return false }
@@ -197,6 +197,16 @@ fn model_stands_out(group: Rate, fleet: Rate, comparisons: Int) -> Bool {
   var bound = (expected / seen).powi(group.missed)
   for _ in group.missed..fleet.missed { bound *= (1.0 - expected) / (1.0 - seen) }
   bound < 0.05 / F64(comparisons)
+}
+
+fn model_stands_out(group: Bar, groups: [Bar], fleet: Rate, comparisons: Int) -> Bool {
+  others = groups.filter(other => other.label != group.label)
+  no_better = others.count(other => {
+    not model_is_beyond_luck(other.rate, fleet, comparisons)
+      and fraction(other.rate) >= fraction(group.rate)
+  })
+
+  model_is_beyond_luck(group.rate, fleet, comparisons) and no_better * 2 <= others.size
 }
 
 // Multiplies, a miss at a time, its chance given the earlier ones over its chance at equal rates.
@@ -228,11 +238,11 @@ fn model_candidates(shifts: [Shift], cause: Str) -> List<Candidate> {
   fleet = model_rate(shifts, cause)
   usable = [0, 1, 2].filter(field => model_groups(shifts, cause, field).size >= 2)
   usable.map(field => {
-    var groups = model_groups(shifts, cause, field)
-    comparisons = usable.size * groups.size
-    for edit group in groups {
-      group.is_hot_spot = model_stands_out(group.rate, fleet, comparisons)
-    }
+    unmarked = model_groups(shifts, cause, field)
+    comparisons = usable.size * unmarked.size
+    groups = unmarked.map(group => {
+      Bar { ..group, is_hot_spot: model_stands_out(group, unmarked, fleet, comparisons) }
+    })
 
     var evidence = Evidence.equal_rates
     if groups.any(group => fraction(group.rate) != fraction(fleet)) { evidence = :unequal_rates }
@@ -320,6 +330,41 @@ test "whoever stands out, the finding counts the other groups that did no better
 
 test "the uneven fleets often have such groups" {
   expect List.filled_by(100, seed => check_findings(uneven_fleet(seed))).sum() >= 20
+}
+
+// The cause never arises on the first route, which is large, so the rest are above the fleet's
+// rate. Their rates are close or level, and only those that are large too can be beyond luck.
+fn lopsided_fleet(seed: Int) -> List<Shift> {
+  var rng = random.new(seed)
+  faultless = Shift { groups: [0, rng.below(3), 0], pickups: 8000, misses: [0; 4] }
+  [faultless] + List.filled_by(rng.between(1, 12), at => {
+    size = [1, 1, 2, 15][rng.below(4)]
+    misses = size * rng.between(1, 3)
+    Shift { groups: [at + 1, rng.below(3), 0], pickups: size * 100, misses: [misses, 0, 0, 0] }
+  })
+}
+
+test "a group that's beyond luck stands out unless most others did no better" (seed: Int) {
+  _ = check_choices(lopsided_fleet(seed))
+  _ = check_findings(lopsided_fleet(seed))
+}
+
+test "the lopsided fleets often leave some or all of those groups unmarked" {
+  var some_unmarked = 0, all_unmarked = 0
+  for seed in 0..200 {
+    shifts = lopsided_fleet(seed)
+    candidates = model_candidates(shifts, "Late")
+    routes = candidates[0].groups
+    beyond_luck = routes.count(route => {
+      model_is_beyond_luck(route.rate, model_rate(shifts, "Late"), candidates.size * routes.size)
+    })
+
+    marked = routes.count(route => route.is_hot_spot)
+    if 0 < marked < beyond_luck { some_unmarked += 1 }
+    if 0 == marked < beyond_luck { all_unmarked += 1 }
+  }
+
+  expect some_unmarked >= 10 and all_unmarked >= 10
 }
 
 test "the made-up fleets have every kind of evidence" {
