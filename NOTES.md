@@ -11,10 +11,6 @@
 - **Should incidents that cost nothing count toward the five that a verdict needs?** They do. So by
   cost, a lone cause with three $100 incidents has too few to tell, but with two free ones as well
   it's a dependable leader. Counting only costly ones would stop that, though a cent would still count.
-- **Should a large route stand out when smaller ones did no better?** It does, and the chart adds
-  "but 4 with fewer pickups have a rate at least as high". This happens when a cause never arises on
-  some route, which puts the rest above the fleet's rate. Marking nobody would follow "never blamed
-  just for being large" more strictly, but one unlucky small route could then hide a real fault.
 - **Should every named cause lead when the cutoff is out of reach?** They all do. If more than 20% was
   logged as Other, a cause that cost 50 cents of $8,000 can be a dependable leader. The alternative is
   to take the cutoff from the named causes alone.
@@ -28,8 +24,8 @@
    whole bill.
 2. Causes go from tallest to shortest, and the leftover group comes last, however tall it is.
 3. The leaders are the fewest causes that reach the cutoff.
-4. A route is never blamed just for being large. Breakdowns go by rate per pickup, and if a group
-   stands out while smaller ones that did no better don't, the chart says so.
+4. A route is never blamed just for being large. Breakdowns go by rate per pickup. No group stands
+   out while most of the others are unmarked and did no better, and if any are, the chart says so.
 5. A rank that's tied is never called firm, and a handful of incidents is never called dependable.
 6. The same files and seed give the same chart.
 7. A row that can't be read is never skipped or guessed at. I'm told its line, and get no chart.

@@ -48,8 +48,9 @@ a `weekday` field (Monday to Sunday).
 - A smaller chart ranks one field's groups by misses per 1,000 pickups. A group **stands out** if its
   rate is further above the fleet's than luck explains. If all pickups are equally and independently
   at risk, that's a false alarm for at most 1 cause in 20.
-- It takes many pickups to rule out luck, so a large group can stand out without being the worst. The
-  chart then says how many smaller groups have a rate at least as high as one that stands out.
+- It takes many pickups to rule out luck, so a large group can pass that test without being the worst.
+  It doesn't stand out if more than half of the field's other groups, with or without a bar, fail the
+  test and have a rate at least as high. If only some do, it stands out, and the chart says how many.
 - A field with a group that stands out is chosen first, and a field whose rates are all the same is
   chosen last. Beyond that, it's the one with the best evidence that its groups' rates differ (a
   Bayes factor), so a field doesn't win by having many small groups.
@@ -76,6 +77,9 @@ Proved, for the numbers that go into the chart:
   Named bars are in order of rate, with the leftover after them, and no group stands out unless its
   rate is above the fleet's. Adding up the schedule, matching a row to its group, showing no group
   twice and giving each leader its own chart are only tested.
+- **Marks.** When a field's groups are marked, none stands out while most of the others are unmarked
+  and did no better, and that's the only way for a group to lose a mark. The test for luck is only
+  tested, as is that the marks reach the smaller chart unchanged.
 - **Rows.** Once the CSV is split into rows, each becomes one incident with its own cost, or the file
   is refused. No group is accepted with more misses than pickups. No file is written until both
   files are accepted. Reading the CSV, numbers, dates and names is only tested, as is which rows are
@@ -86,8 +90,7 @@ number. A script tests that one core and several draw the same chart.
 
 Only tested:
 - The choice of field and the groups that stand out, against a model on made-up fleets.
-- The count of smaller groups that did no better than one that stands out. No proof keeps a large
-  route from being blamed, beyond that its rate has to be above the fleet's.
+- The count of smaller groups that did no better than one that stands out.
 - Refusing a schedule's totals, and an output file that is one of the inputs.
 - The rate of false alarms, with 1 to 40 fields, by simulation and by adding up exact chances.
 - All the drawing and wording, including that they show the names, amounts and verdicts that were found.

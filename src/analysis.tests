@@ -107,7 +107,7 @@ test "what's shown adds up to the bill, is in order and calls no tie firm" (
 }
 
 test "a smaller chart shows each group's counts, with its leftover last" {
-  var pickups = "route,pickups\nBad,1000\nWorse,1000\nBig,90000\n"
+  var pickups = "route,pickups\nBad,1000\nWorse,1000\nBig,87000\nf1,1000\nf2,1000\nf3,1000\n"
   var rows = "Bad,1,A\n".repeat(20) + "Worse,1,B;A\n".repeat(30) + "Big,1,A\n".repeat(45)
   for number in 1..=5 {
     pickups.add("t{number},{number}\n")
@@ -123,7 +123,7 @@ test "a smaller chart shows each group's counts, with its leftover last" {
     "t4|250|(1 of 4)",
     "Worse|30.0|(30 of 1,000)",
     "Bad|20.0|(20 of 1,000)",
-    "2 others|0.511|(46 of 90,005)",
+    "5 others|0.511|(46 of 90,005)",
   ]
 
   expected = """
@@ -134,7 +134,7 @@ test "a smaller chart shows each group's counts, with its leftover last" {
       t4             250         1 of 4
       Worse         30.0    30 of 1,000  stands out
       Bad           20.0    20 of 1,000  stands out
-      2 others     0.511   46 of 90,005
+      5 others     0.511   46 of 90,005
       Whole fleet   1.09  100 of 92,015
 
     """

@@ -168,13 +168,87 @@ spec fn most_did_no_better(marked: Bar, all: [Bar]) -> Bool {
 // Returns all the groups, highest rate first.
 fn mark_hot_spots(groups: [Bar], fleet: Rate, field_count: Size) -> List<Bar> {
   claim every bar in result { not (bar.is_hot_spot and most_did_no_better(bar, result)) }
+  claim every bar in result {
+    if bar.is_hot_spot { exceeds(bar.rate, fleet) }
+  }
+
+  claim every bar in result { is_one_of(bar, groups) }
+  claim result.size == groups.size
+  claim result.sum(bar => bar.rate.missed) == groups.sum(group => group.rate.missed)
+  claim result.sum(bar => bar.rate.pickups) == groups.sum(group => group.rate.pickups)
 
   var bars = groups.map(group => {
-    Bar { ..group, is_hot_spot: rates.is_hot_spot(group.rate, fleet, field_count * groups.size) }
+    Bar { ..group, is_hot_spot: rates.is_beyond_luck(group.rate, fleet, field_count * groups.size) }
   })
 
   sort_by_rate(edit bars)
-  bars
+  marked = excuse_groups(bars)
+  prove every at, bar in marked { not (bar.is_hot_spot and most_did_no_better(bar, marked)) } by {
+    one_pass_is_enough(bars, marked, at)
+  }
+
+  marked
+}
+
+// A group loses its mark if most of the others have none, and did no better.
+fn excuse_groups(highest_first: [Bar]) -> List<Bar> {
+  proved require is_by_rate(highest_first)
+  claim is_excused_from(result, highest_first)
+  claim result.sum(bar => bar.rate.missed) == highest_first.sum(bar => bar.rate.missed)
+  claim result.sum(bar => bar.rate.pickups) == highest_first.sum(bar => bar.rate.pickups)
+
+  unmarked = highest_first.filter(bar => not bar.is_hot_spot)
+  highest_first.map(bar => {
+    Bar {
+      ..bar,
+      is_hot_spot: bar.is_hot_spot and count_no_better(bar.rate, unmarked) * 2 < highest_first.size,
+    }
+  })
+}
+
+spec fn is_excused_from(after: [Bar], before: [Bar]) -> Bool {
+  after.size == before.size and every at, bar in before {
+    after[at].label == bar.label
+      and after[at].rate == bar.rate
+      and after[at].is_hot_spot == (bar.is_hot_spot and not most_did_no_better(bar, before))
+  }
+}
+
+// The groups that lose their marks did better than any that keeps one, so they excuse no others.
+proof fn one_pass_is_enough(before: [Bar], after: [Bar], kept: Int) {
+  require is_excused_from(after, before), 0 <= kept < after.size
+  claim not (after[kept].is_hot_spot and most_did_no_better(after[kept], after))
+
+  if after[kept].is_hot_spot {
+    own = before[kept].rate
+    prove every bar in before {
+      exceeds(own, bar.rate) or not most_did_no_better(bar, before)
+    } by {
+      fewer_at_a_higher_rate(before, own, bar.rate)
+    }
+
+    prove after.count(bar => not bar.is_hot_spot and not exceeds(own, bar.rate))
+      == before.count(bar => not bar.is_hot_spot and not exceeds(own, bar.rate))
+  }
+}
+
+proof fn fewer_at_a_higher_rate(all: [Bar], low: Rate, high: Rate) {
+  claim exceeds(low, high)
+    or all.count(bar => not bar.is_hot_spot and not exceeds(high, bar.rate))
+      <= all.count(bar => not bar.is_hot_spot and not exceeds(low, bar.rate))
+}
+
+fn count_no_better(own: Rate, highest_first: [Bar]) -> Size {
+  proved require is_by_rate(highest_first)
+  claim result == highest_first.count(bar => not exceeds(own, bar.rate))
+
+  highest_first.partition_point(bar => not own.is_above(bar.rate))
+}
+
+spec fn is_by_rate(bars: [Bar]) -> Bool {
+  every later in 0..bars.size {
+    every at in 0..later { not exceeds(bars[later].rate, bars[at].rate) }
+  }
 }
 
 fn count_spared(highest_first: [Bar]) -> Size {

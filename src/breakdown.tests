@@ -56,9 +56,27 @@ test "a bad route is chosen over the truck that drives it" {
 }
 
 test "tiny routes don't crowd out a hot spot, and the leftover is last though its rate is higher" {
-  var rows: List<(Text, Text, Int, Int)> = [("Bad", "T1", 1000, 60), ("Good", "T1", 20_000, 20)]
+  var rows: List<(Text, Text, Int, Int)> = [("Bad", "T1", 1000, 60), ("Good", "T1", 14_000, 20)]
   for number in 1..=7 { rows.push(("t{number}", "T1", 5, 1)) }
-  expect outline(rows) == "route: t1, t2, t3, t4, t5, Bad!, 3 others (22/20010)"
+  for number in 1..=6 { rows.push(("fine{number}", "T1", 1000, 0)) }
+  expect outline(rows) == "route: t1, t2, t3, t4, t5, Bad!, 9 others (22/20010)"
+}
+
+test "groups with no bar count too, and a route that loses its mark has no claim on a bar" {
+  // Only with the seventh tiny route did most of the 13 others do no better.
+  var rows: List<(Text, Text, Int, Int)> = [("Bad", "T1", 1000, 60), ("Good", "T1", 15_000, 20)]
+  for number in 1..=7 { rows.push(("t{number}", "T1", 5, 1)) }
+  for number in 1..=5 { rows.push(("fine{number}", "T1", 1000, 0)) }
+  expect outline(rows) == "route: t1, t2, t3, t4, t5, t6, 8 others (81/21005)"
+}
+
+test "a route that loses its mark doesn't decide the field" {
+  // Big is beyond luck, and the routes have the better score.
+  var rows: List<(Text, Text, Int, Int)> = [("Big", "T1", 4000, 30), ("Big", "T2", 2000, 30)]
+  rows.push(("Rural", "T1", 6000, 0))
+  expect outline(rows) == "route: Big!, Rural"
+  for number in 1..=4 { rows.push(("s{number}", "T1", 500, 6)) }
+  expect outline(rows) == "truck: T2!, T1"
 }
 
 test "a small difference is shown, but nobody is blamed" {
@@ -81,8 +99,7 @@ test "a large route isn't named alone when smaller ones miss as often" {
   misses = each(10, 13)
   for number in 1..=4 { rows.push(("s{number}", "T1", 1000, misses)) }
   found = breakdown_of(rows) else panic("there are six routes")
-  expect wording.finding(found)
-    == "By route: Big stands out, but 4 with fewer pickups have a rate at least as high"
+  expect wording.finding(found) == "By route: none stands out beyond luck"
 }
 
 const field_names: List<Text> = ["route", "truck", "crew"]

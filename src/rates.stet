@@ -29,7 +29,7 @@ const false_alarm_odds = 20.0
 
 // Returns whether a group misses too often for luck. The more groups are looked at, the more one
 // of them will be unlucky, so the bar rises with `comparisons`.
-pub fn is_hot_spot(group: Rate, fleet: Rate, comparisons: Int) -> Bool {
+pub fn is_beyond_luck(group: Rate, fleet: Rate, comparisons: Int) -> Bool {
   claim if result { exceeds(group, fleet) and group.missed >= 5 }
 
   group.is_above(fleet)
