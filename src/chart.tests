@@ -2,8 +2,8 @@ import ./fields
 import ./ranking { Rules }
 import ./sheet
 
-fn chart_of(rows: Str) -> Text {
-  draw(analysis.analyze(sheet.parse("route,cost,causes\n{rows}"), [], Rules {}, 1))
+fn chart_of(rows: Str, rules: Rules = Rules {}) -> Text {
+  draw(analysis.analyze(sheet.parse("route,cost,causes\n{rows}"), [], rules, 1))
 }
 
 // Returns an attribute of the first `tag` in each piece of the picture that follows a `marker`.
@@ -52,6 +52,29 @@ test "leaders that reach the cutoff exactly don't fall short, and the next bar i
   picture = chart_of("R1,80,A\nR1,20,B")
   expect picture.contains("<title>1 of 2 causes accounts for 80% of the cost")
   expect attributes(picture, "<g><title>", "fill") == [Paint.unsure.value, Paint.minor.value]
+}
+
+// Returns how far above the axis the dashed line is drawn, out of 320 pixels, and its label.
+fn dashed_line(picture: Str) -> (Int, Text) {
+  lines = picture.lines()
+  at = lines.find_where(line => line.contains("dasharray=\"5\"")) else panic("no line is dashed")
+  [y] = attributes(lines[at], "<line", "y1") else panic("a shape has a line to itself")
+  expect attributes(lines[at], "<line", "y2") == [y]
+  label = lines[at + 1].trim_suffix("</text>").cut('>').1 else panic("the line has no label")
+  (348 - (y.to_int() else panic("it isn't a position")), copy label)
+}
+
+test "the dashed line shows the cutoff that was used" {
+  expect dashed_line(chart_of("R,60,A\nR,40,B", Rules { cutoff: 60 })) == (192, "60% cutoff")
+}
+
+test "any cutoff's line goes through the dot of a leader that just reaches it" {
+  cutoff = each(1..=100)
+  rest = List.filled_by(100 - cutoff, number => "R,1,c{number}\n").join("")
+  picture = chart_of("R,{cutoff},A\n{rest}", Rules { cutoff })
+  (height, label) = dashed_line(picture)
+  expect label == "{cutoff}% cutoff"
+  expect attributes(picture, "<circle", "cy")[1] == "{348 - height}"
 }
 
 test "a cause's name can't break the file" {
