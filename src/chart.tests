@@ -68,6 +68,13 @@ test "the dashed line shows the cutoff that was used" {
   expect dashed_line(chart_of("R,60,A\nR,40,B", Rules { cutoff: 60 })) == (192, "60% cutoff")
 }
 
+test "with some logged as Other, the line is at the amount that the leaders must reach" {
+  picture = chart_of("R,60,A\nR,40,B\nR,100,Other", Rules { cutoff: 60 })
+  expect dashed_line(picture) == (96, "60% of named causes")
+  expect attributes(picture, "<circle", "cy")[1] == "{348 - 96}"
+  expect picture.contains("among them. The cutoff leaves out $100.00 logged as Other.</text>")
+}
+
 test "any cutoff's line goes through the dot of a leader that just reaches it" {
   cutoff = each(1..=100)
   rest = List.filled_by(100 - cutoff, number => "R,1,c{number}\n").join("")

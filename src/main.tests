@@ -49,6 +49,61 @@ test "the headline follows the options, and admits to falling short" with scenar
   })
 }
 
+// Returns the headline, the line under it and the table of causes.
+fn top_of_report(options: Str, rows: Str) -> Text {
+  report = run_command("- --text {options}".trim(), input: "route,cost,causes\n{rows}").stdout
+  copy report.cut_text("\nThe incidents were resampled").0
+}
+
+test "fifty cents doesn't lead just because much was logged as Other" with scenarios {
+  rows = "R,100,Blocked\n".repeat(50) + "R,100,Other\n".repeat(30) + "R,0.10,Dog\n".repeat(5)
+  expected = """
+    1 of 2 causes accounts for 62% of the cost of missed pickups
+    85 missed pickups cost $8,000.50. One with several causes is shared equally among them. The cutoff leaves out $3,000.00 logged as Other.
+
+    Cause         Cost  Running  Rank     Leader      Led in
+    Blocked  $5,000.00      62%  1, firm  dependable    100%
+    Dog          $0.50      62%  2, firm
+    Other    $3,000.00     100%
+
+    """
+  with_tool(() => { expect top_of_report("", rows) == expected })
+}
+
+test "the cutoff counts causes that have no bar, but no share of Other's" with scenarios {
+  rows = "R,1,Blocked\n".repeat(70)
+    + "R,1,Dog\n".repeat(15)
+    + "R,1,Gate\n".repeat(14)
+    + "R,1,Gate;other\n".repeat(2)
+    + "R,1,Other\n".repeat(39)
+  expected = """
+    1 of 3 causes accounts for only 50% of missed pickups
+    140 missed pickups. One with several causes is shared equally among them. The cutoff leaves out 40 logged as Other.
+
+    Cause    Missed  Running  Rank     Leader      Led in
+    Blocked      70      50%  1, firm  dependable    100%
+    Other        70     100%
+
+    """
+  with_tool(() => { expect top_of_report("--by count --top 1", rows) == expected })
+}
+
+test "a leader that just reaches its share of the named causes isn't short" with scenarios {
+  expected = """
+    1 of 2 causes accounts for 30% of the cost of missed pickups
+    3 missed pickups cost $200.00. One with several causes is shared equally among them. The cutoff leaves out $100.00 logged as Other.
+
+    Cause     Cost  Running  Rank                Leader           Led in
+    A       $60.00      30%  1, too few to tell  too few to tell
+    B       $40.00      50%  2, too few to tell
+    Other  $100.00     100%
+
+    """
+  with_tool(() => {
+    expect top_of_report("--cutoff 60", "R,60,A\nR,40,B\nR,100,Other") == expected
+  })
+}
+
 test "the chart is the same whether it's printed or saved" with scenarios {
   with_tool(() => {
     printed = run_command("missed.csv").stdout
