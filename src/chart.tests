@@ -76,11 +76,11 @@ test "with some logged as Other, the line is at the amount that the leaders must
 }
 
 test "any cutoff's line goes through the dot of a leader that just reaches it" {
-  cutoff = each(1..=100)
+  (cutoff, other) = (each(1..=100), each(0, 37, 900))
   rest = List.filled_by(100 - cutoff, number => "R,1,c{number}\n").join("")
-  picture = chart_of("R,{cutoff},A\n{rest}", Rules { cutoff })
+  picture = chart_of("R,{cutoff},A\n{rest}R,{other},Other", Rules { cutoff })
   (height, label) = dashed_line(picture)
-  expect label == "{cutoff}% cutoff"
+  expect label == if other == 0 { "{cutoff}% cutoff" } else { "{cutoff}% of named causes" }
   expect attributes(picture, "<circle", "cy")[1] == "{348 - height}"
 }
 

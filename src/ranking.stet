@@ -124,14 +124,16 @@ pub spec fn is_in_order(bars: [Bar]) -> Bool {
 }
 
 // The leaders reach the cutoff, and wouldn't without the last of them. They only fall short if no
-// other named bar has anything to add.
+// other named bar has anything to add. The cutoff is a share of the named causes, with or without
+// bars, so what's logged as Other plays no part.
 pub spec fn has_fewest_leaders(ranked: Ranking, cutoff: Int) -> Bool {
   count = ranked.leader_count
+  named_total = height(ranked.causes)
   count <= ranked.bars.size
     and (every at in 0..count {
-      ranked.bars[at].amount > 0 and not reaches(height(ranked.bars[..at]), ranked.total, cutoff)
+      ranked.bars[at].amount > 0 and not reaches(height(ranked.bars[..at]), named_total, cutoff)
     })
-    and (reaches(height(ranked.bars[..count]), ranked.total, cutoff)
+    and (reaches(height(ranked.bars[..count]), named_total, cutoff)
       or every at in count..ranked.bars.size {
         ranked.bars[at].cause is none or ranked.bars[at].amount == 0
       })

@@ -47,12 +47,29 @@ test "no smaller choice of causes reaches the cutoff" (
   var fewest = costs.count(cost => cost > 0)
   for choice in 0..32 {
     chosen = [0, 1, 2, 3, 4].filter(at => ((choice >> at) & 1) == 1)
-    if chosen.sum(at => costs[at]) * 100 >= (costs.sum() + other) * cutoff {
+    if chosen.sum(at => costs[at]) * 100 >= costs.sum() * cutoff {
       fewest = min(fewest, chosen.size)
     }
   }
 
   expect ranking.leaders().size == fewest
+}
+
+test "rows logged only as Other never change which causes lead" (
+  rows: List<(Dollar, Cause, List<Cause>)>,
+  others: List<(u16, u8)>,
+  rules: Rules,
+) {
+  var lines: List<Text> = ["1,a"]
+  for (cost, first, more) in rows {
+    lines.push("{cost},{([first] + more).map(cause => cause.name).join(";")}")
+  }
+
+  without = rank_rows(lines.map(line => line[..]), rules)
+  for (cost, place) in others { lines.insert(Int(place) % (lines.size + 1), "{cost},OTHER") }
+  with_others = rank_rows(lines.map(line => line[..]), rules)
+  expect with_others.leaders().map(bar => copy bar.label)
+    == without.leaders().map(bar => copy bar.label)
 }
 
 test "matches a simple model" (rows: List<(u16, Cause, List<Cause>)>, top: u8) {

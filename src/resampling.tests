@@ -122,7 +122,7 @@ fn model_standing(cause: Size, samples: [[Int; 5]], charted: [Int], rules: Rules
     times_worst[level_or_ahead.size] += 1
 
     // It leads if it would still be needed, and have a bar, after losing every tie.
-    is_needed = (level_or_ahead.sum() - own) * 100 < totals.sum() * rules.cutoff
+    is_needed = (level_or_ahead.sum() - own) * 100 < totals[..4].sum() * rules.cutoff
     if own > 0 and is_needed and level_or_ahead.size <= rules.top { times_leading += 1 }
   }
 
