@@ -11,9 +11,6 @@
 - **Should incidents that cost nothing count toward the five that a verdict needs?** They do. So by
   cost, a lone cause with three $100 incidents has too few to tell, but with two free ones as well
   it's a dependable leader. Counting only costly ones would stop that, though a cent would still count.
-- **Should every named cause lead when the cutoff is out of reach?** They all do. If more than 20% was
-  logged as Other, a cause that cost 50 cents of $8,000 can be a dependable leader. The alternative is
-  to take the cutoff from the named causes alone.
 - **Should `--top` limit who can lead?** It does, in the resamples too. So with fewer bars, a
   dependable leader can become one that could be luck. The alternative is a bar for every leader.
 - **Can a leader that ties on the chart be dependable?** Yes, if only odd cents made the tie, since
@@ -23,7 +20,8 @@
 1. The shares of an incident's cost add up to that cost to the cent, and the bars add up to the
    whole bill.
 2. Causes go from tallest to shortest, and the leftover group comes last, however tall it is.
-3. The leaders are the fewest causes that reach the cutoff.
+3. The leaders are the fewest causes that reach the cutoff, and adding rows logged only as Other never
+   changes which causes lead.
 4. A route is never blamed just for being large. Breakdowns go by rate per pickup. No group stands
    out while most of the others are unmarked and did no better, and if any are, the chart says so.
 5. A rank that's tied is never called firm, and a handful of incidents is never called dependable.

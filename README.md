@@ -17,7 +17,7 @@ The examples are made up. Two million missed pickups take about 14 seconds and 7
 | `--text` | Write text in place of SVG |
 | `--by cost`, `--by count` | What to rank by (cost) |
 | `--top N` | How many causes get a bar of their own (8). The rest go in Other |
-| `--cutoff PERCENT` | How much of the total the leaders cover (80) |
+| `--cutoff PERCENT` | How much of the named causes' total the leaders cover (80) |
 | `--field NAME` | Break down only by this field. It can be repeated |
 | `--seed N` | The seed for resampling (1) |
 
@@ -42,6 +42,10 @@ a `weekday` field (Monday to Sunday).
 
 ## Reading the chart
 - **Leaders** are the fewest causes that reach the cutoff. Other is always last, and never leads.
+- The **cutoff** is a share of the named causes' total, which is everything but the shares logged as
+  Other. Causes that have no bar count in it, and each resample has its own. The dashed line is at the
+  amount that the leaders must reach, and the chart says how much the cutoff leaves out. The bars and
+  their percentages, and the headline's, are shares of the whole.
 - The incidents are resampled 1,000 times. A leader is **dependable** if it led in at least 95% of
   the resamples. A rank is **firm** if the middle 95% all gave it and no other cause shows the same
   amount. Otherwise its range is shown. A cause with fewer than five incidents has **too few to tell**.
@@ -63,8 +67,9 @@ Proved, for the numbers that go into the chart:
   cost, the bars add up to the whole bill. Which cause gets which share is only tested.
 - **Order.** Every named cause is ranked, from tallest to shortest, and the tallest get the bars. The
   leftover group can only be last, and never leads. The order of causes that tie is only tested.
-- **Leaders.** They reach the cutoff, and fewer bars wouldn't. They only fall short if every named
-  bar above zero already leads.
+- **Leaders.** They reach the cutoff's share of the named causes, and fewer bars wouldn't. They only
+  fall short if every named bar above zero already leads. That rows logged as Other add nothing to a
+  named cause, and so never change the leaders, is only tested.
 - **Ties and handfuls.** A rank is never firm if another cause has the same amount to two places,
   even a cause with no bar. A cause has too few to tell exactly when fewer than five incidents list it.
 - **The tally.** A cause's rank in a resample follows from that resample's totals. Its range is the
@@ -93,6 +98,7 @@ Only tested:
 - The count of smaller groups that did no better than one that stands out.
 - Refusing a schedule's totals, and an output file that is one of the inputs.
 - The rate of false alarms, with 1 to 40 fields, by simulation and by adding up exact chances.
-- All the drawing and wording, including that they show the names, amounts and verdicts that were found.
+- All the drawing and wording, including that they show the names, amounts and verdicts that were found,
+  and that the dashed line shows the cutoff that was used.
 
 Indexes and overflow are checked at run time, and the proofs say nothing about a run that panics.

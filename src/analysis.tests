@@ -57,7 +57,7 @@ const brackets = ascii_set("<>")
 
 test "each bar gets its own verdicts, in the text and in the picture" {
   rows = "R,1,A\n".repeat(100) + "R,1,B;C\n".repeat(60) + "R,1,D\n".repeat(4) + "R,10,Other"
-  found = analyze(sheet.parse("route,cost,causes\n{rows}"), [], Rules { cutoff: 60 }, 1)
+  found = analyze(sheet.parse("route,cost,causes\n{rows}"), [], Rules { cutoff: 64 }, 1)
   expect printed_rows(found).map(cells => cells.join("|")) == [
     "A|$100.00|57%|1, firm|dependable|100%",
     "B|$30.00|74%|2, could be 2 to 3|could be luck|0%",
@@ -72,6 +72,12 @@ test "each bar gets its own verdicts, in the text and in the picture" {
     "D|$4.00|too few to tell",
     "Other|$10.00",
   ]
+}
+
+const sample: [u8] = embed "../examples/missed.csv"
+
+test "the sample has four leaders" {
+  expect analyze(sheet.parse(sample), [], Rules {}, 1).ranking.leader_count == 4
 }
 
 test "a cause can be a dependable leader though its rank could be luck" {

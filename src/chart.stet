@@ -3,7 +3,6 @@ import markup
 import ./analysis { Analysis }
 import ./panels
 import ./resampling { Verdict }
-import ./shares { Amount }
 import ./svg { Paint, Section }
 import ./wording
 
@@ -63,8 +62,8 @@ fn heading(found: Analysis) -> Section {
   Section { height: 120, shapes }
 }
 
-fn height_of(amount: Amount, total: Amount) -> Int {
-  amount.mul_div(plot_height, total, :half_up) else panic("an amount is a part of the total")
+fn height_of(amount: i128, total: i128) -> Int {
+  Int(amount.mul_div(plot_height, total, :half_up) else panic("an amount is a part of the total"))
 }
 
 fn plot(found: Analysis, width: Int) -> Section {
@@ -99,7 +98,7 @@ fn plot(found: Analysis, width: Int) -> Section {
     shapes.push(svg.text(margin, notes_top + note_height * row, name, :small, :muted))
   }
 
-  shapes.append(cutoff_line(found.rules.cutoff, width - margin))
+  shapes.append(cutoff_line(found, width - margin))
   shapes.append(cumulative_line(found, points))
   Section { height: notes_top + note_height * 4, shapes }
 }
@@ -134,11 +133,13 @@ fn grid(right: Int) -> List<Html> {
   shapes
 }
 
-fn cutoff_line(cutoff: Amount, right: Int) -> List<Html> {
-  y = baseline - height_of(cutoff, 100)
+// The line is at the amount that the leaders must reach, which needn't be a whole number of cents.
+fn cutoff_line(found: Analysis, right: Int) -> List<Html> {
+  to_reach = i128(found.ranking.named_total()) * found.rules.cutoff
+  y = baseline - height_of(to_reach, i128(found.ranking.total) * 100)
   [
     svg.line((plot_left, y), (right, y), :muted, dash: 5),
-    svg.text(right, y + 16, "{cutoff}% cutoff", :small, :muted, :end),
+    svg.text(right, y + 16, wording.cutoff_label(found), :small, :muted, :end),
   ]
 }
 

@@ -19,7 +19,7 @@ data Options {
   text: Bool,                // write the findings as text in place of an SVG chart
   measure: Measure = :cost,  // what to rank the causes by
   top: BarCount = 8,         // how many causes get a bar of their own
-  cutoff: Percent = 80,      // the share of the total that the leading causes cover
+  cutoff: Percent = 80,      // the share of the named causes' total that the leaders cover
   seed: Int = 1,             // the same seed gives the same resamples
 } where fields.is_empty() or pickups is not none, "--field needs --pickups"
 

@@ -19,7 +19,7 @@ fn refusal(exit_code: u8, message: Str) -> CommandResult {
 test "ranks by cost" with scenarios {
   expected = """
     3 of 3 causes account for 93% of the cost of missed pickups
-    3 missed pickups cost $160.00. One with several causes is shared equally among them.
+    3 missed pickups cost $160.00. One with several causes is shared equally among them. The cutoff leaves out $10.00 logged as Other.
 
     Cause      Cost  Running  Rank                Leader           Led in
     Blocked  $83.34      52%  1, too few to tell  too few to tell

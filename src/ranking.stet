@@ -48,7 +48,7 @@ pub fn rank(history: History, rules: Rules) -> Ranking {
   total = bars.sum(bar => bar.amount)
   named_count = bars.find_where(bar => bar.cause is none) else bars.size
   named = bars[..named_count].map(bar => i128(bar.amount))
-  leader_count = count_leaders(named, total, rules.cutoff)
+  leader_count = count_leaders(named, causes.sum(bar => bar.amount), rules.cutoff)
   Ranking { bars, causes, total, leader_count }
 }
 
@@ -198,6 +198,11 @@ pub fn count_leaders(amounts: [i128], total: i128, cutoff: Percent) -> Size {
 }
 
 pub fn Ranking.leaders(self) -> [Bar] { @bars[..@leader_count] }
+
+// The cutoff is a share of this, which includes the causes that have no bar of their own.
+pub fn Ranking.named_total(self) -> Amount { @causes.sum(bar => bar.amount) }
+
+pub fn Ranking.logged_as_other(self) -> Amount { @total - @named_total() }
 
 // Returns the first and last ranks, from 1, of the causes that show the same amount as the one at
 // `at`. Some of them may have no bar of their own.

@@ -135,7 +135,8 @@ fn places(totals: [i128], shown: [Size], rivals: [Size], rules: Rules) -> List<P
   }
 
   tallest_first = rivals.map(cause => totals[cause]).sorted_by(total => -total)
-  leaders = ranking.count_leaders(tallest_first.first_items(rules.top), totals.sum(), rules.cutoff)
+  named_total = tallest_first.sum()
+  leaders = ranking.count_leaders(tallest_first.first_items(rules.top), named_total, rules.cutoff)
   shown.map(cause => place_of(totals[cause], tallest_first, leaders))
 }
 

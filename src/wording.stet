@@ -30,7 +30,7 @@ pub fn headline(found: Analysis) -> Text {
   if leaders == 0 { return "No named cause leads" }
 
   covered = found.ranking.running_total(leaders)
-  is_short = i128(covered) * 100 < i128(found.ranking.total) * found.rules.cutoff
+  is_short = i128(covered) * 100 < i128(found.ranking.named_total()) * found.rules.cutoff
   share = "{if is_short { "only " } else { "" }}{percent(covered, found.ranking.total)}"
   verb = if leaders == 1 { "accounts" } else { "account" }
   whole = match found.rules.measure {
@@ -48,7 +48,23 @@ pub fn scope(found: Analysis) -> Text {
     :count => ""
   }
 
-  "{missed}{bill}. One with several causes is shared equally among them."
+  other = found.ranking.logged_as_other()
+  left_out = if other == 0 {
+    ""
+  } else {
+    " The cutoff leaves out {amount(other, found.rules.measure)} logged as Other."
+  }
+
+  "{missed}{bill}. One with several causes is shared equally among them.{left_out}"
+}
+
+pub fn cutoff_label(found: Analysis) -> Text {
+  cutoff = found.rules.cutoff
+  if found.ranking.logged_as_other() == 0 {
+    "{cutoff}% cutoff"
+  } else {
+    "{cutoff}% of named causes"
+  }
 }
 
 pub fn rank_note(standing: Standing) -> Text {

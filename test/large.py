@@ -36,7 +36,8 @@ with open("missed.csv", "w") as file:
             extra = f";Rare {rng.randrange(500)};Dog" if rng.random() < 0.05 else ""
             file.write(f"{route},{truck},{date},{cents // 100}.{cents % 100:02},{cause}{extra}\n")
 
-command = [os.environ["PROGRAM"], "missed.csv", "--pickups", "pickups.csv"]
+# At this cutoff, the cause that has no fault leads too.
+command = [os.environ["PROGRAM"], "missed.csv", "--pickups", "pickups.csv", "--cutoff", "90"]
 picture = subprocess.check_output(command)
 
 # The second run gets one core, where the system allows that, and has to draw the same chart.
