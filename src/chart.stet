@@ -137,9 +137,13 @@ fn grid(right: Int) -> List<Html> {
 fn cutoff_line(found: Analysis, right: Int) -> List<Html> {
   to_reach = i128(found.ranking.named_total()) * found.rules.cutoff
   y = baseline - height_of(to_reach, i128(found.ranking.total) * 100)
+
+  // If nearly everything was logged as Other, a label below the line would cover that bar's name.
+  is_crowded = found.ranking.logged_as_other() > 0 and y + 16 > baseline
+  label_y = if is_crowded { y - 6 } else { y + 16 }
   [
     svg.line((plot_left, y), (right, y), :muted, dash: 5),
-    svg.text(right, y + 16, wording.cutoff_label(found), :small, :muted, :end),
+    svg.text(right, label_y, wording.cutoff_label(found), :small, :muted, :end),
   ]
 }
 

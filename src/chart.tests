@@ -84,6 +84,13 @@ test "any cutoff's line goes through the dot of a leader that just reaches it" {
   expect attributes(picture, "<circle", "cy")[1] == "{348 - height}"
 }
 
+test "however much was logged as Other, the line's label stays above the bars' names" {
+  named = each(0..10)
+  picture = chart_of("R,{named},A\nR,{100 - named},Other")
+  y = attributes(picture, "dasharray=\"5\"", "y")[0].to_int() else panic("it isn't a position")
+  expect y <= 348 and (348 - dashed_line(picture).0 - y).abs() <= 16
+}
+
 test "a cause's name can't break the file" {
   picture = chart_of("R1,1,<script>&\u{1}")
   expect picture.contains("&lt;script&gt;&amp;\u{fffd}") and not picture.contains("<script")
