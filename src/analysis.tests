@@ -147,6 +147,12 @@ test "a smaller chart shows each group's counts, with its leftover last" {
   expect text_report.write(found).ends_with(expected)
 }
 
+test "in a smaller chart, free incidents count toward the five misses" {
+  missed = sheet.parse("route,cost,causes\nR1,100,A\n" + "R1,0,A\n".repeat(4))
+  scheduled = fields.read_schedule(sheet.parse("route,pickups\nR1,10\nR2,9000"), missed, [])
+  expect text_report.write(analyze(missed, scheduled, Rules {}, 1)).contains("R1 stands out")
+}
+
 test "each leader gets its own breakdown, whatever order the causes came in" {
   rows = "R1,0,Dog\n" + "R1,1,Snow\n".repeat(20) + "R2,1,Late\n".repeat(30)
   missed = sheet.parse("route,cost,causes\n{rows}")

@@ -104,6 +104,35 @@ test "a leader that just reaches its share of the named causes isn't short" with
   })
 }
 
+test "by cost, a free incident doesn't make four into five" with scenarios {
+  expected = """
+    1 of 2 causes accounts for 97% of the cost of missed pickups
+    15 missed pickups cost $410.00. One with several causes is shared equally among them.
+
+    Cause     Cost  Running  Rank                Leader           Led in
+    A      $400.00      97%  1, too few to tell  too few to tell
+    B       $10.00     100%  2, firm
+
+    """
+  with_tool(() => {
+    expect top_of_report("", "R,100,A\n".repeat(4) + "R,0,A\n" + "R,1,B\n".repeat(10)) == expected
+  })
+}
+
+test "by count, a free incident is one of the five" with scenarios {
+  expected = """
+    1 of 1 cause accounts for 100% of missed pickups
+    5 missed pickups. One with several causes is shared equally among them.
+
+    Cause  Missed  Running  Rank     Leader      Led in
+    A           5     100%  1, firm  dependable    100%
+
+    """
+  with_tool(() => {
+    expect top_of_report("--by count", "R,100,A\n".repeat(4) + "R,0,A") == expected
+  })
+}
+
 test "the chart is the same whether it's printed or saved" with scenarios {
   with_tool(() => {
     printed = run_command("missed.csv").stdout

@@ -57,6 +57,11 @@ test "a handful of incidents proves nothing, though it leads every resample" {
   expect found[0].rank_verdict() == :too_few
 }
 
+test "a cent is enough for an incident to count, even if another cause gets it" {
+  found = standings_of([(4, "100,A"), (1, each("0.01,A", "0.01,B;A")), (10, "1,B")])
+  expect found[0].rank_verdict() == :dependable and found[0].lead_verdict() == :dependable
+}
+
 test "a cause without a bar can take a leader's place, but Other can't" {
   rules = Rules { top: 1 }
   expect standings_of([(31, "1,A"), (30, "1,B")], rules: rules)[0].lead_verdict() == :could_be_luck
