@@ -26,7 +26,7 @@ spec fn is_fairly_ranked(found: Analysis) -> Bool {
 }
 
 spec fn agrees_with(found: Analysis, history: History) -> Bool {
-  resampling.handfuls_are_too_few(found.standings, found.ranking, history)
+  resampling.handfuls_are_too_few(found.standings, found.ranking, history, found.rules.measure)
     and if found.rules.measure is :cost {
       ranking.height(found.ranking.bars) == history.incidents.sum(incident => incident.cents)
     }

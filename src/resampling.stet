@@ -57,12 +57,25 @@ pub spec fn no_tie_is_firm(found: [Standing], ranked: Ranking, measure: Measure)
   }
 }
 
-// A bar has too few to tell exactly when fewer than five incidents list its cause.
-pub spec fn handfuls_are_too_few(found: [Standing], ranked: Ranking, history: History) -> Bool {
+// By cost, an incident that cost nothing is no evidence.
+spec fn evidence_for(cause: Size, history: History, measure: Measure) -> Int {
+  match measure {
+    :cost => history.incidents.count(incident => incident.causes.has(cause) and incident.cents > 0)
+    :count => times_listed(history, cause)
+  }
+}
+
+// A bar has too few to tell exactly when fewer than five incidents are evidence for its cause.
+pub spec fn handfuls_are_too_few(
+  found: [Standing],
+  ranked: Ranking,
+  history: History,
+  measure: Measure,
+) -> Bool {
   found.size <= ranked.bars.size and every at, standing in found {
     ranked.bars[at].cause is some(cause)
-      and (standing.rank_verdict() is :too_few) == (times_listed(history, cause) < 5)
-      and (standing.lead_verdict() is :too_few) == (times_listed(history, cause) < 5)
+      and (standing.rank_verdict() is :too_few) == (evidence_for(cause, history, measure) < 5)
+      and (standing.lead_verdict() is :too_few) == (evidence_for(cause, history, measure) < 5)
   }
 }
 
@@ -71,7 +84,7 @@ pub fn standings(history: History, ranked: Ranking, rules: Rules, seed: Int) -> 
   proved require ranking.shows_the_tallest(ranked, rules.top)
   claim result.size == min(rules.top, ranked.causes.size)
   claim no_tie_is_firm(result, ranked, rules.measure)
-  claim handfuls_are_too_few(result, ranked, history)
+  claim handfuls_are_too_few(result, ranked, history, rules.measure)
 
   named_bars = ranked.causes.first_items(rules.top)
   shown = named_bars.map(bar => bar.cause else panic("only named causes are ranked"))

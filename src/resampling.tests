@@ -151,7 +151,10 @@ test "the tally matches a plain bootstrap" (
   rules = Rules { measure, top, cutoff }
   var charted = [0; 5], listed = [0; 5]
   for incident in history.incidents {
-    for cause in incident.causes { listed[cause] += 1 }
+    if measure is :count or incident.cents > 0 {
+      for cause in incident.causes { listed[cause] += 1 }
+    }
+
     units = if measure is :cost { incident.cents } else { 60 }
     for unit in 0..units { charted[incident.causes[unit % incident.causes.size]] += 1 }
   }
