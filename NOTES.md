@@ -8,9 +8,6 @@
   `--by count` ranks by missed pickups.
 - **How much is "most", and how sure is "dependable"?** 80%, which an option changes, and 95% of the
   resamples.
-- **Should incidents that cost nothing count toward the five that a verdict needs?** They do. So by
-  cost, a lone cause with three $100 incidents has too few to tell, but with two free ones as well
-  it's a dependable leader. Counting only costly ones would stop that, though a cent would still count.
 - **Should `--top` limit who can lead?** It does, in the resamples too. So with fewer bars, a
   dependable leader can become one that could be luck. The alternative is a bar for every leader.
 - **Can a leader that ties on the chart be dependable?** Yes, if only odd cents made the tie, since
@@ -24,7 +21,8 @@
    changes which causes lead.
 4. A route is never blamed just for being large. Breakdowns go by rate per pickup. No group stands
    out while most of the others are unmarked and did no better, and if any are, the chart says so.
-5. A rank that's tied is never called firm, and a handful of incidents is never called dependable.
+5. A rank that's tied is never called firm, and a handful of incidents is never called dependable. By
+   cost, a cause with fewer than five incidents that cost something is never firm or dependable.
 6. The same files and seed give the same chart.
 7. A row that can't be read is never skipped or guessed at. I'm told its line, and get no chart.
 

@@ -49,6 +49,8 @@ a `weekday` field (Monday to Sunday).
 - The incidents are resampled 1,000 times. A leader is **dependable** if it led in at least 95% of
   the resamples. A rank is **firm** if the middle 95% all gave it and no other cause shows the same
   amount. Otherwise its range is shown. A cause with fewer than five incidents has **too few to tell**.
+  By cost, only incidents that cost more than zero count toward the five. A cent is enough, even if
+  it's shared. By count, and in the smaller charts, free incidents count too.
 - A smaller chart ranks one field's groups by misses per 1,000 pickups. A group **stands out** if its
   rate is further above the fleet's than luck explains. If all pickups are equally and independently
   at risk, that's a false alarm for at most 1 cause in 20.
@@ -71,7 +73,8 @@ Proved, for the numbers that go into the chart:
   fall short if every named bar above zero already leads. That rows logged as Other add nothing to a
   named cause, and so never change the leaders, is only tested.
 - **Ties and handfuls.** A rank is never firm if another cause has the same amount to two places,
-  even a cause with no bar. A cause has too few to tell exactly when fewer than five incidents list it.
+  even a cause with no bar. A cause has too few to tell exactly when fewer than five incidents list it,
+  counting by cost only those that cost something.
 - **The tally.** A cause's rank in a resample follows from that resample's totals. Its range is the
   narrowest that covers its ranks on the chart and leaves out at most 25 resamples at each end. Its
   times as a leader are counted exactly, and the verdicts follow the thresholds above. Drawing and

@@ -12,7 +12,8 @@ const allowed_misses = resamples / 20
 // A resample can't show what a list lacks: one incident would lead in every resample of itself.
 pub const fewest_incidents = 5
 
-// How a cause did in the resamples. Ranks start at 1, and their range covers the middle 95%.
+// How a cause did in the resamples. Ranks start at 1, and their range covers the middle 95%. By
+// cost, `incidents` leaves out those that cost nothing.
 pub data Standing { incidents: Size, best_rank: Size, worst_rank: Size, times_leading: Size }
 
 pub type Verdict = dependable | could_be_luck | too_few
@@ -100,7 +101,10 @@ pub fn standings(history: History, ranked: Ranking, rules: Rules, seed: Int) -> 
 
   var found = List<Standing>()
   for at, cause in shown {
-    incident_count = history.incidents.count(incident => incident.causes.has(cause))
+    incident_count = history.incidents.count(incident => {
+      incident.causes.has(cause) and ranking.amount_of(incident, rules.measure) > 0
+    })
+
     charted = ranked.tied_ranks(at, rules.measure)
     found.push(summarize(trials.map(trial => trial[at]), charted, incident_count))
   }
