@@ -1,17 +1,10 @@
 # Notes
 
 ## Open questions
-- **Where do the numbers of pickups come from?** A rate per pickup needs them, and a list of missed
-  pickups doesn't have them. They come from a second file. Without it there are no breakdowns, and
-  the chart says why, since raw counts would blame the largest route.
-- **Are causes ranked by cost or by complaints?** The spec speaks of both. Cost is the default, and
-  `--by count` ranks by missed pickups.
-- **How much is "most", and how sure is "dependable"?** 80%, which an option changes, and 95% of the
-  resamples.
-- **Should `--top` limit who can lead?** It does, in the resamples too. So with fewer bars, a
-  dependable leader can become one that could be luck. The alternative is a bar for every leader.
-- **Can a leader that ties on the chart be dependable?** Yes, if only odd cents made the tie, since
-  the resamples share costs exactly. Its rank is never firm. The alternative is to say "could be luck".
+- **Should a group with a single miss help to unmark another?** It does, since every group counts. So
+  a route that misses 60 of 1,000, beside one that misses 20 of 20,000, loses its mark and its bar to
+  seven routes that each miss 1 of 5. The alternative is to count only groups with five misses, but a
+  group could then stand out while most of the others did no better, against rule 4.
 
 ## Rules that must always hold
 1. The shares of an incident's cost add up to that cost to the cent, and the bars add up to the
@@ -45,8 +38,6 @@
 - A cost is in dollars, may have a `$` and commas between thousands, and can't be negative or hold a
   fraction of a cent. A number such as 0,500 is refused, since its comma may be a decimal point.
 - A date is written as 2026-09-30, and is only read if its weekday is needed.
-- A quoted cell may hold line breaks, as CSV allows. So a stray quote that opens one cell, and another
-  that ends a later one, make the rows between them a part of that cell.
 - Rows that are wholly blank are ignored. A missed pickup with a blank route or list of causes is
   refused, and so are scheduled pickups with a blank route. Any other blank in a field is the group
   "(blank)".

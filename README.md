@@ -40,6 +40,9 @@ any totals:
 Any other column that both files have is a field to break causes down by. A `date` column also gives
 a `weekday` field (Monday to Sunday).
 
+A quoted cell may hold line breaks, as CSV allows. So two stray quotes, one that opens a cell and one
+that ends a later cell, can swallow the rows between them with no warning.
+
 ## Reading the chart
 - **Leaders** are the fewest causes that reach the cutoff. Other is always last, and never leads.
 - The **cutoff** is a share of the named causes' total, which is everything but the shares logged as
@@ -51,6 +54,8 @@ a `weekday` field (Monday to Sunday).
   amount. Otherwise its range is shown. A cause with fewer than five incidents has **too few to tell**.
   By cost, only incidents that cost more than zero count toward the five. A cent is enough, even if
   it's shared. By count, and in the smaller charts, free incidents count too.
+- Only a cause with a bar can lead, in the resamples too. So a smaller `--top` can change a verdict,
+  such as from dependable to could be luck.
 - A smaller chart ranks one field's groups by misses per 1,000 pickups. A group **stands out** if its
   rate is further above the fleet's than luck explains. If all pickups are equally and independently
   at risk, that's a false alarm for at most 1 cause in 20.
