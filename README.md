@@ -91,8 +91,8 @@ Proved, for the numbers that go into the chart:
   rate is above the fleet's. Adding up the schedule, matching a row to its group, showing no group
   twice and giving each leader its own chart are only tested.
 - **Marks.** When a field's groups are marked, none stands out while most of the others are unmarked
-  and did no better, and that's the only way for a group to lose a mark. The test for luck is only
-  tested, as is that the marks reach the smaller chart unchanged.
+  and did no better. The step that takes marks away for that takes no others. Which groups pass the
+  test for luck is only tested, as is that the marks reach the smaller chart unchanged.
 - **Rows.** Once the CSV is split into rows, each becomes one incident with its own cost, or the file
   is refused. No group is accepted with more misses than pickups. No file is written until both
   files are accepted. Reading the CSV, numbers, dates and names is only tested, as is which rows are

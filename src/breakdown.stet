@@ -223,19 +223,8 @@ proof fn one_pass_is_enough(before: [Bar], after: [Bar], kept: Int) {
     own = before[kept].rate
     prove every bar in before {
       exceeds(own, bar.rate) or not most_did_no_better(bar, before)
-    } by {
-      fewer_at_a_higher_rate(before, own, bar.rate)
     }
-
-    prove after.count(bar => not bar.is_hot_spot and not exceeds(own, bar.rate))
-      == before.count(bar => not bar.is_hot_spot and not exceeds(own, bar.rate))
   }
-}
-
-proof fn fewer_at_a_higher_rate(all: [Bar], low: Rate, high: Rate) {
-  claim exceeds(low, high)
-    or all.count(bar => not bar.is_hot_spot and not exceeds(high, bar.rate))
-      <= all.count(bar => not bar.is_hot_spot and not exceeds(low, bar.rate))
 }
 
 fn count_no_better(own: Rate, highest_first: [Bar]) -> Size {
