@@ -1,10 +1,7 @@
 # Notes
 
 ## Open questions
-- **Should a group with a single miss help to unmark another?** It does, since every group counts. So
-  a route that misses 60 of 1,000, beside one that misses 20 of 20,000, loses its mark and its bar to
-  seven routes that each miss 1 of 5. The alternative is to count only groups with five misses, but a
-  group could then stand out while most of the others did no better, against rule 4.
+None.
 
 ## Rules that must always hold
 1. The shares of an incident's cost add up to that cost to the cent, and the bars add up to the
@@ -18,6 +15,11 @@
    cost, a cause with fewer than five incidents that cost something is never firm or dependable.
 6. The same files and seed give the same chart.
 7. A row that can't be read is never skipped or guessed at. I'm told its line, and get no chart.
+8. However many rows they have, fewer than five events never make a cause firm or dependable, or a
+   group stand out.
+9. `--event` never changes a cause's amount, its place, whether it leads, or any group's rate.
+10. If every row is its own event, the verdicts, marks and chosen fields are exactly those without
+    `--event`, for the same seed.
 
 ## Other rules
 - An incident is shared equally among its causes. Odd cents go to the causes listed first, but are
@@ -49,4 +51,12 @@
 - A field with only one group isn't used. A leader still gets its smaller chart if no group stands
   out, and the chart says so.
 - A smaller chart has at most seven bars, counting its leftover group. Groups that stand out get
-  bars first, and a group needs five misses to stand out.
+  bars first.
+- `--event` takes a column that the list itself has, so not a `weekday` that comes from its dates, or
+  a column with no heading. Its cells are compared as text, so a date there needn't be readable.
+- The line about a leader's one large event goes by the amounts before they're rounded. Exactly half
+  gets no line, and an event of a single row can get one.
+- A smaller chart counts an event that lists the cause even if it cost nothing, so its fleet can have
+  more events than the cause's bar. In the SVG, the fleet's events are under the fleet's rate.
+- With `--event`, the caveat on a mark says "1 other has". Without it, it says "1 with fewer pickups
+  has".
