@@ -1,0 +1,40 @@
+// Says which missed pickups belong together, such as all the stops that one breakdown missed.
+import unicode
+import ./sheet { Problem, Row, Sheet }
+
+// Events are numbered from 0, in the order of their first rows.
+pub data Events {
+  first_lines: List<Size>,  // for each event
+  event_of: List<Size>,     // for each incident
+}
+
+pub fn Events.count(self) -> Size { @first_lines.size }
+
+// Rows that agree in all the named columns are one event. If none is named, each row is its own.
+pub fn read(missed: Sheet, column_names: [Text]) -> Events {
+  claim if succeeds { result.event_of.size == missed.rows.size }
+
+  columns = column_names.map(name => named_column(missed, name))
+  var ids = Map<List<Text>, Size>(), first_lines = List<Size>(), event_of = List<Size>()
+  for row in missed.rows {
+    next = first_lines.size
+    event = if key_of(row, columns) is some(key) { ids.get_or_insert(key, next) } else { next }
+    if event == next { first_lines.push(row.line) }
+    event_of.push(event)
+  }
+
+  Events { first_lines, event_of }
+}
+
+// A blank name doesn't pick out a column that has no heading.
+fn named_column(missed: Sheet, name: Str) -> Size {
+  heading = unicode.name_key(name)
+  if not heading.is_empty() and missed.find_column(heading) is some(column) { return column }
+  fail Problem { message: "there is no \"{name}\" column for --event" }
+}
+
+// Returns none for a row that's an event of its own.
+fn key_of(row: Row, columns: [Size]) -> List<Text>? {
+  if columns.is_empty() or columns.any(column => row.cells[column].is_empty()) { return none }
+  columns.map(column => unicode.name_key(row.cells[column]))
+}
