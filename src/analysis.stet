@@ -1,5 +1,6 @@
 // Everything that the command finds out, ready to be printed or drawn.
 import ./breakdown { Breakdown }
+import ./events { Events }
 import ./fields { Scheduled }
 import ./incidents { History }
 import ./ranking { Ranking, Rules }
@@ -25,22 +26,37 @@ spec fn is_fairly_ranked(found: Analysis) -> Bool {
     and resampling.no_tie_is_firm(found.standings, found.ranking, found.rules.measure)
 }
 
-spec fn agrees_with(found: Analysis, history: History) -> Bool {
-  resampling.handfuls_are_too_few(found.standings, found.ranking, history, found.rules.measure)
+spec fn agrees_with(found: Analysis, history: History, grouped: Events) -> Bool {
+  resampling.handfuls_are_too_few(
+    found.standings, found.ranking, history, grouped, found.rules.measure,
+  )
     and if found.rules.measure is :cost {
       ranking.height(found.ranking.bars) == history.incidents.sum(incident => incident.cents)
     }
 }
 
 // This uses no clock or other port, so the same files and seed give the same findings.
-pub fn analyze(missed: Sheet, schedule: [Scheduled], rules: Rules, seed: Int) -> Analysis
-    uses nothing {
+pub fn analyze(
+  missed: Sheet,
+  schedule: [Scheduled],
+  rules: Rules,
+  seed: Int,
+  event_columns: [Text] = [],
+) -> Analysis uses nothing {
   claim if succeeds { result.rules == rules and is_fairly_ranked(result) }
   claim if succeeds {
-    incidents.read(missed) returns read and agrees_with(result, read)
+    incidents.read(missed) returns read
+      and events.read(missed, event_columns) returns grouped
+      and agrees_with(result, read, grouped)
+  }
+
+  // The events play no part in the amounts, the order or the leaders.
+  claim if succeeds {
+    incidents.read(missed) returns read and result.ranking == ranking.rank(read, rules)
   }
 
   history = incidents.read(missed)
+  grouped = events.read(missed, event_columns)
   ranked = ranking.rank(history, rules)
   if ranked.total == 0 {
     fail Problem { message: "every cost is zero; try --by count" }
@@ -57,7 +73,7 @@ pub fn analyze(missed: Sheet, schedule: [Scheduled], rules: Rules, seed: Int) ->
     seed,
     incident_count: history.incidents.size,
     cause_count: history.causes.count(cause => not ranking.is_leftover(cause)),
-    standings: resampling.standings(history, ranked, rules, seed),
+    standings: resampling.standings(history, grouped, ranked, rules, seed),
     ranking: ranked,
     field_names: matched.map(field => copy field.name),
     breakdowns,

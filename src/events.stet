@@ -38,3 +38,14 @@ fn key_of(row: Row, columns: [Size]) -> List<Text>? {
   if columns.is_empty() or columns.any(column => row.cells[column].is_empty()) { return none }
   columns.map(column => unicode.name_key(row.cells[column]))
 }
+
+pub spec fn distinct(ids: [Size]) -> Int { Set.of(ids).size }
+
+// An event counts once, however many times it's among `ids`.
+pub fn count_distinct(take ids: List<Size>) -> Size {
+  claim result == distinct(old ids)
+
+  ids.sort()
+  ids.dedup()
+  ids.size
+}

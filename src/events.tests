@@ -51,3 +51,6 @@ test "matches a comparison of every pair of rows" (rows: List<[Cell; 2]>, named:
 
   expect found.first_lines == first_rows.map(at => at + 2)
 }
+
+expect count_distinct([]) == 0
+expect count_distinct([7, 2, 7, 7, 0, 2]) == 3

@@ -15,6 +15,7 @@ data Options {
   missed: cli.FileOrDash,
   pickups: cli.File?,        // a CSV schedule, with a pickups column and fields such as route
   fields: List<Text>,        // break causes down only by this field
+  events: List<Text>,        // rows that agree in each such column are one event
   out: cli.File?,            // save to this file, and print nothing
   text: Bool,                // write the findings as text in place of an SVG chart
   measure: Measure = :cost,  // what to rank the causes by
@@ -27,6 +28,7 @@ Options is cli.Cli {
   missed as "MISSED",
   pickups as "-p --pickups",
   fields as "--field NAME",
+  events as "--event COLUMN",
   out as "-o --out",
   measure as "--by",
   cutoff as "--cutoff PERCENT"
@@ -52,7 +54,7 @@ fn run(options: Options) {
   missed_name = options.missed.text()
   missed = read_sheet(options.missed.path(), missed_name)
   schedule = read_schedule(options, missed)
-  found = analysis.analyze(missed, schedule, rules, options.seed) catch problem {
+  found = analysis.analyze(missed, schedule, rules, options.seed, options.events) catch problem {
     fail Failure.bad_data(missed_name, problem)
   }
 

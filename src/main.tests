@@ -299,3 +299,18 @@ test "whatever fails, the saved file is the old one or the new one" with scenari
     check_all_or_nothing("missed.csv -o out")
   })
 }
+
+test "a column for --event that the list lacks is refused by name" with scenarios {
+  with_tool(() => {
+    expect run_command("missed.csv --text --event route --event workorder")
+      == refusal(1, "missed.csv: there is no \"workorder\" column for --event")
+  })
+}
+
+test "--event reaches the verdicts, and needs no schedule" with scenarios {
+  list = "job,route,cost,causes\n" + "J1,R,1,A\n".repeat(12)
+  with_tool(() => {
+    expect run_command("- --text", input: list).stdout.contains("1, firm")
+    expect run_command("- --text --event job", input: list).stdout.contains("1, too few to tell")
+  })
+}

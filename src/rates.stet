@@ -1,6 +1,6 @@
 // Compares rates of missed pickups, and weighs whether a difference could be luck.
 import ./fields { Pickups }
-import ./resampling { fewest_incidents }
+import ./resampling { fewest_events }
 
 pub data Rate { missed: Size, pickups: Pickups }
 
@@ -33,7 +33,7 @@ pub fn is_beyond_luck(group: Rate, fleet: Rate, comparisons: Int) -> Bool {
   claim if result { exceeds(group, fleet) and group.missed >= 5 }
 
   group.is_above(fleet)
-    and group.missed >= fewest_incidents
+    and group.missed >= fewest_events
     and surprise(group, fleet) > (false_alarm_odds * F64(comparisons)).ln()
 }
 

@@ -1,7 +1,8 @@
-// Tells which rankings could be luck. It draws as many incidents as there are, with replacement,
-// ranks that sample, and repeats (a bootstrap). An incident's causes are always drawn together.
+// Tells which rankings could be luck. It draws as many events as there are, with replacement, ranks
+// that sample, and repeats (a bootstrap). An event's incidents and causes are all drawn together.
 import random
-import ./incidents { History, times_listed }
+import ./events { Events }
+import ./incidents { History, Incident }
 import ./ranking { Measure, Ranking, Rules, hundredths, parts_per_incident }
 
 pub const resamples = 1000
@@ -9,37 +10,31 @@ pub const resamples = 1000
 // A verdict has to hold in 95% of the resamples.
 const allowed_misses = resamples / 20
 
-// A resample can't show what a list lacks: one incident would lead in every resample of itself.
-pub const fewest_incidents = 5
+// A resample can't show what a list lacks: one event would lead in every resample of itself.
+pub const fewest_events = 5
 
 // How a cause did in the resamples. Ranks start at 1, and their range covers the middle 95%. By
-// cost, `incidents` leaves out those that cost nothing.
-pub data Standing { incidents: Size, best_rank: Size, worst_rank: Size, times_leading: Size }
+// cost, `events` leaves out those that list the cause only on rows that cost nothing.
+pub data Standing { events: Size, best_rank: Size, worst_rank: Size, times_leading: Size }
 
 pub type Verdict = dependable | could_be_luck | too_few
 
 // Judges whether the cause belongs among the leaders.
 pub fn Standing.lead_verdict(self) -> Verdict {
-  claim (result is :dependable) == (@incidents >= 5 and @times_leading * 100 >= resamples * 95)
+  claim (result is :dependable) == (@events >= 5 and @times_leading * 100 >= resamples * 95)
 
   @verdict(@times_leading >= resamples - allowed_misses)
 }
 
 // Judges the cause's exact place.
 pub fn Standing.rank_verdict(self) -> Verdict {
-  claim (result is :dependable) == (@incidents >= 5 and @best_rank == @worst_rank)
+  claim (result is :dependable) == (@events >= 5 and @best_rank == @worst_rank)
 
   @verdict(@best_rank == @worst_rank)
 }
 
 fn Standing.verdict(self, holds: Bool) -> Verdict {
-  if @incidents < fewest_incidents {
-    :too_few
-  } else if holds {
-    :dependable
-  } else {
-    :could_be_luck
-  }
+  if @events < fewest_events { :too_few } else if holds { :dependable } else { :could_be_luck }
 }
 
 // A cause's place in one resample. Tied causes span the same ranks, and lead only if all of them
@@ -58,34 +53,48 @@ pub spec fn no_tie_is_firm(found: [Standing], ranked: Ranking, measure: Measure)
   }
 }
 
-// By cost, an incident that cost nothing is no evidence.
-spec fn evidence_for(cause: Size, history: History, measure: Measure) -> Int {
-  match measure {
-    :cost => history.incidents.count(incident => incident.causes.has(cause) and incident.cents > 0)
-    :count => times_listed(history, cause)
-  }
+// Returns the event of each of the `listed` incidents that's evidence for the cause. By cost, one
+// that cost nothing is no evidence.
+spec fn evidence_for(cause: Size, listed: [Incident], grouped: Events, measure: Measure) -> [Size] {
+  range_list(0, listed.size)
+    .filter(at => {
+      listed.get(at) is some(incident)
+        and incident.causes.has(cause)
+        and (measure is :count or incident.cents > 0)
+    })
+    .map(at => grouped.event_of.get(at) else 0)
 }
 
-// A bar has too few to tell exactly when fewer than five incidents are evidence for its cause.
+// A bar counts each event that's evidence for its cause once, and has too few to tell exactly when
+// there are fewer than five.
 pub spec fn handfuls_are_too_few(
   found: [Standing],
   ranked: Ranking,
   history: History,
+  grouped: Events,
   measure: Measure,
 ) -> Bool {
   found.size <= ranked.bars.size and every at, standing in found {
     ranked.bars[at].cause is some(cause)
-      and (standing.rank_verdict() is :too_few) == (evidence_for(cause, history, measure) < 5)
-      and (standing.lead_verdict() is :too_few) == (evidence_for(cause, history, measure) < 5)
+      and standing.events
+        == events.distinct(evidence_for(cause, history.incidents, grouped, measure))
+      and (standing.rank_verdict() is :too_few) == (standing.events < 5)
+      and (standing.lead_verdict() is :too_few) == (standing.events < 5)
   }
 }
 
 // Returns a standing for each named bar, in order.
-pub fn standings(history: History, ranked: Ranking, rules: Rules, seed: Int) -> List<Standing> {
+pub fn standings(
+  history: History,
+  grouped: Events,
+  ranked: Ranking,
+  rules: Rules,
+  seed: Int,
+) -> List<Standing> {
   proved require ranking.shows_the_tallest(ranked, rules.top)
   claim result.size == min(rules.top, ranked.causes.size)
   claim no_tie_is_firm(result, ranked, rules.measure)
-  claim handfuls_are_too_few(result, ranked, history, rules.measure)
+  claim handfuls_are_too_few(result, ranked, history, grouped, rules.measure)
 
   named_bars = ranked.causes.first_items(rules.top)
   shown = named_bars.map(bar => bar.cause else panic("only named causes are ranked"))
@@ -96,20 +105,30 @@ pub fn standings(history: History, ranked: Ranking, rules: Rules, seed: Int) -> 
   var trials = List.filled(resamples, List<Place>())
   trials.parallel_each((index, edit trial) => {
     var rng = random.stream(seed, index)
-    trial = places(resampled_totals(history, shares, edit rng), shown, rivals, rules)
+    trial = places(resampled_totals(history, grouped, shares, edit rng), shown, rivals, rules)
   })
 
   var found = List<Standing>()
   for at, cause in shown {
-    incident_count = history.incidents.count(incident => {
-      incident.causes.has(cause) and ranking.amount_of(incident, rules.measure) > 0
-    })
-
+    event_count = count_evidence(history, grouped, cause, rules.measure)
     charted = ranked.tied_ranks(at, rules.measure)
-    found.push(summarize(trials.map(trial => trial[at]), charted, incident_count))
+    found.push(summarize(trials.map(trial => trial[at]), charted, event_count))
   }
 
   found
+}
+
+fn count_evidence(history: History, grouped: Events, cause: Size, measure: Measure) -> Size {
+  claim result == events.distinct(evidence_for(cause, history.incidents, grouped, measure))
+
+  var ids = List<Size>()
+  for at, incident in history.incidents {
+    if incident.causes.has(cause) and ranking.amount_of(incident, measure) > 0 {
+      ids.push(grouped.event_of[at])
+    }
+  }
+
+  events.count_distinct(ids)
 }
 
 fn rival_causes(history: History) -> List<Size> {
@@ -130,14 +149,20 @@ fn fine_shares(history: History, rules: Rules) -> List<i128> {
   })
 }
 
-fn resampled_totals(history: History, shares: [i128], edit rng: random.Rng) -> List<i128> {
+fn resampled_totals(
+  history: History,
+  grouped: Events,
+  shares: [i128],
+  edit rng: random.Rng,
+) -> List<i128> {
   // Counting the draws first lets the incidents be read in order, which is quicker on a long list.
-  var times_drawn = List.filled(shares.size, u32(0))
-  for _ in 0..shares.size { times_drawn[rng.below(shares.size)] += 1 }
+  var times_drawn = List.filled(grouped.count(), u32(0))
+  for _ in 0..grouped.count() { times_drawn[rng.below(grouped.count())] += 1 }
 
   var totals = List.filled(history.causes.size, i128(0))
   for at, incident in history.incidents {
-    for cause in incident.causes { totals[cause] += shares[at] * times_drawn[at] }
+    drawn = shares[at] * times_drawn[grouped.event_of[at]]
+    for cause in incident.causes { totals[cause] += drawn }
   }
 
   totals
@@ -169,9 +194,9 @@ fn place_of(own: i128, tallest_first: [i128], leaders: Size) -> Place {
 
 // The range leaves out the rarest ranks at each end, but always includes the `charted` ones, which
 // the cause has or ties for. Odd cents and rounding can make a tie there that no resample has.
-fn summarize(trials: [Place], charted: (Size, Size), incident_count: Size) -> Standing {
+fn summarize(trials: [Place], charted: (Size, Size), event_count: Size) -> Standing {
   require trials.size == resamples
-  claim result.incidents == incident_count
+  claim result.events == event_count
   claim result.times_leading == trials.count(place => place.is_leading)
   claim result.best_rank <= charted.0 and result.worst_rank >= charted.1
 
@@ -196,7 +221,7 @@ fn summarize(trials: [Place], charted: (Size, Size), incident_count: Size) -> St
   best = nth_smallest(trials.map(place => place.best_rank), tail)
   worst = nth_smallest(trials.map(place => place.worst_rank), trials.size - 1 - tail)
   Standing {
-    incidents: incident_count,
+    events: event_count,
     best_rank: min(charted.0, best),
     worst_rank: max(charted.1, worst),
     times_leading: trials.count(place => place.is_leading),

@@ -3,8 +3,18 @@ import ./sheet
 // Each pair is a number of incidents, and their cost and causes.
 fn standings_of(rows: [(Int, Str)], seed: Int = 1, rules: Rules = Rules {}) -> List<Standing> {
   lines = rows.map(((count, row)) => "R1,{row}\n".repeat(count)).join("")
-  history = incidents.read(sheet.parse("route,cost,causes\n{lines}"))
-  standings(history, ranking.rank(history, rules), rules, seed)
+  standings_in("route,cost,causes\n{lines}", [], rules, seed)
+}
+
+fn standings_in(list: Str, event_columns: [Text], rules: Rules, seed: Int) -> List<Standing> {
+  missed = sheet.parse(list)
+  history = incidents.read(missed)
+  standings(history, events.read(missed, event_columns), ranking.rank(history, rules), rules, seed)
+}
+
+// Each row is a job, which is its event, a cost and causes.
+fn standings_by_job(rows: Str, rules: Rules = Rules {}) -> List<Standing> {
+  standings_in("route,cost,causes\n{rows}", ["route"], rules, 1)
 }
 
 test "a wide lead is dependable, and a close race could be luck" {
@@ -62,6 +72,31 @@ test "a cent is enough for an incident to count, even if another cause gets it" 
   expect found[0].rank_verdict() == :dependable and found[0].lead_verdict() == :dependable
 }
 
+test "four events prove nothing, however many rows they have, and five can" {
+  (jobs, measure) = (each(1..=5), each(Measure.all))
+  rows = List.filled_by(jobs, job => "J{job},1,A\n").join("").repeat(30)
+  found = standings_by_job(rows, Rules { measure })[0]
+  verdict: Verdict = if jobs == 5 { :dependable } else { :too_few }
+  expect found.events == jobs
+    and found.rank_verdict() == verdict
+    and found.lead_verdict() == verdict
+}
+
+test "by cost, an event counts only if a row that lists the cause cost something" {
+  rows = "J1,9,A\nJ2,9,A\nJ3,9,A\nJ4,0,A\nJ4,9,A\nJ5,0,A\nJ5,1,B"
+  expect standings_by_job(rows)[0].events == 4
+  expect standings_by_job(rows, Rules { measure: :count })[0].events == 5
+}
+
+test "a lead that rests on one large event could be luck" {
+  rows = "Storm,1,A\n".repeat(500)
+    + List.filled_by(100, job => "J{job},1,{if job < 5 { "A" } else { "B" }}\n").join("")
+  expect standings_in("route,cost,causes\n{rows}", [], Rules {}, 1)[0].lead_verdict() == :dependable
+
+  // The storm is in a resample with probability 1 - (100 / 101)^101, which is 63%.
+  expect 590 <= standings_by_job(rows)[0].times_leading <= 680
+}
+
 test "a cause without a bar can take a leader's place, but Other can't" {
   rules = Rules { top: 1 }
   expect standings_of([(31, "1,A"), (30, "1,B")], rules: rules)[0].lead_verdict() == :could_be_luck
@@ -89,7 +124,10 @@ test "a rank is firm with 25 stray resamples on each side, and not with 26 on ei
 type Cause = a | b | c | d | other
 type Cents = Int where 0 <= it <= 12  // Small costs make ties and odd cents common.
 type Copies = Int where 1 <= it <= 8
-data Entry { copies: Copies, cents: Cents, first: Cause, more: List<Cause> }
+type Job = Int where 0 <= it <= 2
+
+// Without a job, each copy is an event of its own.
+data Entry { copies: Copies, cents: Cents, first: Cause, more: List<Cause>, job: Job? }
 type Entries = List<Entry> where 1 <= it.size <= 5
 
 fn Entry.causes(self) -> List<Size> {
@@ -105,13 +143,36 @@ fn history_of(entries: Entries) -> History {
   }
 }
 
+// Returns the positions of each event's incidents.
+fn model_events(entries: Entries) -> List<List<Size>> {
+  var rows_of = Map<Text, List<Size>>()
+  for at, job in entries.flat_map(entry => List.filled(entry.copies, entry.job)) {
+    rows_of.get_or_insert(if job is some(id) { "job {id}" } else { "row {at}" }, []).push(at)
+  }
+
+  rows_of.values()
+}
+
+fn events_of(entries: Entries) -> Events {
+  rows = entries.map(entry => "R,{entry.job.map(id => "{id}") else ""}\n".repeat(entry.copies))
+  events.read(sheet.parse("route,job\n{rows.join("")}"), ["job"])
+}
+
 // Returns each cause's total in one resample, in sixtieths, which divide among up to five causes.
-fn model_totals(history: History, rules: Rules, seed: Int, index: Int) -> [Int; 5] {
+fn model_totals(
+  history: History,
+  all_events: [List<Size>],
+  rules: Rules,
+  seed: Int,
+  index: Int,
+) -> [Int; 5] {
   var rng = random.stream(seed, index), totals = [0; 5]
-  for _ in history.incidents {
-    drawn = history.incidents[rng.below(history.incidents.size)]
-    weight = if rules.measure is :cost { drawn.cents } else { 1 }
-    for cause in drawn.causes { totals[cause] += weight * 60 / drawn.causes.size }
+  for _ in all_events {
+    for at in all_events[rng.below(all_events.size)] {
+      drawn = history.incidents[at]
+      weight = if rules.measure is :cost { drawn.cents } else { 1 }
+      for cause in drawn.causes { totals[cause] += weight * 60 / drawn.causes.size }
+    }
   }
 
   totals
@@ -135,7 +196,7 @@ fn model_standing(cause: Size, samples: [[Int; 5]], charted: [Int], rules: Rules
   var worst_rank = charted.count(amount => amount >= charted[cause])
   while times_best[..best_rank].sum() > 25 { best_rank -= 1 }
   while times_worst[worst_rank + 1..].sum() > 25 { worst_rank += 1 }
-  Standing { incidents: 0, best_rank, worst_rank, times_leading }
+  Standing { events: 0, best_rank, worst_rank, times_leading }
 }
 
 type Top = Int where 1 <= it <= 5
@@ -149,21 +210,24 @@ test "the tally matches a plain bootstrap" (
 ) {
   history = history_of(entries)
   rules = Rules { measure, top, cutoff }
-  var charted = [0; 5], listed = [0; 5]
+  all_events = model_events(entries)
+  var charted = [0; 5]
   for incident in history.incidents {
-    if measure is :count or incident.cents > 0 {
-      for cause in incident.causes { listed[cause] += 1 }
-    }
-
     units = if measure is :cost { incident.cents } else { 60 }
     for unit in 0..units { charted[incident.causes[unit % incident.causes.size]] += 1 }
   }
 
-  samples = List.filled_by(1000, index => model_totals(history, rules, seed, index))
+  samples = List.filled_by(1000, index => model_totals(history, all_events, rules, seed, index))
   by_rank = [0, 1, 2, 3].sorted_by(cause => -charted[cause])
   expected = by_rank.first_items(top).map(cause => {
-    Standing { ..model_standing(cause, samples, charted[..4], rules), incidents: listed[cause] }
+    listing = all_events.count(rows => rows.any(at => {
+      history.incidents[at].causes.has(cause)
+        and (measure is :count or history.incidents[at].cents > 0)
+    }))
+
+    Standing { ..model_standing(cause, samples, charted[..4], rules), events: listing }
   })
 
-  expect standings(history, ranking.rank(history, rules), rules, seed) == expected
+  expect standings(history, events_of(entries), ranking.rank(history, rules), rules, seed)
+    == expected
 }

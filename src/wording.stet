@@ -81,7 +81,7 @@ pub table lead_note(verdict: Verdict) -> Str {
   :too_few       => "too few to tell"
 }
 
-// How often the cause was among the leaders. That means nothing if it has too few incidents.
+// How often the cause was among the leaders. That means nothing if it has too few events.
 pub fn time_in_lead(standing: Standing) -> Text {
   if standing.lead_verdict() is :too_few { "" } else { percent(standing.times_leading, resamples) }
 }
