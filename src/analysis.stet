@@ -11,12 +11,15 @@ pub data Analysis {
   rules: Rules,
   seed: Int,
   incident_count: Size,
+  event_count: Size?,  // none if no column was named for events
   cause_count: Size,
   ranking: Ranking,
   standings: List<Standing>,            // one for each named bar
   field_names: List<Text>,              // empty if there's no schedule
   breakdowns: List<(Text, Breakdown)>,  // each with its leader's name
 }
+
+pub fn Analysis.shows_events(self) -> Bool { @event_count is not none }
 
 spec fn is_fairly_ranked(found: Analysis) -> Bool {
   ranking.is_in_order(found.ranking.bars)
@@ -72,6 +75,7 @@ pub fn analyze(
     rules,
     seed,
     incident_count: history.incidents.size,
+    event_count: if event_columns.is_empty() { none } else { grouped.count() },
     cause_count: history.causes.count(cause => not ranking.is_leftover(cause)),
     standings: resampling.standings(history, grouped, ranked, rules, seed),
     ranking: ranked,

@@ -74,6 +74,21 @@ test "each bar gets its own verdicts, in the text and in the picture" {
   ]
 }
 
+test "each named bar gives its events after its amount, in the text and in the picture" {
+  rows = ",R,1,A\n".repeat(1200) + "J1,R,1,B\n".repeat(9) + "J2,R,0,B\nJ1,R,5,Other"
+  found = analyze(sheet.parse("job,route,cost,causes\n{rows}"), [], Rules {}, 1, ["job"])
+  expect printed_rows(found).map(cells => cells.join("|")) == [
+    "A|$1,200.00|1,200|98%|1, firm|dependable|100%",
+    "B|$9.00|1|99%|2, too few to tell",
+    "Other|$5.00|100%",
+  ]
+  expect drawn_rows(found).map(cells => cells.join("|"))
+    == ["A|$1,200.00|1,200|firm|dependable|100%", "B|$9.00|1|too few to tell", "Other|$5.00"]
+
+  note = "The missed pickups came in 1,202 events. Whole events were resampled 1,000 times"
+  expect text_report.write(found).contains(note) and chart.draw(found).contains(note)
+}
+
 const sample: [u8] = embed "../examples/missed.csv"
 
 test "the sample has four leaders" {

@@ -94,20 +94,28 @@ fn plot(found: Analysis, width: Int) -> Section {
     points.push((x, baseline - height_of(ranking.running_total(at + 1), ranking.total)))
   }
 
-  for row, name in [wording.measure_name(found.rules.measure), "Rank", "Leader", "Led in"] {
+  var note_names: List<Str> = [
+    wording.measure_name(found.rules.measure),
+    "Rank",
+    "Leader",
+    "Led in",
+  ]
+  if found.shows_events() { note_names.insert(1, "Events") }
+  for row, name in note_names {
     shapes.push(svg.text(margin, notes_top + note_height * row, name, :small, :muted))
   }
 
   shapes.append(cutoff_line(found, width - margin))
   shapes.append(cumulative_line(found, points))
-  Section { height: notes_top + note_height * 4, shapes }
+  Section { height: notes_top + note_height * note_names.size, shapes }
 }
 
-// Returns the lines under a bar: its amount, and the verdicts on its rank and its lead.
+// Returns the lines under a bar: its amount, its events, and the verdicts on its rank and its lead.
 fn notes(found: Analysis, at: Size) -> List<(Text, Paint)> {
   amount = wording.amount(found.ranking.bars[at].amount, found.rules.measure)
   var lines: List<(Text, Paint)> = [(amount, :ink)]
   standing = found.standings.get(at) else return lines
+  if found.shows_events() { lines.push((standing.events.with_commas(), :ink)) }
   lines.push((wording.rank_note(standing), verdict_paint(standing.rank_verdict())))
   if at < found.ranking.leader_count {
     verdict = standing.lead_verdict()

@@ -133,3 +133,19 @@ test "every cause, group and finding is printed in full, however long its name" 
   expect shown.count("Byroute:{letters}r0standsout") == 8
   expect shown.count("{letters}r0") == 16 and shown.count("{letters}r1") == 8
 }
+
+// Returns the height at which some words are first drawn, in their section of the picture.
+fn y_of(picture: Str, words: Str) -> Text {
+  line = picture.lines().first_where(line => line.ends_with(">{words}</text>"))
+    else panic("the words aren't drawn")
+  attributes(line, "<text", "y")[0]
+}
+
+test "each note under a bar is level with its name" {
+  missed = sheet.parse("job,route,cost,causes\n" + ",R,1,A\n".repeat(7))
+  picture = draw(analysis.analyze(missed, [], Rules {}, 1, ["job"]))
+  notes = ["$7.00", "7", "firm", "dependable"]
+  for at, name in ["Cost", "Events", "Rank", "Leader"] {
+    expect y_of(picture, name) == y_of(picture, notes[at])
+  }
+}

@@ -314,3 +314,28 @@ test "--event reaches the verdicts, and needs no schedule" with scenarios {
     expect run_command("- --text --event job", input: list).stdout.contains("1, too few to tell")
   })
 }
+
+test "by cost, an event in which the cause cost nothing doesn't make four into five"
+    with scenarios {
+  var list = "job,route,cost,causes\n"
+  for job, cost in [150, 50, 50, 50, 0] {
+    list.add("J{job},R,{cost},A\n".repeat(2) + "J{job},R,1,B\n")
+  }
+
+  expected = """
+    1 of 2 causes accounts for 99% of the cost of missed pickups
+    15 missed pickups cost $605.00. One with several causes is shared equally among them.
+
+    Cause     Cost  Events  Running  Rank                Leader           Led in
+    A      $600.00       4      99%  1, too few to tell  too few to tell
+    B        $5.00       5     100%  2, firm
+
+    The missed pickups came in 5 events. Whole events were resampled 1,000 times (seed 1). A firm rank or a dependable leader held in at least 95% of the resamples.
+
+    There are no breakdowns, since a rate per pickup needs the schedule. Name it with --pickups.
+
+    """
+  with_tool(() => {
+    expect run_command("- --text --event job", input: list) == CommandResult { stdout: expected }
+  })
+}

@@ -19,13 +19,14 @@ pub fn write(found: Analysis) -> Text uses nothing {
 fn cause_table(found: Analysis) -> Text {
   ranking = found.ranking
   measure = wording.measure_name(found.rules.measure)
-  var rows: List<List<Text>> = [["Cause", measure, "Running", "Rank", "Leader", "Led in"]]
+  var rows: List<List<Text>> = [["Cause", measure, "Events", "Running", "Rank", "Leader", "Led in"]]
   for at, bar in ranking.bars {
     standing = found.standings.get(at)
     is_leader = at < ranking.leader_count
     rows.push([
       printf.replace_control_chars(bar.label),
       wording.amount(bar.amount, found.rules.measure),
+      if standing is some(named) { named.events.with_commas() } else { "" },
       wording.percent(ranking.running_total(at + 1), ranking.total),
       if standing is some(named) { "{at + 1}, {wording.rank_note(named)}" } else { "" },
       if is_leader { wording.lead_note(found.standings[at].lead_verdict()) } else { "" },
@@ -33,7 +34,14 @@ fn cause_table(found: Analysis) -> Text {
     ])
   }
 
-  unicode.format_table(rows, [:left, :right, :right, :left, :left, :right])
+  var alignments: List<unicode.Align> = [:left, :right, :right, :right, :left, :left, :right]
+  if not found.shows_events() { remove_column(edit rows, edit alignments, 2) }
+  unicode.format_table(rows, alignments)
+}
+
+fn remove_column(edit rows: List<List<Text>>, edit alignments: List<unicode.Align>, column: Size) {
+  for edit row in rows { _ = row.remove(column) }
+  _ = alignments.remove(column)
 }
 
 fn breakdown_table(cause: Str, found: Breakdown) -> Text {

@@ -87,7 +87,13 @@ pub fn time_in_lead(standing: Standing) -> Text {
 }
 
 pub fn resampling_note(found: Analysis) -> Text {
-  "The incidents were resampled {resamples.with_commas()} times (seed {found.seed}). "
+  drawn = if found.event_count is some(count) {
+    "The missed pickups came in {count.with_noun("event")}. Whole events"
+  } else {
+    "The incidents"
+  }
+
+  "{drawn} were resampled {resamples.with_commas()} times (seed {found.seed}). "
     + "A firm rank or a dependable leader held in at least 95% of the resamples."
 }
 
