@@ -3,6 +3,7 @@ import ./breakdown { Breakdown }
 import ./events { Events }
 import ./fields { Scheduled }
 import ./incidents { History }
+import ./large_events { LargeEvent }
 import ./ranking { Ranking, Rules }
 import ./resampling { Standing }
 import ./sheet { Problem, Sheet }
@@ -15,6 +16,7 @@ pub data Analysis {
   cause_count: Size,
   ranking: Ranking,
   standings: List<Standing>,            // one for each named bar
+  large_events: List<LargeEvent>,       // in the order of their leaders
   field_names: List<Text>,              // empty if there's no schedule
   breakdowns: List<(Text, Breakdown)>,  // each with its leader's name
 }
@@ -71,6 +73,13 @@ pub fn analyze(
     (copy leader.label, try breakdown.choose(history, cause, matched))
   })
 
+  large: List<LargeEvent> = if event_columns.is_empty() {
+    []
+  } else {
+    ranked.leaders()
+      .filter_map(leader => large_events.find(leader, history, grouped, rules.measure))
+  }
+
   Analysis {
     rules,
     seed,
@@ -78,6 +87,7 @@ pub fn analyze(
     event_count: if event_columns.is_empty() { none } else { grouped.count() },
     cause_count: history.causes.count(cause => not ranking.is_leftover(cause)),
     standings: resampling.standings(history, grouped, ranked, rules, seed),
+    large_events: large,
     ranking: ranked,
     field_names: matched.map(field => copy field.name),
     breakdowns,

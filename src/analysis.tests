@@ -89,6 +89,22 @@ test "each named bar gives its events after its amount, in the text and in the p
   expect text_report.write(found).contains(note) and chart.draw(found).contains(note)
 }
 
+test "only leaders that are mostly one event get a line, in order, and only with --event" {
+  rows = "J1,R,1,Dog\nJ2,R,5,Late\u{1b}\n" + ",R,3,Snow\n".repeat(3) + "J1,R,10,Arm\n".repeat(2)
+  missed = sheet.parse("job,route,cost,causes\n{rows}")
+  found = analyze(missed, [], Rules { cutoff: 90 }, 1, ["job"])
+  first = "Arm: $20.00 of $20.00 is one event, starting on line 2."
+  second = "Late\u{fffd}: $5.00 of $5.00 is one event, starting on line 3."
+  expect text_report.write(found).contains("of the resamples.\n{first}\n{second}\n\n")
+
+  paragraphs =
+    chart.draw(found).split_text("</text>").map(text => copy text.cut_last('>').1 else "")
+  at = paragraphs.find(first) else panic("the first line isn't drawn")
+  expect paragraphs[at - 1].ends_with("of the resamples.") and paragraphs[at + 1] == second
+  expect paragraphs[at + 2].starts_with("There are no breakdowns")
+  expect analyze(missed, [], Rules { cutoff: 90 }, 1).large_events.is_empty()
+}
+
 const sample: [u8] = embed "../examples/missed.csv"
 
 test "the sample has four leaders" {

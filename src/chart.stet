@@ -23,9 +23,9 @@ pub fn draw(found: Analysis) -> Text uses nothing {
     heading(found),
     plot(found, width),
     paragraph(wording.resampling_note(found), width),
-    paragraph(wording.breakdown_note(found), width),
-    space,
   ]
+  for note in wording.large_event_notes(found) { sections.push(paragraph(note, width)) }
+  sections.append([paragraph(wording.breakdown_note(found), width), space])
   sections.append(panels.draw(found.breakdowns, margin, width - margin))
   sections.push(space)
   svg.document(wording.headline(found), width, sections)

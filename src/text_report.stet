@@ -6,10 +6,11 @@ import ./breakdown { Breakdown }
 import ./wording
 
 pub fn write(found: Analysis) -> Text uses nothing {
+  notes = [wording.resampling_note(found)] + wording.large_event_notes(found)
   var sections: List<Text> = [
     "{wording.headline(found)}\n{wording.scope(found)}\n",
     cause_table(found),
-    "{wording.resampling_note(found)}\n",
+    notes.map(note => "{printf.replace_control_chars(note)}\n").join(""),
     "{printf.replace_control_chars(wording.breakdown_note(found))}\n",
   ]
   for (cause, by_field) in found.breakdowns { sections.push(breakdown_table(cause, by_field)) }

@@ -97,6 +97,15 @@ pub fn resampling_note(found: Analysis) -> Text {
     + "A firm rank or a dependable leader held in at least 95% of the resamples."
 }
 
+// Returns a line for each leader that's mostly one event.
+pub fn large_event_notes(found: Analysis) -> List<Text> {
+  found.large_events.map(large => {
+    part = amount(large.amount, found.rules.measure)
+    whole = amount(large.leader.amount, found.rules.measure)
+    "{large.leader.label}: {part} of {whole} is one event, starting on line {large.first_line}."
+  })
+}
+
 // Misses per 1,000 pickups, to three significant digits.
 pub fn rate(value: Rate) -> Text {
   per_thousand = value.per_thousand()
