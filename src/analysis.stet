@@ -70,7 +70,7 @@ pub fn analyze(
   matched = schedule.map(field => field.match_incidents(missed))
   breakdowns = ranked.leaders().filter_map(leader => {
     cause = leader.cause else panic("the leftover group never leads")
-    (copy leader.label, try breakdown.choose(history, cause, matched))
+    (copy leader.label, try breakdown.choose(history, grouped, cause, matched))
   })
 
   large: List<LargeEvent> = if event_columns.is_empty() {

@@ -1,4 +1,5 @@
 // Chooses the field that concentrates a cause most, and ranks its groups by rate per pickup.
+import ./events { Batches, Events }
 import ./fields { Field }
 import ./incidents { History, Incident, times_listed }
 import ./rates { Rate, exceeds }
@@ -6,7 +7,8 @@ import ./rates { Rate, exceeds }
 // This includes the leftover group's bar, and is enough for the days of the week.
 const most_bars = 7
 
-pub data Bar { label: Text, rate: Rate, is_hot_spot: Bool = false }
+// `group` is a position in the field's groups, or none for the leftover group.
+pub data Bar { group: Size?, label: Text, rate: Rate, batches: Batches, is_hot_spot: Bool = false }
 
 pub data Breakdown {
   field: Text,
@@ -14,7 +16,7 @@ pub data Breakdown {
   bars: List<Bar>,  // highest rate first
   leftover: Bar?,   // the groups that have no bar of their own
   hot_spot_count: Size,
-  // the groups that are too small to stand out, but no better than one that does
+  // the groups that don't stand out, but are no better than one that does
   spared_count: Size,
 }
 
@@ -28,11 +30,11 @@ pub fn Breakdown.all_bars(self) -> List<Bar> {
 }
 
 // The bars are in order of rate. However many misses a group has, it's only blamed if its rate is
-// above the fleet's.
+// above the fleet's, and they came in at least five batches.
 spec fn goes_by_rate(found: Breakdown) -> Bool {
   (every at in 1..found.bars.size { not exceeds(found.bars[at].rate, found.bars[at - 1].rate) })
     and every bar in found.bars {
-      if bar.is_hot_spot { exceeds(bar.rate, found.fleet) }
+      if bar.is_hot_spot { exceeds(bar.rate, found.fleet) and bar.batches.count >= 5 }
     }
 }
 
@@ -44,55 +46,81 @@ spec fn adds_up(found: Breakdown) -> Bool {
     and found.bars.sum(bar => bar.rate.pickups) + rest_pickups == found.fleet.pickups
 }
 
-// Counts those of the `listed` incidents that are in a group and list the cause, in any position.
-spec fn misses_in(listed: [Incident], cause: Size, field: Field, group: Int) -> Int {
-  range_list(0, listed.size).count(at => {
-    listed.get(at) is some(incident)
-      and incident.causes.has(cause)
-      and field.group_of.get(at) is some(own)
-      and own == group
-  })
+// Returns the event of each of the `listed` incidents that's in a group and lists the cause, in any
+// position.
+spec fn misses_in(
+  listed: [Incident],
+  grouped: Events,
+  cause: Size,
+  field: Field,
+  group: Int,
+) -> [Size] {
+  range_list(0, listed.size)
+    .filter(at => {
+      listed.get(at) is some(incident)
+        and incident.causes.has(cause)
+        and field.group_of.get(at) is some(own)
+        and own == group
+    })
+    .map(at => grouped.event_of.get(at) else 0)
 }
 
-spec fn is_bar_for(bar: Bar, history: History, cause: Size, field: Field, group: Int) -> Bool {
-  field.groups.get(group) is some(scheduled)
+spec fn is_bar_for(bar: Bar, history: History, grouped: Events, cause: Size, field: Field) -> Bool {
+  bar.group is some(group)
+    and field.groups.get(group) is some(scheduled)
     and bar.label == scheduled.label
     and bar.rate.pickups == scheduled.pickups
-    and bar.rate.missed == misses_in(history.incidents, cause, field, group)
+    and bar.rate.missed == misses_in(history.incidents, grouped, cause, field, group).size
+    and bar.batches.count
+      == events.distinct(misses_in(history.incidents, grouped, cause, field, group))
 }
 
-// Each bar has one group's own misses and pickups, and the fleet has them all.
-spec fn is_counted_from(found: Breakdown, history: History, cause: Size, field: Field) -> Bool {
+// Each bar has one group's own misses, events and pickups, and the fleet has them all.
+spec fn is_counted_from(
+  found: Breakdown,
+  history: History,
+  grouped: Events,
+  cause: Size,
+  field: Field,
+) -> Bool {
   found.field == field.name
     and found.fleet.missed == times_listed(history, cause)
     and found.fleet.pickups == field.groups.sum(group => group.pickups)
-    and every bar in found.bars {
-      any group in 0..field.groups.size { is_bar_for(bar, history, cause, field, group) }
-    }
+    and every bar in found.bars { is_bar_for(bar, history, grouped, cause, field) }
 }
 
 // Returns none if no field has two groups to compare.
-pub fn choose(history: History, cause: Size, all_fields: [Field]) -> Breakdown? {
+pub fn choose(history: History, grouped: Events, cause: Size, all_fields: [Field]) -> Breakdown? {
   claim (result is not none) == all_fields.any(field => field.groups.size >= 2)
   claim if result is some(found) { goes_by_rate(found) }
   claim if result is some(found) { adds_up(found) }
   claim if result is some(found) {
-    any field in all_fields { is_counted_from(found, history, cause, field) }
+    any field in all_fields { is_counted_from(found, history, grouped, cause, field) }
   }
 
   usable = all_fields.filter(field => field.groups.size >= 2)
-  candidates = usable.map(field => break_down(history, cause, field, usable.size))
+  candidates = usable.map(field => break_down(history, grouped, cause, field, usable.size))
   best = try candidates.max_by(((found, score)) => (found.strength(), score))
   best.0
 }
 
 // Returns the breakdown by one field, and its score.
-fn break_down(history: History, cause: Size, field: Field, field_count: Size) -> (Breakdown, F64) {
+fn break_down(
+  history: History,
+  grouped: Events,
+  cause: Size,
+  field: Field,
+  field_count: Size,
+) -> (Breakdown, F64) {
   claim goes_by_rate(result.0) and adds_up(result.0)
-  claim is_counted_from(result.0, history, cause, field)
+  claim is_counted_from(result.0, history, grouped, cause, field)
 
-  groups = count_misses(history, cause, field)
-  (rank_groups(field.name, groups, field_count), rates.concentration(groups.map(bar => bar.rate)))
+  misses = gather_misses(history, grouped, cause, field)
+  groups = bar_for_each_group(field, misses)
+  (
+    rank_groups(field.name, groups, misses, field_count),
+    rates.concentration(groups.map(bar => bar.rate)),
+  )
 }
 
 // The score only decides between fields of the same strength. So a hot spot is never passed over
@@ -101,40 +129,52 @@ fn Breakdown.strength(self) -> Int {
   if @hot_spot_count > 0 { 2 } else if @bars[0].rate.is_above(@fleet) { 1 } else { 0 }
 }
 
-// An incident counts in full for each of its causes, since each of them did stop that pickup.
-fn count_misses(history: History, cause: Size, field: Field) -> List<Bar> {
+// Returns, for each group, the event of each of its misses. An incident counts in full for each of
+// its causes, since each of them did stop that pickup.
+fn gather_misses(history: History, grouped: Events, cause: Size, field: Field) -> List<List<Size>> {
   claim result.size == field.groups.size
-  claim every group, bar in result { is_bar_for(bar, history, cause, field, group) }
-  claim result.sum(bar => bar.rate.missed) == times_listed(history, cause)
-  claim result.sum(bar => bar.rate.pickups) == field.groups.sum(group => group.pickups)
+  claim every group, ids in result {
+    ids == misses_in(history.incidents, grouped, cause, field, group)
+  }
 
-  var bars = field.groups.map(group => {
-    Bar { label: group.label, rate: Rate { missed: 0, pickups: group.pickups } }
-  })
+  claim result.sum(ids => ids.size) == times_listed(history, cause)
 
+  var misses = List.filled(field.groups.size, List<Size>())
   for at, incident in history.incidents {
-    invariant bars.size == field.groups.size
-    invariant every group, bar in bars {
-      bar.label == field.groups[group].label and bar.rate.pickups == field.groups[group].pickups
+    invariant misses.size == field.groups.size
+    invariant every group, ids in misses {
+      ids == misses_in(history.incidents[..at], grouped, cause, field, group)
     }
 
-    invariant every group, bar in bars {
-      bar.rate.missed == misses_in(history.incidents[..at], cause, field, group)
-    }
+    if incident.causes.has(cause) { misses[field.group_of[at]].push(grouped.event_of[at]) }
+  }
 
-    invariant bars.sum(bar => bar.rate.pickups) == field.groups.sum(group => group.pickups)
+  misses
+}
 
-    if incident.causes.has(cause) { bars[field.group_of[at]].rate.missed += 1 }
+fn bar_for_each_group(field: Field, misses: [List<Size>]) -> List<Bar> {
+  var bars = List<Bar>()
+  for at, group in field.groups {
+    rate = Rate { missed: misses[at].size, pickups: group.pickups }
+    bars.push(Bar { group: at, label: group.label, rate, batches: events.batches_of(misses[at]) })
   }
 
   bars
 }
 
 spec fn is_one_of(bar: Bar, groups: [Bar]) -> Bool {
-  any group in groups { group.label == bar.label and group.rate == bar.rate }
+  any group in groups { has_same_counts(bar, group) }
 }
 
-fn rank_groups(field: Str, groups: [Bar], field_count: Size) -> Breakdown {
+// The bars differ at most in their marks.
+spec fn has_same_counts(bar: Bar, other: Bar) -> Bool {
+  bar.group == other.group
+    and bar.label == other.label
+    and bar.rate == other.rate
+    and bar.batches == other.batches
+}
+
+fn rank_groups(field: Str, groups: [Bar], misses: [List<Size>], field_count: Size) -> Breakdown {
   require not groups.is_empty()
   claim result.fleet.missed == groups.sum(group => group.rate.missed)
   claim result.fleet.pickups == groups.sum(group => group.rate.pickups)
@@ -156,7 +196,14 @@ fn rank_groups(field: Str, groups: [Bar], field_count: Size) -> Breakdown {
   prove bars.sum(bar => bar.rate.pickups) == fleet.pickups
   rest = bars.split_off(if bars.size > most_bars { most_bars - 1 } else { bars.size })
   sort_by_rate(edit bars)
-  Breakdown { field, fleet, bars, leftover: leftover_bar(rest), hot_spot_count, spared_count }
+  Breakdown {
+    field,
+    fleet,
+    bars,
+    leftover: leftover_bar(rest, misses),
+    hot_spot_count,
+    spared_count,
+  }
 }
 
 // More than half of the other groups are unmarked, and have a rate at least as high as this one's.
@@ -169,7 +216,7 @@ spec fn most_did_no_better(marked: Bar, all: [Bar]) -> Bool {
 fn mark_hot_spots(groups: [Bar], fleet: Rate, field_count: Size) -> List<Bar> {
   claim every bar in result { not (bar.is_hot_spot and most_did_no_better(bar, result)) }
   claim every bar in result {
-    if bar.is_hot_spot { exceeds(bar.rate, fleet) }
+    if bar.is_hot_spot { exceeds(bar.rate, fleet) and bar.batches.count >= 5 }
   }
 
   claim every bar in result { is_one_of(bar, groups) }
@@ -177,8 +224,12 @@ fn mark_hot_spots(groups: [Bar], fleet: Rate, field_count: Size) -> List<Bar> {
   claim result.sum(bar => bar.rate.missed) == groups.sum(group => group.rate.missed)
   claim result.sum(bar => bar.rate.pickups) == groups.sum(group => group.rate.pickups)
 
+  comparisons = field_count * groups.size
   var bars = groups.map(group => {
-    Bar { ..group, is_hot_spot: rates.is_beyond_luck(group.rate, fleet, field_count * groups.size) }
+    Bar {
+      ..group,
+      is_hot_spot: rates.is_beyond_luck(group.rate, group.batches, fleet, comparisons),
+    }
   })
 
   sort_by_rate(edit bars)
@@ -208,8 +259,7 @@ fn excuse_groups(highest_first: [Bar]) -> List<Bar> {
 
 spec fn is_excused_from(after: [Bar], before: [Bar]) -> Bool {
   after.size == before.size and every at, bar in before {
-    after[at].label == bar.label
-      and after[at].rate == bar.rate
+    has_same_counts(after[at], bar)
       and after[at].is_hot_spot == (bar.is_hot_spot and not most_did_no_better(bar, before))
   }
 }
@@ -252,7 +302,14 @@ fn sort_by_rate(edit bars: List<Bar>) {
   bars.sort_with((a, b) => a.rate.is_above(b.rate))
 }
 
-fn leftover_bar(rest: [Bar]) -> Bar? {
+// An event that touches several of these groups is one batch here.
+fn leftover_bar(rest: [Bar], misses: [List<Size>]) -> Bar? {
   if rest.is_empty() { return none }
-  Bar { label: "{rest.size.with_commas()} others", rate: rates.combine(rest.map(bar => bar.rate)) }
+  ids = rest.flat_map(bar => copy misses[bar.group else panic("each of these is one group")])
+  Bar {
+    group: none,
+    label: "{rest.size.with_commas()} others",
+    rate: rates.combine(rest.map(bar => bar.rate)),
+    batches: events.batches_of(ids),
+  }
 }

@@ -12,7 +12,8 @@ fn breakdown_of(rows: [(Text, Text, Int, Int)]) -> Breakdown? {
 
   missed = sheet.parse(list)
   scheduled = fields.read_schedule(sheet.parse(schedule), missed, [])
-  choose(incidents.read(missed), 0, scheduled.map(field => field.match_incidents(missed)))
+  matched = scheduled.map(field => field.match_incidents(missed))
+  choose(incidents.read(missed), events.read(missed, []), 0, matched)
 }
 
 // Lists the bars in order, with a ! after each hot spot.
@@ -99,23 +100,46 @@ test "a large route isn't named alone when smaller ones miss as often" {
   misses = each(10, 13)
   for number in 1..=4 { rows.push(("s{number}", "T1", 1000, misses)) }
   found = breakdown_of(rows) else panic("there are six routes")
-  expect wording.finding(found) == "By route: none stands out beyond luck"
+  expect wording.finding(found, false) == "By route: none stands out beyond luck"
 }
 
 const field_names: List<Text> = ["route", "truck", "crew"]
 const cause_lists: List<Text> = ["Late", "Snow", "Late;Snow", "Dog;SNOW;late;Late"]
 
 // A row of the schedule. It has a group for each of `field_names`, and a number of misses for each
-// of `cause_lists`.
-data Shift { groups: [Int; 3], pickups: Int, misses: [Int; 4] }
+// of `cause_lists`. The misses of each kind take turns among `jobs`, which name their events.
+data Shift { groups: [Int; 3], pickups: Int, misses: [Int; 4], jobs: List<Text> = [""] }
 
-fn Shift.misses_from(self, cause: Str) -> Int {
+// Returns the job of each miss of one kind.
+fn Shift.jobs_of(self, kind: Size) -> List<Text> {
+  List.filled_by(@misses[kind], turn => copy @jobs[(kind + turn) % @jobs.size])
+}
+
+fn Shift.misses_from(self, cause: Str) -> List<Text> {
   match cause.lower_ascii() {
-    "late" => @misses[0] + @misses[2] + @misses[3]
-    "snow" => @misses[1] + @misses[2] + @misses[3]
-    else => @misses[3]
+    "late" => @jobs_of(0) + @jobs_of(2) + @jobs_of(3)
+    "snow" => @jobs_of(1) + @jobs_of(2) + @jobs_of(3)
+    else => @jobs_of(3)
   }
 }
+
+// Gives about half of the shifts a few jobs. Some are the shift's own, and some are storms that
+// other shifts share.
+fn with_jobs(shifts: [Shift], seed: Int) -> List<Shift> {
+  var rng = random.stream(seed, 1)
+  List.filled_by(shifts.size, at => {
+    if rng.below(2) == 0 { return copy shifts[at] }
+    jobs = List.filled_by(rng.between(1, 9), number => match rng.below(4) {
+      0 => ""
+      1 => "storm {rng.below(3)}"
+      else => "job {at}.{number}"
+    })
+
+    Shift { ..shifts[at], jobs }
+  })
+}
+
+fn has_jobs(shifts: [Shift]) -> Bool { shifts.any(shift => shift.jobs != [""]) }
 
 // Most shifts miss in exact proportion to their size, so that some fields have no differences at
 // all, some have small ones, and some have hot spots.
@@ -140,12 +164,12 @@ fn made_up_fleet(seed: Int) -> List<Shift> {
 
 // Writes the fleet's two files, and returns each cause with its breakdown.
 fn breakdowns_of(shifts: [Shift]) -> List<(Text, Breakdown?)> {
-  var schedule = "route,truck,crew,pickups\n", list = "crew,route,truck,cost,causes\n"
+  var schedule = "route,truck,crew,pickups\n", list = "job,crew,route,truck,cost,causes\n"
   for at, shift in shifts {
     [route, truck, crew] = shift.groups
     schedule.add("G{route},G{truck},G{crew},{shift.pickups}\n")
     for kind, causes in cause_lists {
-      list.add("g{crew},g{route},g{truck},{at},{causes}\n".repeat(shift.misses[kind]))
+      for job in shift.jobs_of(kind) { list.add("{job},g{crew},g{route},g{truck},{at},{causes}\n") }
     }
   }
 
@@ -154,21 +178,38 @@ fn breakdowns_of(shifts: [Shift]) -> List<(Text, Breakdown?)> {
   history = incidents.read(missed)
   scheduled = fields.read_schedule(sheet.parse(schedule), missed, [])
   matched = scheduled.map(field => field.match_incidents(missed))
-  List.filled_by(history.causes.size, id => (copy history.causes[id], choose(history, id, matched)))
+  grouped = if has_jobs(shifts) { events.read(missed, ["job"]) } else { events.read(missed, []) }
+  List.filled_by(
+    history.causes.size,
+    id => (copy history.causes[id], choose(history, grouped, id, matched)),
+  )
 }
 
 fn model_rate(shifts: [Shift], cause: Str) -> Rate {
   Rate {
-    missed: shifts.sum(shift => shift.misses_from(cause)),
+    missed: shifts.sum(shift => shift.misses_from(cause).size),
     pickups: shifts.sum(shift => shift.pickups),
   }
 }
 
+fn model_batches(shifts: [Shift], cause: Str) -> Batches {
+  var sizes = List<Int>()
+  for job, misses in shifts.flat_map(shift => shift.misses_from(cause)).group_by(job => copy job) {
+    if job == "" { sizes.grow_by(misses.size, 1) } else { sizes.push(misses.size) }
+  }
+
+  Batches { count: sizes.size, sum_of_squares: sizes.sum(size => size * size) }
+}
+
 fn model_groups(shifts: [Shift], cause: Str, field: Size) -> List<Bar> {
-  Set.of(shifts.map(shift => shift.groups[field])).keys().map(group => {
+  numbers = Set.of(shifts.map(shift => shift.groups[field])).keys()
+  List.filled_by(numbers.size, group => {
+    own = shifts.filter(shift => shift.groups[field] == numbers[group])
     Bar {
-      label: "G{group}",
-      rate: model_rate(shifts.filter(shift => shift.groups[field] == group), cause),
+      group,
+      label: "G{numbers[group]}",
+      rate: model_rate(own, cause),
+      batches: model_batches(own, cause),
     }
   })
 }
@@ -178,7 +219,12 @@ fn Breakdown.field_number(self) -> Size {
 }
 
 test "an incident counts in full for each of its causes, in its own group" (seed: Int) {
-  shifts = made_up_fleet(seed)
+  shifts = if each(false, true) {
+    with_jobs(made_up_fleet(seed), seed)
+  } else {
+    made_up_fleet(seed)
+  }
+
   for (cause, chosen) in breakdowns_of(shifts) {
     found = chosen else continue
     field = found.field_number()
@@ -188,15 +234,18 @@ test "an incident counts in full for each of its causes, in its own group" (seed
 
     labels = Set.of(found.bars.map(bar => copy bar.label))
     expect labels.size == found.bars.size
-    for bar in found.bars {
-      expect groups.first_where(group => group.label == bar.label)?.rate == bar.rate
-    }
+    for bar in found.bars { expect groups.has(Bar { ..bar, is_hot_spot: false }) }
 
     rest = shifts.filter(shift => not labels.has("G{shift.groups[field]}"))
     leftover: Bar? = if rest.is_empty() {
       none
     } else {
-      Bar { label: "{groups.size - 6} others", rate: model_rate(rest, cause) }
+      Bar {
+        group: none,
+        label: "{groups.size - 6} others",
+        rate: model_rate(rest, cause),
+        batches: model_batches(rest, cause),
+      }
     }
 
     expect found.leftover == leftover
@@ -205,45 +254,51 @@ test "an incident counts in full for each of its causes, in its own group" (seed
 
 fn fraction(rate: Rate) -> F64 { F64(rate.missed) / F64(rate.pickups) }
 
-// Chernoff's bound on the group's luck has to be below its equal part of the 1 in 20.
-fn model_is_beyond_luck(group: Rate, fleet: Rate, comparisons: Int) -> Bool {
+// Chernoff's bound on the group's luck has to be below its equal part of the 1 in 20. Dividing
+// its exponent by the batch size is the same as raising that part to the batch size.
+fn model_is_beyond_luck(bar: Bar, fleet: Rate, comparisons: Int) -> Bool {
+  group = bar.rate
   expected = F64(group.pickups) / F64(fleet.pickups)
   seen = F64(group.missed) / F64(fleet.missed)
-  if group.missed < 5 or seen <= expected { return false }
+  if bar.batches.count < 5 or seen <= expected { return false }
 
   var bound = (expected / seen).powi(group.missed)
   for _ in group.missed..fleet.missed { bound *= (1.0 - expected) / (1.0 - seen) }
-  bound < 0.05 / F64(comparisons)
+  bound < (0.05 / F64(comparisons)).pow(F64(bar.batches.sum_of_squares) / F64(group.missed))
 }
 
 fn model_stands_out(group: Bar, groups: [Bar], fleet: Rate, comparisons: Int) -> Bool {
   others = groups.filter(other => other.label != group.label)
   no_better = others.count(other => {
-    not model_is_beyond_luck(other.rate, fleet, comparisons)
+    not model_is_beyond_luck(other, fleet, comparisons)
       and fraction(other.rate) >= fraction(group.rate)
   })
 
-  model_is_beyond_luck(group.rate, fleet, comparisons) and no_better * 2 <= others.size
+  model_is_beyond_luck(group, fleet, comparisons) and no_better * 2 <= others.size
 }
 
 // Multiplies, a miss at a time, its chance given the earlier ones over its chance at equal rates.
+// Returns the logarithm, since the product can be too large for a float.
 fn model_bayes_factor(groups: [Bar], fleet: Rate) -> F64 {
-  var sum = 0.0
+  var logs = List<F64>()
   for level in -1..5 {
     weight = F64(4).powi(level) * F64(groups.size)
-    var factor = 1.0, earlier = 0
+    var log = 0.0, earlier = 0
     for group in groups {
       share = F64(group.rate.pickups) / F64(fleet.pickups)
       for own in 0..group.rate.missed {
-        factor *= (weight * share + F64(own)) / (weight + F64(earlier)) / share
+        log += ((weight * share + F64(own)) / (weight + F64(earlier)) / share).ln()
         earlier += 1
       }
     }
 
-    sum += factor
+    logs.push(log)
   }
 
-  sum / 6.0
+  largest = logs.max() else panic("there are six levels")
+  var sum = 0.0
+  for log in logs { sum += (log - largest).exp() }
+  largest + (sum / 6.0).ln()
 }
 
 // In order, from the last to be chosen to the first.
@@ -282,7 +337,7 @@ fn check_choices(shifts: [Shift]) -> List<Evidence> {
 
       // Two fields that divide the fleet in the same way tie, apart from rounding.
       if rival.evidence == winner.evidence {
-        expect rival.bayes_factor / winner.bayes_factor < 1.0 + 1e-9
+        expect (rival.bayes_factor - winner.bayes_factor).exp() < 1.0 + 1e-9
       }
     }
 
@@ -309,21 +364,25 @@ fn check_findings(shifts: [Shift]) -> Int {
         .first_where(candidate => candidate.field == found.field_number())?.groups
       else panic("a field with one group was chosen")
 
-    // These groups did no better than one that stands out, and only their size spared them.
+    // These groups did no better than one that stands out, and only their size or their batches
+    // spared them.
     var spared = Set<Text>()
     for blamed in groups.filter(group => group.is_hot_spot) {
       for other in groups {
         if other.is_hot_spot or fraction(other.rate) < fraction(blamed.rate) { continue }
-        expect other.rate.pickups < blamed.rate.pickups
+        expect has_jobs(shifts) or other.rate.pickups < blamed.rate.pickups
         _ = spared.add(other.label)
       }
     }
 
-    finding = wording.finding(found)
+    finding = wording.finding(found, has_jobs(shifts))
     if spared.is_empty() {
       expect not finding.contains("but")
     } else {
-      expect finding.contains(", but {spared.size} with fewer pickups ")
+      others = if spared.size == 1 { "other has" } else { "others have" }
+      expect finding.contains(
+        ", but {spared.size} {if has_jobs(shifts) { others } else { "with fewer pickups" }} "
+      )
       with_spared += 1
     }
   }
@@ -373,7 +432,7 @@ test "the lopsided fleets often leave some or all of those groups unmarked" {
     candidates = model_candidates(shifts, "Late")
     routes = candidates[0].groups
     beyond_luck = routes.count(route => {
-      model_is_beyond_luck(route.rate, model_rate(shifts, "Late"), candidates.size * routes.size)
+      model_is_beyond_luck(route, model_rate(shifts, "Late"), candidates.size * routes.size)
     })
 
     marked = routes.count(route => route.is_hot_spot)
@@ -382,6 +441,27 @@ test "the lopsided fleets often leave some or all of those groups unmarked" {
   }
 
   expect some_unmarked >= 10 and all_unmarked >= 10
+}
+
+test "with events, the marks, the field and the finding follow from each group's batches" (
+  seed: Int,
+) {
+  shifts = with_jobs(each(made_up_fleet(seed), uneven_fleet(seed), lopsided_fleet(seed)), seed)
+  _ = check_choices(shifts)
+  _ = check_findings(shifts)
+}
+
+test "the jobs often cost a group its mark, and often leave a mark on a group with batches" {
+  var lost = 0, kept = 0
+  for seed in 0..100 {
+    singly = model_candidates(uneven_fleet(seed), "Late")[0].groups
+    for at, route in model_candidates(with_jobs(uneven_fleet(seed), seed), "Late")[0].groups {
+      if route.batches.count < 5 or route.batches.count == route.rate.missed { continue }
+      if route.is_hot_spot { kept += 1 } else if singly[at].is_hot_spot { lost += 1 }
+    }
+  }
+
+  expect lost >= 10 and kept >= 5
 }
 
 test "the made-up fleets have every kind of evidence" {
@@ -430,10 +510,15 @@ test "luck alone blames someone for at most 1 cause in 20, however many fields t
     incidents: List.filled(misses, Incident { cents: 1, causes: [0] }),
   }
 
+  singly = Events {
+    first_lines: List.filled_by(misses, at => at + 2),
+    event_of: List.filled_by(misses, at => at),
+  }
+
   var rng = random.new(5), false_alarms = 0
   for _ in 0..200 {
     drawn = List.filled_by(field_count, at => field_by_luck(sizes[..2 + at % 5], misses, edit rng))
-    found = choose(history, 0, drawn) else panic("each field has two groups")
+    found = choose(history, singly, 0, drawn) else panic("each field has two groups")
     if found.hot_spot_count > 0 { false_alarms += 1 }
   }
 
@@ -443,13 +528,15 @@ test "luck alone blames someone for at most 1 cause in 20, however many fields t
 // Returns the exact chance that a group of `size` stands out by luck, in a field with one other.
 fn chance_of_blame(size: Int, other_size: Int, misses: Size, field_count: Size) -> F64 {
   share = F64(size) / F64(size + other_size)
+  groups: List<fields.Group> = [
+    fields.Group { label: "own", pickups: size },
+    fields.Group { label: "other", pickups: other_size },
+  ]
+  field = Field { name: "luck", groups, group_of: [] }
   var chance = 0.0, ways = 1.0
   for own in 0..=misses {
-    groups = [
-      Bar { label: "own", rate: Rate { missed: own, pickups: size } },
-      Bar { label: "other", rate: Rate { missed: misses - own, pickups: other_size } },
-    ]
-    found = rank_groups("luck", groups, field_count)
+    ids = [List.filled_by(own, at => Size(at)), List.filled_by(misses - own, at => Size(own + at))]
+    found = rank_groups("luck", bar_for_each_group(field, ids), ids, field_count)
     if found.bars.any(bar => bar.label == "own" and bar.is_hot_spot) {
       chance += ways * share.powi(own) * (1.0 - share).powi(misses - own)
     }

@@ -26,7 +26,7 @@ pub fn draw(found: Analysis) -> Text uses nothing {
   ]
   for note in wording.large_event_notes(found) { sections.push(paragraph(note, width)) }
   sections.append([paragraph(wording.breakdown_note(found), width), space])
-  sections.append(panels.draw(found.breakdowns, margin, width - margin))
+  sections.append(panels.draw(found.breakdowns, found.shows_events(), margin, width - margin))
   sections.push(space)
   svg.document(wording.headline(found), width, sections)
 }

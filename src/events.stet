@@ -49,3 +49,14 @@ pub fn count_distinct(take ids: List<Size>) -> Size {
   ids.dedup()
   ids.size
 }
+
+// A batch is those of some misses that came in one event.
+pub data Batches { count: Size, sum_of_squares: Int }
+
+// `ids` has the event of each miss.
+pub fn batches_of(ids: [Size]) -> Batches {
+  claim result.count == distinct(ids)
+
+  sum_of_squares = ids.sorted().chunks_by(id => id).sum(batch => batch.size * batch.size)
+  Batches { count: count_distinct(ids), sum_of_squares }
+}

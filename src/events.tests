@@ -54,3 +54,4 @@ test "matches a comparison of every pair of rows" (rows: List<[Cell; 2]>, named:
 
 expect count_distinct([]) == 0
 expect count_distinct([7, 2, 7, 7, 0, 2]) == 3
+expect batches_of([7, 2, 7, 7, 0, 2]) == Batches { count: 3, sum_of_squares: 14 }

@@ -15,12 +15,17 @@ const line_height = 14
 const row_height = 22
 
 // Returns a section for each row of panels that fits between `left` and `right`.
-pub fn draw(breakdowns: [(Text, Breakdown)], left: Int, right: Int) -> List<Section> {
+pub fn draw(
+  breakdowns: [(Text, Breakdown)],
+  shows_events: Bool,
+  left: Int,
+  right: Int,
+) -> List<Section> {
   per_row = (right - left + gap) / (panel_width + gap)
   breakdowns.chunks(per_row).map(row => {
     var shapes = List<Html>(), height = 0
     for column, (cause, found) in row {
-      panel = draw_panel(cause, found, left + column * (panel_width + gap))
+      panel = draw_panel(cause, found, shows_events, left + column * (panel_width + gap))
       shapes.append(panel.shapes)
       height = max(height, panel.height)
     }
@@ -29,7 +34,7 @@ pub fn draw(breakdowns: [(Text, Breakdown)], left: Int, right: Int) -> List<Sect
   })
 }
 
-fn draw_panel(cause: Str, found: Breakdown, left: Int) -> Section {
+fn draw_panel(cause: Str, found: Breakdown, shows_events: Bool, left: Int) -> Section {
   var shapes: List<Html> = [svg.line((left, 8), (left + panel_width, 8), :grid)]
   var y = 12
   for line in svg.wrap(cause, :heading, panel_width) {
@@ -38,7 +43,7 @@ fn draw_panel(cause: Str, found: Breakdown, left: Int) -> Section {
   }
 
   finding_paint: Paint = if found.hot_spot_count > 0 { :accent } else { :muted }
-  for line in svg.wrap(wording.finding(found), :body, panel_width) {
+  for line in svg.wrap(wording.finding(found, shows_events), :body, panel_width) {
     y += title_height
     shapes.push(svg.text(left, y, line, :body, finding_paint))
   }

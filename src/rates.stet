@@ -1,4 +1,5 @@
 // Compares rates of missed pickups, and weighs whether a difference could be luck.
+import ./events { Batches }
 import ./fields { Pickups }
 import ./resampling { fewest_events }
 
@@ -28,13 +29,20 @@ pub fn combine(rates: [Rate]) -> Rate {
 const false_alarm_odds = 20.0
 
 // Returns whether a group misses too often for luck. The more groups are looked at, the more one
-// of them will be unlucky, so the bar rises with `comparisons`.
-pub fn is_beyond_luck(group: Rate, fleet: Rate, comparisons: Int) -> Bool {
-  claim if result { exceeds(group, fleet) and group.missed >= 5 }
+// of them will be unlucky, so the bar rises with `comparisons`. Misses that come together are
+// less evidence than as many apart, so the surprise is divided by the size of the group's batches.
+pub fn is_beyond_luck(group: Rate, batches: Batches, fleet: Rate, comparisons: Int) -> Bool {
+  claim if result { exceeds(group, fleet) and batches.count >= 5 }
 
   group.is_above(fleet)
-    and group.missed >= fewest_events
-    and surprise(group, fleet) > (false_alarm_odds * F64(comparisons)).ln()
+    and batches.count >= fewest_events
+    and surprise(group, fleet) / batch_size(group, batches)
+      > (false_alarm_odds * F64(comparisons)).ln()
+}
+
+// Returns the size of the batch that the average miss is in, which is exactly 1 if all came alone.
+fn batch_size(group: Rate, batches: Batches) -> F64 {
+  F64(batches.sum_of_squares) / F64(group.missed)
 }
 
 // If every pickup were as likely to be missed, the chance that a group got this many of the misses

@@ -13,7 +13,10 @@ pub fn write(found: Analysis) -> Text uses nothing {
     notes.map(note => "{printf.replace_control_chars(note)}\n").join(""),
     "{printf.replace_control_chars(wording.breakdown_note(found))}\n",
   ]
-  for (cause, by_field) in found.breakdowns { sections.push(breakdown_table(cause, by_field)) }
+  for (cause, by_field) in found.breakdowns {
+    sections.push(breakdown_table(cause, by_field, found.shows_events()))
+  }
+
   sections.join("\n")
 }
 
@@ -45,7 +48,7 @@ fn remove_column(edit rows: List<List<Text>>, edit alignments: List<unicode.Alig
   _ = alignments.remove(column)
 }
 
-fn breakdown_table(cause: Str, found: Breakdown) -> Text {
+fn breakdown_table(cause: Str, found: Breakdown, shows_events: Bool) -> Text {
   var rows: List<List<Text>> = found.all_bars().map(bar => [
     "  {printf.replace_control_chars(bar.label)}",
     wording.rate(bar.rate),
@@ -53,6 +56,6 @@ fn breakdown_table(cause: Str, found: Breakdown) -> Text {
     if bar.is_hot_spot { "stands out" } else { "" },
   ])
   rows.push(["  Whole fleet", wording.rate(found.fleet), wording.counts(found.fleet), ""])
-  title = printf.replace_control_chars("{cause}. {wording.finding(found)}")
+  title = printf.replace_control_chars("{cause}. {wording.finding(found, shows_events)}")
   "{title}\n{unicode.format_table(rows, [:left, :right, :right, :left])}"
 }

@@ -119,7 +119,7 @@ pub fn counts(value: Rate) -> Text {
   "{value.missed.with_commas()} of {value.pickups.with_commas()}"
 }
 
-pub fn finding(found: Breakdown) -> Text {
+pub fn finding(found: Breakdown, shows_events: Bool) -> Text {
   verdict = match found.hot_spot_count {
     0 => "none stands out beyond luck"
     1 => {
@@ -130,14 +130,21 @@ pub fn finding(found: Breakdown) -> Text {
     else => "{found.hot_spot_count.with_commas()} stand out"
   }
 
-  "By {found.field}: {verdict}{caveat(found.spared_count)}"
+  "By {found.field}: {verdict}{caveat(found.spared_count, shows_events)}"
 }
 
 // It takes many pickups to rule out luck, so a large group can stand out without being the worst.
-fn caveat(spared_count: Size) -> Text {
+// With events, a larger group can be spared too, if its misses came in a few batches.
+fn caveat(spared_count: Size, shows_events: Bool) -> Text {
   if spared_count == 0 { return "" }
   verb = if spared_count == 1 { "has" } else { "have" }
-  ", but {spared_count.with_commas()} with fewer pickups {verb} a rate at least as high"
+  spared = if shows_events {
+    spared_count.with_noun("other")
+  } else {
+    "{spared_count.with_commas()} with fewer pickups"
+  }
+
+  ", but {spared} {verb} a rate at least as high"
 }
 
 pub fn breakdown_note(found: Analysis) -> Text {
