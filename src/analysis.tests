@@ -178,6 +178,24 @@ test "a smaller chart shows each group's counts, with its leftover last" {
   expect text_report.write(found).ends_with(expected)
 }
 
+test "each row of a smaller chart is drawn with its events, and so is the fleet" {
+  routes = List.filled_by(8, number => "R{number},{number + 1}00\n").join("")
+  storm = List.filled_by(8, number => "Storm,R{number},1,A\n").join("")
+  missed = sheet.parse("job,route,cost,causes\n{storm},R0,0,A\n,R0,1,A\n,R7,1,A\n,R1,0,B")
+  scheduled = fields.read_schedule(sheet.parse("route,pickups\n{routes}"), missed, [])
+  found = analyze(missed, scheduled, Rules { top: 1 }, 1, ["job"])
+  expect drawn_rows(found)[2..].map(cells => cells.join("|")) == [
+    "R0|30.0|(3 of 100)|3 events",
+    "R1|5.00|(1 of 200)|1 event",
+    "R2|3.33|(1 of 300)|1 event",
+    "R3|2.50|(1 of 400)|1 event",
+    "R7|2.50|(2 of 800)|2 events",
+    "R4|2.00|(1 of 500)|1 event",
+    "2 others|1.54|(2 of 1,300)|1 event",
+  ]
+  expect chart.draw(found).cut_text(">fleet 3.06</text>").1?.contains(">4 events</text>") == true
+}
+
 test "in a smaller chart, free incidents count toward the five misses" {
   missed = sheet.parse("route,cost,causes\nR1,100,A\n" + "R1,0,A\n".repeat(4))
   scheduled = fields.read_schedule(sheet.parse("route,pickups\nR1,10\nR2,9000"), missed, [])

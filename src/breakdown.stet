@@ -13,8 +13,9 @@ pub data Bar { group: Size?, label: Text, rate: Rate, batches: Batches, is_hot_s
 pub data Breakdown {
   field: Text,
   fleet: Rate,
-  bars: List<Bar>,  // highest rate first
-  leftover: Bar?,   // the groups that have no bar of their own
+  fleet_events: Size,  // an event counts once, however many groups it touches
+  bars: List<Bar>,     // highest rate first
+  leftover: Bar?,      // the groups that have no bar of their own
   hot_spot_count: Size,
   // the groups that don't stand out, but are no better than one that does
   spared_count: Size,
@@ -199,6 +200,7 @@ fn rank_groups(field: Str, groups: [Bar], misses: [List<Size>], field_count: Siz
   Breakdown {
     field,
     fleet,
+    fleet_events: events.count_distinct(misses.join([])),
     bars,
     leftover: leftover_bar(rest, misses),
     hot_spot_count,

@@ -230,6 +230,7 @@ test "an incident counts in full for each of its causes, in its own group" (seed
     field = found.field_number()
     groups = model_groups(shifts, cause, field)
     expect found.fleet == model_rate(shifts, cause)
+    expect found.fleet_events == model_batches(shifts, cause).count
     expect found.all_bars().size == min(groups.size, 7)
 
     labels = Set.of(found.bars.map(bar => copy bar.label))

@@ -18,7 +18,9 @@ const note_height = 20
 const space = Section { height: 12, shapes: [] }
 
 pub fn draw(found: Analysis) -> Text uses nothing {
-  width = max(narrowest_page, plot_left + narrowest_slot * found.ranking.bars.size + margin)
+  for_bars = plot_left + narrowest_slot * found.ranking.bars.size + margin
+  for_panels = margin + panels.room_needed(found.breakdowns, found.shows_events()) + margin
+  width = max(narrowest_page, max(for_bars, for_panels))
   var sections: List<Section> = [
     heading(found),
     plot(found, width),

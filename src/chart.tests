@@ -149,3 +149,41 @@ test "each note under a bar is level with its name" {
     expect y_of(picture, name) == y_of(picture, notes[at])
   }
 }
+
+fn number_in(line: Str, tag: Str, name: Str) -> Int {
+  attributes(line, tag, name)[0].to_int() else panic("it isn't a number")
+}
+
+// Returns the left and right ends of a line of small text.
+fn span_of(line: Str) -> (Int, Int) {
+  words = line.trim_suffix("</text>").cut('>').1 else panic("the tag isn't closed")
+  (x, width) = (number_in(line, "<text", "x"), svg.text_width(words, :small))
+  if line.contains("anchor=\"end\"") { (x - width, x) } else { (x, x + width) }
+}
+
+test "however long the counts, a row's events clear them, the next panel and the page's edge" {
+  (pickups, causes) = (each(2000, 30_000_000, Int.max_value() / 2), each("A", "A;B", "A;B;C"))
+  missed = sheet.parse("job,route,cost,causes\n" + ",R1,1,{causes}\n".repeat(100))
+  routes = sheet.parse("route,pickups\nR1,{pickups}\nR2,{pickups}")
+  schedule = fields.read_schedule(routes, missed, [])
+  picture = draw(analysis.analyze(missed, schedule, Rules { cutoff: 100 }, 1, ["job"]))
+  lines = picture.lines()
+  edges = lines.filter(line => line.contains("y1=\"8\"")).map(line => {
+    (number_in(line, "<line", "x1"), number_in(line, "<line", "x2"))
+  })
+
+  expect edges.size == causes.split(';').count()
+  expect edges.size == 1 or edges[0].1 < edges[1].0
+  var panel = 0
+  for at, line in lines {
+    if not line.ends_with(">100 events</text>") or not lines[at - 1].contains("(100 of") {
+      continue
+    }
+
+    expect span_of(lines[at - 1]).1 < span_of(line).0
+    expect span_of(line).1 <= edges[panel].1 <= number_in(picture, "<svg", "width") - margin
+    panel += 1
+  }
+
+  expect panel == edges.size
+}

@@ -53,9 +53,18 @@ fn breakdown_table(cause: Str, found: Breakdown, shows_events: Bool) -> Text {
     "  {printf.replace_control_chars(bar.label)}",
     wording.rate(bar.rate),
     wording.counts(bar.rate),
+    wording.event_count(bar.batches.count),
     if bar.is_hot_spot { "stands out" } else { "" },
   ])
-  rows.push(["  Whole fleet", wording.rate(found.fleet), wording.counts(found.fleet), ""])
+  rows.push([
+    "  Whole fleet",
+    wording.rate(found.fleet),
+    wording.counts(found.fleet),
+    wording.event_count(found.fleet_events),
+    "",
+  ])
+  var alignments: List<unicode.Align> = [:left, :right, :right, :right, :left]
+  if not shows_events { remove_column(edit rows, edit alignments, 3) }
   title = printf.replace_control_chars("{cause}. {wording.finding(found, shows_events)}")
-  "{title}\n{unicode.format_table(rows, [:left, :right, :right, :left])}"
+  "{title}\n{unicode.format_table(rows, alignments)}"
 }

@@ -88,7 +88,7 @@ pub fn time_in_lead(standing: Standing) -> Text {
 
 pub fn resampling_note(found: Analysis) -> Text {
   drawn = if found.event_count is some(count) {
-    "The missed pickups came in {count.with_noun("event")}. Whole events"
+    "The missed pickups came in {event_count(count)}. Whole events"
   } else {
     "The incidents"
   }
@@ -118,6 +118,8 @@ pub fn rate(value: Rate) -> Text {
 pub fn counts(value: Rate) -> Text {
   "{value.missed.with_commas()} of {value.pickups.with_commas()}"
 }
+
+pub fn event_count(count: Size) -> Text { count.with_noun("event") }
 
 pub fn finding(found: Breakdown, shows_events: Bool) -> Text {
   verdict = match found.hot_spot_count {
