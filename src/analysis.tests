@@ -7,9 +7,14 @@ const schedule = "route,weekday,pickups\nR1,Friday,10\nR2,Saturday,1\n"
 
 fn write_both_reports(missed_bytes: [u8], schedule_bytes: [u8], rules: Rules) {
   missed = sheet.parse(missed_bytes)
-  found = analyze(missed, fields.read_schedule(sheet.parse(schedule_bytes), missed, []), rules, 1)
-  expect chart.draw(found).ends_with("</svg>\n")
-  expect text_report.write(found).ends_with("\n")
+  scheduled = fields.read_schedule(sheet.parse(schedule_bytes), missed, [])
+  for found in [
+    analyze(missed, scheduled, rules, 1),
+    analyze(missed, scheduled, rules, 1, ["route"]),
+  ] {
+    expect chart.draw(found).ends_with("</svg>\n")
+    expect text_report.write(found).ends_with("\n")
+  }
 }
 
 // Changes one byte, or cuts the text off there.
@@ -209,4 +214,77 @@ test "each leader gets its own breakdown, whatever order the causes came in" {
   found = analyze(missed, scheduled, Rules {}, 1)
   expect found.breakdowns.map(((cause, by_route)) => "{cause}: {by_route.bars[0].label}")
     == ["Late: R2", "Snow: R1"]
+}
+
+type Small = Int where 0 <= it <= 3
+type Copies = Int where 1 <= it <= 20
+
+data Run {
+  job: Small,
+  route: Small,
+  truck: Small,
+  cents: Small,
+  causes: (Cause, Cause),
+  copies: Copies,
+}
+
+type Runs = List<Run> where 1 <= it.size <= 6
+
+// The list has at most four jobs, and a number of its own for each row. R0 is much the smallest
+// route, so it often stands out.
+fn analyze_runs(
+  runs: Runs,
+  measure: ranking.Measure,
+  seed: Int,
+  event_columns: [Text],
+) -> Analysis {
+  var rows = "number,blank,job,route,truck,cost,causes\n0,,J0,R1,T1,1,a\n"
+  for at, run in runs {
+    causes = "{run.causes.0.name};{run.causes.1.name}"
+    for number in 0..run.copies {
+      rows.add("{at}.{number},,J{run.job},R{run.route},T{run.truck},0.0{run.cents},{causes}\n")
+    }
+  }
+
+  missed = sheet.parse(rows)
+  pickups = sheet.parse("route,truck,pickups\nR0,T1,200\nR1,T2,900\nR2,T3,4000\nR3,T0,500")
+  analyze(missed, fields.read_schedule(pickups, missed, []), Rules { measure }, seed, event_columns)
+}
+
+test "four events never make a cause firm or dependable, or a group stand out" (
+  runs: Runs,
+  measure: ranking.Measure,
+  seed: Int,
+) {
+  found = analyze_runs(runs, measure, seed, ["job"])
+  for row in printed_rows(found) + drawn_rows(found) {
+    expect not row.any(cell => cell.contains("firm") or cell.contains("dependable"))
+  }
+
+  expect found.breakdowns.all(((_, by_field)) => by_field.hot_spot_count == 0)
+}
+
+test "events change no amount, place, leader or rate" (runs: Runs, measure: ranking.Measure) {
+  without = analyze_runs(runs, measure, 1, [])
+  found = analyze_runs(runs, measure, 1, [each("job", "truck")])
+  expect found.ranking == without.ranking and found.field_names == without.field_names
+  for at, (_, by_field) in found.breakdowns {
+    before = without.breakdowns[at].1
+    expect by_field.fleet == before.fleet
+    if by_field.field != before.field { continue }
+    expect by_field.bars.size == before.bars.size
+    for bar in by_field.bars {
+      expect before.bars.first_where(other => other.label == bar.label)?.rate == bar.rate
+    }
+  }
+}
+
+test "if every row is its own event, the verdicts, marks and fields are as without" (
+  runs: Runs,
+  measure: ranking.Measure,
+  seed: Int,
+) {
+  without = analyze_runs(runs, measure, seed, [])
+  found = analyze_runs(runs, measure, seed, ["job", each("number", "blank")])
+  expect found.standings == without.standings and found.breakdowns == without.breakdowns
 }

@@ -526,6 +526,59 @@ test "luck alone blames someone for at most 1 cause in 20, however many fields t
   expect false_alarms <= 10
 }
 
+// Counts the faultless fleets, out of 1,000, in which some group stands out: first with each miss
+// taken singly, and then with each breakdown as an event. A breakdown misses one of `sizes` stops,
+// on a random one of 12 routes, 8 trucks and 5 weekdays.
+fn false_alarms_with_batches(breakdowns: Size, sizes: [Size]) -> (Int, Int) {
+  var rng = random.new(5), singly = 0, by_event = 0
+  for _ in 0..1000 {
+    var event_of = List<Size>()
+    for event in 0..breakdowns { event_of.grow_by(sizes[rng.below(sizes.size)], event) }
+    drawn = [12, 8, 5].map(group_count => {
+      field = field_by_luck(List.filled(group_count, 120_000 / group_count), breakdowns, edit rng)
+      Field { ..field, group_of: event_of.map(event => field.group_of[event]) }
+    })
+
+    if has_hot_spot(drawn, List.filled_by(event_of.size, at => at)) { singly += 1 }
+    if has_hot_spot(drawn, event_of) { by_event += 1 }
+  }
+
+  (singly, by_event)
+}
+
+// All the misses have one cause.
+fn has_hot_spot(drawn: [Field], event_of: [Size]) -> Bool {
+  history = History {
+    causes: ["Late"],
+    incidents: List.filled(event_of.size, Incident { cents: 1, causes: [0] }),
+  }
+
+  grouped = Events { first_lines: Set.of(event_of).keys(), event_of }
+  (choose(history, grouped, 0, drawn) else panic("each field has two groups")).hot_spot_count > 0
+}
+
+// README.md gives these rates. Those by event have to stay under 1 in 20.
+test "batches of misses nearly always raise a false alarm, unless they're named as events" {
+  set_time_limit(120s)
+  expect false_alarms_with_batches(10, [12]) == (1000, 7)
+  expect false_alarms_with_batches(60, [12]) == (992, 4)
+  expect false_alarms_with_batches(60, [1, 1, 1, 2, 5, 30]) == (1000, 0)
+}
+
+test "one very large event can cost a group its mark, wherever it falls" {
+  bad = Shift { groups: [0, 0, 0], pickups: 1000, misses: [20, 0, 0, 0] }
+  good = Shift { groups: [1, 0, 0], pickups: 3000, misses: [5, 0, 0, 0] }
+  expect breakdowns_of([bad, good])[0].1?.hot_spot_count == 1
+  storm = Shift {
+    groups: [each(0, 1), 0, 0],
+    pickups: 1000,
+    misses: [100, 0, 0, 0],
+    jobs: ["storm"],
+  }
+
+  expect breakdowns_of([bad, good, storm])[0].1?.hot_spot_count == 0
+}
+
 // Returns the exact chance that a group of `size` stands out by luck, in a field with one other.
 fn chance_of_blame(size: Int, other_size: Int, misses: Size, field_count: Size) -> F64 {
   share = F64(size) / F64(size + other_size)
