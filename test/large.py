@@ -1,7 +1,7 @@
 #!/usr/bin/env python3
 # Runs the built program on a large made-up fleet with planted faults, and checks that it finds
 # them, that the cents add up, and that the picture is well-formed and repeatable.
-import datetime, os, random, re, subprocess, sys
+import csv, datetime, os, random, re, subprocess, sys
 import xml.etree.ElementTree as xml
 
 MISSES = int(sys.argv[1]) if len(sys.argv) > 1 else 100_000
@@ -39,18 +39,24 @@ with open("missed.csv", "w") as file:
 # At this cutoff, the cause that has no fault leads too.
 command = [os.environ["PROGRAM"], "missed.csv", "--pickups", "pickups.csv", "--cutoff", "90"]
 picture = subprocess.check_output(command)
+by_event = subprocess.check_output(command + ["--event", "date", "--event", "route"])
 
 # The second run gets one core, where the system allows that, and has to draw the same chart.
 if hasattr(os, "sched_setaffinity"):
     os.sched_setaffinity(0, {min(os.sched_getaffinity(0))})
 assert picture == subprocess.check_output(command), "two runs drew different charts"
 
-texts = [node.text for node in xml.fromstring(picture).findall(".//{*}text")]
-amounts = [int(re.sub(r"\D", "", text)) for text in texts if text and text.startswith("$")]
-assert len(amounts) == 9 and sum(amounts) == bill, (amounts, bill)
+for chart in [picture, by_event]:
+    texts = [node.text for node in xml.fromstring(chart).findall(".//{*}text")]
+    amounts = [int(re.sub(r"\D", "", text)) for text in texts if text and text.startswith("$")]
+    assert len(amounts) == 9 and sum(amounts) == bill, (amounts, bill)
 
-findings = [text for text in texts if text and text.startswith("By ")]
-assert findings[:3] == [
-    "By route: R7 stands out", "By truck: T3 stands out", "By weekday: Friday stands out",
-], findings
-assert len(findings) == 4 and findings[3].endswith("none stands out beyond luck"), findings
+    findings = [text for text in texts if text and text.startswith("By ")]
+    assert findings[:3] == [
+        "By route: R7 stands out", "By truck: T3 stands out", "By weekday: Friday stands out",
+    ], findings
+    assert len(findings) == 4 and findings[3].endswith("none stands out beyond luck"), findings
+
+with open("missed.csv") as file:
+    events = len({(row["date"], row["route"]) for row in csv.DictReader(file)})
+assert f"came in {events:,} events".encode() in by_event

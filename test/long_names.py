@@ -9,4 +9,5 @@ for piece in ["\u200b", "\u200b ", "\u0301", "\x01", "W", "W "]:
     with open("pickups.csv", "w", encoding="utf-8") as file:
         file.write(f"route,pickups\n{name},5\nR2,5\n")
     command = [os.environ["PROGRAM"], "missed.csv", "-p", "pickups.csv"]
-    subprocess.run(command, stdout=subprocess.DEVNULL, check=True, timeout=20)
+    for options in [[], ["--event", "route"]]:
+        subprocess.run(command + options, stdout=subprocess.DEVNULL, check=True, timeout=20)
