@@ -56,14 +56,11 @@ spec fn misses_in(
   field: Field,
   group: Int,
 ) -> [Size] {
-  range_list(0, listed.size)
-    .filter(at => {
-      listed.get(at) is some(incident)
-        and incident.causes.has(cause)
-        and field.group_of.get(at) is some(own)
-        and own == group
-    })
-    .map(at => grouped.event_of.get(at) else 0)
+  last = listed.last() else return []
+  at = listed.size - 1
+  earlier = misses_in(listed[..at], grouped, cause, field, group)
+  is_miss = last.causes.has(cause) and field.group_of.get(at) is some(own) and own == group
+  if is_miss and grouped.event_of.get(at) is some(event) { earlier + [event] } else { earlier }
 }
 
 spec fn is_bar_for(bar: Bar, history: History, grouped: Events, cause: Size, field: Field) -> Bool {
@@ -118,6 +115,7 @@ fn break_down(
 
   misses = gather_misses(history, grouped, cause, field)
   groups = bar_for_each_group(field, misses)
+  prove every bar in groups { is_bar_for(bar, history, grouped, cause, field) }
   (
     rank_groups(field.name, groups, misses, field_count),
     rates.concentration(groups.map(bar => bar.rate)),
@@ -154,6 +152,19 @@ fn gather_misses(history: History, grouped: Events, cause: Size, field: Field) -
 }
 
 fn bar_for_each_group(field: Field, misses: [List<Size>]) -> List<Bar> {
+  require misses.size == field.groups.size
+  claim result.size == field.groups.size
+  claim every at, bar in result {
+    bar.group == at
+      and bar.label == field.groups[at].label
+      and bar.rate.pickups == field.groups[at].pickups
+      and bar.rate.missed == misses[at].size
+      and bar.batches.count == events.distinct(misses[at])
+  }
+
+  claim result.sum(bar => bar.rate.missed) == misses.sum(ids => ids.size)
+  claim result.sum(bar => bar.rate.pickups) == field.groups.sum(group => group.pickups)
+
   var bars = List<Bar>()
   for at, group in field.groups {
     rate = Rate { missed: misses[at].size, pickups: group.pickups }

@@ -39,7 +39,17 @@ fn key_of(row: Row, columns: [Size]) -> List<Text>? {
   columns.map(column => unicode.name_key(row.cells[column]))
 }
 
-pub spec fn distinct(ids: [Size]) -> Int { Set.of(ids).size }
+spec fn without_repeats(ids: [Size]) -> [Size] {
+  claim result.all_distinct(id => id)
+  claim every id in ids { result.has(id) }
+  claim every id in result { ids.has(id) }
+
+  last = ids.last() else return []
+  earlier = without_repeats(ids[..ids.size - 1])
+  if earlier.has(last) { earlier } else { earlier + [last] }
+}
+
+pub spec fn distinct(ids: [Size]) -> Int { without_repeats(ids).size }
 
 // An event counts once, however many times it's among `ids`.
 pub fn count_distinct(take ids: List<Size>) -> Size {
@@ -47,6 +57,8 @@ pub fn count_distinct(take ids: List<Size>) -> Size {
 
   ids.sort()
   ids.dedup()
+  proof pigeonhole(ids, id => id, without_repeats(old ids))
+  proof pigeonhole(without_repeats(old ids), id => id, ids)
   ids.size
 }
 
