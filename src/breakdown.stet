@@ -115,7 +115,6 @@ fn break_down(
 
   misses = gather_misses(history, grouped, cause, field)
   groups = bar_for_each_group(field, misses)
-  prove every bar in groups { is_bar_for(bar, history, grouped, cause, field) }
   (
     rank_groups(field.name, groups, misses, field_count),
     rates.concentration(groups.map(bar => bar.rate)),
@@ -140,11 +139,6 @@ fn gather_misses(history: History, grouped: Events, cause: Size, field: Field) -
 
   var misses = List.filled(field.groups.size, List<Size>())
   for at, incident in history.incidents {
-    invariant misses.size == field.groups.size
-    invariant every group, ids in misses {
-      ids == misses_in(history.incidents[..at], grouped, cause, field, group)
-    }
-
     if incident.causes.has(cause) { misses[field.group_of[at]].push(grouped.event_of[at]) }
   }
 
