@@ -99,13 +99,14 @@ pub fn standings(
   named_bars = ranked.causes.first_items(rules.top)
   shown = named_bars.map(bar => bar.cause else panic("only named causes are ranked"))
   rivals = rival_causes(history)
-  shares = fine_shares(history, rules)
+  shares = fine_shares(history, grouped, rules)
 
   // Each resample has its own stream, so the result doesn't depend on the number of cores.
   var trials = List.filled(resamples, List<Place>())
   trials.parallel_each((index, edit trial) => {
     var rng = random.stream(seed, index)
-    trial = places(resampled_totals(history, grouped, shares, edit rng), shown, rivals, rules)
+    totals = resampled_totals(shares, grouped.count(), history.causes.size, edit rng)
+    trial = places(totals, shown, rivals, rules)
   })
 
   var found = List<Standing>()
@@ -140,29 +141,37 @@ fn rival_causes(history: History) -> List<Size> {
   rivals
 }
 
+data Share { event: Size, cause: Size, amount: i128 }
+
 // Returns what each incident gives to each of its causes. These shares are equal, unlike those in
 // whole cents. Otherwise an odd cent would put a cause dependably ahead of one that it always
 // comes with.
-fn fine_shares(history: History, rules: Rules) -> List<i128> {
-  history.incidents.map(incident => {
-    i128(ranking.amount_of(incident, rules.measure)) * parts_per_incident / incident.causes.size
-  })
+fn fine_shares(history: History, grouped: Events, rules: Rules) -> List<Share> {
+  var shares = List<Share>()
+  for at, incident in history.incidents {
+    amount =
+      i128(ranking.amount_of(incident, rules.measure)) * parts_per_incident / incident.causes.size
+    for cause in incident.causes {
+      shares.push(Share { event: grouped.event_of[at], cause, amount })
+    }
+  }
+
+  shares
 }
 
 fn resampled_totals(
-  history: History,
-  grouped: Events,
-  shares: [i128],
+  shares: [Share],
+  event_count: Size,
+  cause_count: Size,
   edit rng: random.Rng,
 ) -> List<i128> {
-  // Counting the draws first lets the incidents be read in order, which is quicker on a long list.
-  var times_drawn = List.filled(grouped.count(), u32(0))
-  for _ in 0..grouped.count() { times_drawn[rng.below(grouped.count())] += 1 }
+  // Counting the draws first lets the shares be read in order, which is quicker on a long list.
+  var times_drawn = List.filled(event_count, u32(0))
+  for _ in 0..event_count { times_drawn[rng.below(event_count)] += 1 }
 
-  var totals = List.filled(history.causes.size, i128(0))
-  for at, incident in history.incidents {
-    drawn = shares[at] * times_drawn[grouped.event_of[at]]
-    for cause in incident.causes { totals[cause] += drawn }
+  var totals = List.filled(cause_count, i128(0))
+  for share in shares {
+    totals[share.cause] += share.amount * times_drawn[share.event]
   }
 
   totals
