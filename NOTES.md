@@ -57,6 +57,7 @@ None.
 - The line about a leader's one large event goes by the amounts before they're rounded. Exactly half
   gets no line, and an event of a single row can get one.
 - A smaller chart counts an event that lists the cause even if it cost nothing, so its fleet can have
-  more events than the cause's bar. In the SVG, the fleet's events are under the fleet's rate.
+  more events than the cause's bar. In the SVG, the fleet's events are under the fleet's rate, and
+  the page widens if the rows' events need the room.
 - With `--event`, the caveat on a mark says "1 other has". Without it, it says "1 with fewer pickups
   has".

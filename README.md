@@ -7,8 +7,10 @@ each leading cause, by the field (route, truck, weekday…) that concentrates it
     stet build -o tmp/pareto
     tmp/pareto examples/missed.csv --pickups examples/pickups.csv -o tmp/chart.svg
     tmp/pareto examples/missed.csv --pickups examples/pickups.csv --text --by count
+    tmp/pareto examples/missed.csv --pickups examples/pickups.csv --text --event date --event truck
 
-The examples are made up. Two million missed pickups take about 14 seconds and 700 MB on four cores.
+The examples are made up. Two million missed pickups take about 10 seconds on four cores, and 800 MB,
+or up to 1 GB with `--event`.
 
 | Option | Meaning |
 |-|-|
@@ -19,6 +21,7 @@ The examples are made up. Two million missed pickups take about 14 seconds and 7
 | `--top N` | How many causes get a bar of their own (8). The rest go in Other |
 | `--cutoff PERCENT` | How much of the named causes' total the leaders cover (80) |
 | `--field NAME` | Break down only by this field. It can be repeated |
+| `--event COLUMN` | Count rows that agree in this column as one event. It can be repeated |
 | `--seed N` | The seed for resampling (1) |
 
 It exits with 1 for bad data, 2 for a bad option or an unreadable file, and 3 if it can't write.
@@ -62,11 +65,46 @@ that ends a later cell, can swallow the rows between them with no warning.
 - It takes many pickups to rule out luck, so a large group can pass that test without being the worst.
   It doesn't stand out if more than half of the field's other groups, with or without a bar, fail the
   test and have a rate at least as high. If only some do, it stands out, and the chart says how many.
+- Every group helps to unmark another, however few its misses, so tiny groups can hide a real fault. A
+  route that misses 60 of 1,000, beside one that misses 20 of 20,000, loses its mark and its bar to
+  seven routes that each miss 1 of 5.
 - A field with a group that stands out is chosen first, and a field whose rates are all the same is
   chosen last. Beyond that, it's the one with the best evidence that its groups' rates differ (a
   Bayes factor), so a field doesn't win by having many small groups.
 - Fields are looked at one at a time. If one truck always drives one route, nothing here can tell
   which of the two is at fault.
+
+## Misses that come in batches
+One breakdown that misses a dozen stops is one piece of evidence, not twelve. `--event` names the
+columns that say which rows belong together. Rows that agree in all of them, ignoring case and
+surrounding spaces, are one event, and a row that's blank in any of them is an event of its own.
+
+Name your event or work order number if you have one. **If you don't, use `--event date --event
+truck`,** which makes each truck's day one event, or `--event date --event route` if trucks aren't
+logged. For weather that stops the whole fleet, use `--event date` alone. Don't name `truck` or `route`
+alone: all of one truck's misses would be a single event, so no truck could ever stand out.
+
+- Amounts, places, leaders and rates stay the same.
+- Whole events are resampled, and a verdict needs five events that list the cause (by cost, on a row
+  that cost something). **Events** gives that count for each named bar. A leader that has more than half
+  its amount from one event gets a line that says where that event starts.
+- A group's **batch** is one event's rows that are in that group and list the cause. To pass the test
+  for luck, a group needs five batches, and its surprise (the exponent in that test) is divided by its
+  batch size: the sum of the squares of its batches, over its misses.
+- **One very large event can cost a group its mark.** Batches of 20, 2, 2, 2, 2 and 2 have a batch size
+  of 14, so the group needs 14 times the surprise. A large event in another group can do it too, by
+  raising the fleet's rate.
+- The Bayes factor still counts misses. So where no group stands out, one large event can decide which
+  field is shown.
+
+These false alarms were measured on 1,000 made-up faultless fleets for each line. Each breakdown fell on
+a random one of 12 routes, 8 trucks and 5 weekdays. With batches, the limit of 1 in 20 is only measured.
+
+| Breakdowns | Some group stands out, without `--event` | With it |
+|-|-:|-:|
+| 10, of 12 stops each | 100% | 0.7% |
+| 60, of 12 stops each | 99.2% | 0.4% |
+| 60, of 1 to 30 stops each | 100% | 0% |
 
 ## What's proved and what's tested
 Proved, for the numbers that go into the chart:
@@ -78,8 +116,12 @@ Proved, for the numbers that go into the chart:
   fall short if every named bar above zero already leads. That rows logged as Other add nothing to a
   named cause, and so never change the leaders, is only tested.
 - **Ties and handfuls.** A rank is never firm if another cause has the same amount to two places,
-  even a cause with no bar. A cause has too few to tell exactly when fewer than five incidents list it,
-  counting by cost only those that cost something.
+  even a cause with no bar. A cause has too few to tell exactly when fewer than five events list it,
+  counting by cost only rows that cost something. Which rows make up an event, and that each is its own
+  without `--event`, is only tested.
+- **Events.** `--event` changes no cause's amount or place, or whether it leads. Each named bar, in the
+  main chart or a smaller one, counts each of its events once, and none in a smaller chart is marked
+  with fewer than five. The events of a leftover group and of the fleet are only tested.
 - **The tally.** A cause's rank in a resample follows from that resample's totals. Its range is the
   narrowest that covers its ranks on the chart and leaves out at most 25 resamples at each end. Its
   times as a leader are counted exactly, and the verdicts follow the thresholds above. Drawing and
@@ -103,9 +145,12 @@ number. A script tests that one core and several draw the same chart.
 
 Only tested:
 - The choice of field and the groups that stand out, against a model on made-up fleets.
-- The count of smaller groups that did no better than one that stands out.
+- Batch sizes, and finding the event that's most of a leader's amount.
+- That if every row is its own event, the verdicts, marks and fields are those without `--event`.
+- The count of other groups that did no better than one that stands out.
 - Refusing a schedule's totals, and an output file that is one of the inputs.
-- The rate of false alarms, with 1 to 40 fields, by simulation and by adding up exact chances.
+- The rate of false alarms, with 1 to 40 fields, by simulation and by adding up exact chances. With
+  batches, by simulation alone.
 - All the drawing and wording, including that they show the names, amounts and verdicts that were found,
   and that the dashed line shows the cutoff that was used.
 
