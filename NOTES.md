@@ -1,7 +1,9 @@
 # Notes
 
 ## Open questions
-None.
+- Should a bad cost, route, cause or count of pickups stop the chart if its row is dated outside the
+  period? Today it doesn't. Those rows "play no part", so only their dates are read, and rule 7 is
+  taken to be about the cells that the chart needs.
 
 ## Rules that must always hold
 1. The shares of an incident's cost add up to that cost to the cent, and the bars add up to the
@@ -20,6 +22,9 @@ None.
 9. `--event` never changes a cause's amount, its place, whether it leads, or any group's rate.
 10. If every row is its own event, the verdicts, marks and chosen fields are exactly those without
     `--event`, for the same seed.
+11. Any chart of a period has the amounts, verdicts, rates and marks that files holding only that
+    period's rows would give, for the same seed.
+12. The missed pickups charted and those left out add up to the whole list.
 
 ## Other rules
 - An incident is shared equally among its causes. Odd cents go to the causes listed first, but are
@@ -39,12 +44,16 @@ None.
 - Percentages are rounded down. A count is rounded to two places, with halves going up.
 - A cost is in dollars, may have a `$` and commas between thousands, and can't be negative or hold a
   fraction of a cent. A number such as 0,500 is refused, since its comma may be a decimal point.
-- A date is written as 2026-09-30, and is only read if its weekday is needed.
+- A date is written as 2026-09-30, and is only read if its weekday is needed or a period is named.
+- With a period, a row of either file is refused if its date is blank or can't be read. So is a row
+  that isn't well-formed CSV or has the wrong number of cells, whatever date it seems to have.
 - Rows that are wholly blank are ignored. A missed pickup with a blank route or list of causes is
   refused, and so are scheduled pickups with a blank route. Any other blank in a field is the group
   "(blank)".
 - A row of the schedule is refused as a total if it says "total" and its pickups are the sum of the
-  rows above it, or of all the others. A sum under any other name counts as a group.
+  rows above it, or of all the others. A sum under any other name counts as a group. With a period,
+  that goes for a row inside it, whether it sums the period's rows or the whole file's.
+- The note that the schedule has no dates appears only with a period, and only where there are rates.
 - These are refused too: a list with no incidents, ranking by cost when every cost is zero, a group
   with more misses than scheduled pickups, and an output file that is one of the inputs, even one
   that's read by `- < FILE`. What feeds a pipe can't be seen, so that file isn't protected.
