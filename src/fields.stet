@@ -1,6 +1,5 @@
 // The ways to divide the fleet's pickups, such as by truck or by weekday. The schedule says how
 // many pickups each group had, and the list of missed pickups says which group each belongs to.
-import time
 import unicode
 import ./names { Names }
 import ./sheet { Problem, Row, Sheet }
@@ -34,11 +33,7 @@ fn find_column(table: Sheet, field: Str) -> Column? {
 fn Column.value(self, row: Row) -> Text {
   match self {
     :plain(at) => if row.cells[at].is_empty() { "(blank)" } else { row.cells[at] }
-    :weekday_of_date(at) => {
-      date = time.Date.read(row.cells[at])
-        else fail row.problem("the date \"{row.cells[at]}\" isn't one like 2026-09-30")
-      weekdays[date.weekday() - 1]
-    }
+    :weekday_of_date(at) => weekdays[row.date(at).weekday() - 1]
   }
 }
 

@@ -1,5 +1,6 @@
 // A CSV file whose first row names its columns.
 import csv
+import time
 import unicode
 
 // What is wrong with an input file, in words for the person who keeps it.
@@ -59,6 +60,11 @@ pub fn Sheet.required_column(self, heading: Str) -> Size {
 }
 
 pub fn Row.problem(self, take message: Text) -> Problem { Problem { line: @line, message } }
+
+pub fn Row.date(self, column: Size) -> time.Date {
+  cell = @cells[column]
+  time.Date.read(cell) else fail @problem("the date \"{cell}\" isn't one like 2026-09-30")
+}
 
 // Removes the commas from a number such as 1,200.50. Returns none if one is out of place, since
 // 12,50 may mean twelve and a half, and 0,125 an eighth.

@@ -1,0 +1,49 @@
+// Cuts a file down to the rows whose dates fall in one period.
+import time { Date }
+import ./sheet { Problem, Sheet }
+
+// A period includes its ends.
+pub type Period = between(Date, Date) | from(Date) | up_to(Date)
+
+// Returns none if neither end is given.
+pub fn Period.of(from: Date?, to: Date?) -> Period? {
+  match (from, to) {
+    (some(first), some(last)) => :between(first, last)
+    (some(first), none) => :from(first)
+    (none, some(last)) => :up_to(last)
+    (none, none) => none
+  }
+}
+
+fn Period.has(self, date: Date) -> Bool {
+  match self {
+    :between(first, last) => first <= date and date <= last
+    :from(first) => first <= date
+    :up_to(last) => date <= last
+  }
+}
+
+// A row whose date can't be read may belong to the period, so it's refused. Nothing else is read of
+// a row that's left out.
+fn keep_period(edit table: Sheet, period: Period) {
+  column = table.required_column("date")
+  table.rows.retain(row => period.has(row.date(column)))
+}
+
+// Returns how many missed pickups were left out.
+pub fn cut_list(edit missed: Sheet, period: Period) -> Size {
+  whole_size = missed.rows.size
+  keep_period(edit missed, period)
+  if missed.rows.is_empty() {
+    fail Problem { message: "there are no missed pickups in the period" }
+  }
+
+  whole_size - missed.rows.size
+}
+
+pub fn has_dates(table: Sheet) -> Bool { table.find_column("date") is not none }
+
+// A schedule that has no dates is used whole.
+pub fn cut_schedule(edit schedule: Sheet, period: Period) {
+  if has_dates(schedule) { keep_period(edit schedule, period) }
+}
