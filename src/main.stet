@@ -2,8 +2,10 @@
 import cli
 import io
 import system
+import time { Date }
 import ./analysis
 import ./chart
+import ./periods { Period }
 import ./ranking { BarCount, Measure, Percent, Rules }
 import ./sheet { Problem, Sheet }
 import ./text_report
@@ -16,23 +18,31 @@ data Options {
   pickups: cli.File?,        // a CSV schedule, with a pickups column and fields such as route
   fields: List<Text>,        // break causes down only by this field
   events: List<Text>,        // rows that agree in each such column are one event
+  from: Date?,               // chart only the days from this one on, written as 2026-09-01
+  to: Date?,                 // chart only the days up to and including this one
   out: cli.File?,            // save to this file, and print nothing
   text: Bool,                // write the findings as text in place of an SVG chart
   measure: Measure = :cost,  // what to rank the causes by
   top: BarCount = 8,         // how many causes get a bar of their own
   cutoff: Percent = 80,      // the share of the named causes' total that the leaders cover
   seed: Int = 1,             // the same seed gives the same resamples
-} where fields.is_empty() or pickups is not none, "--field needs --pickups"
+}
+  where fields.is_empty() or pickups is not none, "--field needs --pickups",
+    if from is some(first) and to is some(last) { first <= last }, "--from is later than --to"
 
 Options is cli.Cli {
   missed as "MISSED",
   pickups as "-p --pickups",
   fields as "--field NAME",
   events as "--event COLUMN",
+  from as "--from DATE",
+  to as "--to DATE",
   out as "-o --out",
   measure as "--by",
   cutoff as "--cutoff PERCENT"
 }
+
+fn Options.period(self) -> Period? { Period.of(@from, @to) }
 
 type Failure =
   | bad_data(file: Text, problem: Problem)
@@ -52,7 +62,13 @@ fn run(options: Options) {
   refuse_to_overwrite(options)
   rules = Rules { measure: options.measure, top: options.top, cutoff: options.cutoff }
   missed_name = options.missed.text()
-  missed = read_sheet(options.missed.path(), missed_name)
+  var missed = read_sheet(options.missed.path(), missed_name)
+  if options.period() is some(period) {
+    _ = periods.cut_list(edit missed, period) catch problem {
+      fail Failure.bad_data(missed_name, problem)
+    }
+  }
+
   schedule = read_schedule(options, missed)
   found = analysis.analyze(missed, schedule, rules, options.seed, options.events) catch problem {
     fail Failure.bad_data(missed_name, problem)
@@ -88,8 +104,11 @@ fn read_sheet(path: Path?, name: Str) -> Sheet {
 
 fn read_schedule(options: Options, missed: Sheet) -> List<Scheduled> {
   file = options.pickups else return []
-  schedule = read_sheet(file.path(), file.text())
-  fields.read_schedule(schedule, missed, options.fields) catch problem {
+  var schedule = read_sheet(file.path(), file.text())
+  {
+    if options.period() is some(period) { periods.cut_schedule(edit schedule, period) }
+    fields.read_schedule(schedule, missed, options.fields)
+  } catch problem {
     fail Failure.bad_data(file.text(), problem)
   }
 }

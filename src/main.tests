@@ -540,3 +540,81 @@ test "one Friday's storm doesn't hide a bad truck" with scenarios {
     """
   with_tool(() => { expect report_on(list, schedule, "--event job") == expected })
 }
+
+const year = """
+  date,route,cost,causes
+  2026-10-01,North,900.00,Snow
+  2026-09-30,North,40.01,Blocked;Late
+  2026-08-31,South,70.00,Other
+  2026-09-01,South,60.00,Blocked
+  2025-09-15,North,50.00,Late
+  2026-09-15,North,9.99,Dog
+
+  """
+
+const september = "--from 2026-09-01 --to 2026-09-30"
+
+test "--from and --to choose the rows, together or alone" with scenarios {
+  (options, bill) = each(
+    (september, "3 missed pickups cost $110.00."),
+    ("--from 2026-09-01", "4 missed pickups cost $1,010.00."),
+    ("--to 2026-09-30", "5 missed pickups cost $230.00."),
+    ("--from 2026-09-15 --to 2026-09-15", "1 missed pickup cost $9.99."),
+  )
+  with_tool(() => {
+    expect run_command("- --text {options}", input: year).stdout.lines()[1].starts_with(bill)
+  })
+}
+
+test "a period that isn't one is a bad option" with scenarios {
+  (options, complaint) = each(
+    ("--from 2026-09-30 --to 2026-09-01", "--from is later than --to"),
+    ("--to 2026-09-31", "--to"),
+    ("--from 2026-02-29", "--from"),
+    ("--from 2026-9-1", "--from"),
+    ("--to 2026-09", "--to"),
+    ("--to=", "--to"),
+  )
+  with_tool(() => {
+    ran = run_command("- --text {options}", input: year)
+    expect ran.exit_code == 2 and ran.stdout == "" and ran.stderr.lines()[0].contains(complaint)
+  })
+}
+
+test "a list with no dates, or with nothing in the period, is refused" with scenarios {
+  with_tool(() => {
+    expect run_command("missed.csv --text --from 2026-09-01")
+      == refusal(1, "missed.csv: there is no \"date\" column")
+    expect run_command("- --text --from 2026-09-02 --to 2026-09-14", input: year)
+      == refusal(1, "-: there are no missed pickups in the period")
+  })
+}
+
+test "a row that may be in the period is refused by its own file and line" with scenarios {
+  with_tool(() => {
+    expect run_command("- {september}", input: year + "2026-09-02,North,lots,Dog")
+      == refusal(1, "-, line 8: the cost \"lots\" isn't an amount like 12.50")
+    expect run_command("- {september}", input: year + "9/2/26,North,1,Dog")
+      == refusal(1, "-, line 8: the date \"9/2/26\" isn't one like 2026-09-30")
+    expect run_command("- {september}", input: year + "2026-01-02,2026-09-02,North,1,Dog").stderr
+      .starts_with("pareto: -, line 8: ")
+
+    write_file("p.csv", "date,route,pickups\n2026-08-03,North,9\n,North,9")
+    expect run_command("- -p p.csv {september}", input: year)
+      == refusal(1, "p.csv, line 3: the date \"\" isn't one like 2026-09-30")
+
+    // South's only pickups were due in August.
+    write_file("p.csv", "date,route,pickups\n2026-08-31,South,9\n2026-09-30,North,9")
+    expect run_command("- -p p.csv --field route {september}", input: year)
+      == refusal(1, "-, line 5: route \"South\" has no scheduled pickups")
+  })
+}
+
+test "only the date is read of a row outside the period" with scenarios {
+  schedule = "date,route,pickups\n2026-09-01,North,9\n2026-09-01,South,9\n"
+  with_tool(() => {
+    options = "--field route {september}"
+    untidy = report_on(year + "2026-03-02,,lots,", schedule + "2026-03-02,,many", options)
+    expect untidy == report_on(year + "2026-03-02,North,1,Dog", schedule, options)
+  })
+}
