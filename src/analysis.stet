@@ -4,6 +4,7 @@ import ./events { Events }
 import ./fields { Scheduled }
 import ./incidents { History }
 import ./large_events { LargeEvent }
+import ./periods { Cut }
 import ./ranking { Ranking, Rules }
 import ./resampling { Standing }
 import ./sheet { Problem, Sheet }
@@ -12,6 +13,7 @@ pub data Analysis {
   rules: Rules,
   seed: Int,
   incident_count: Size,
+  cut: Cut?,           // none if no period was named
   event_count: Size?,  // none if no column was named for events
   cause_count: Size,
   ranking: Ranking,
@@ -47,6 +49,7 @@ pub fn analyze(
   rules: Rules,
   seed: Int,
   event_columns: [Text] = [],
+  cut: Cut? = none,  // The files have been cut already, so this is only reported.
 ) -> Analysis uses nothing {
   claim if succeeds { result.rules == rules and is_fairly_ranked(result) }
   claim if succeeds {
@@ -84,6 +87,7 @@ pub fn analyze(
     rules,
     seed,
     incident_count: history.incidents.size,
+    cut,
     event_count: if event_columns.is_empty() { none } else { grouped.count() },
     cause_count: history.causes.count(cause => not ranking.is_leftover(cause)),
     standings: resampling.standings(history, grouped, ranked, rules, seed),

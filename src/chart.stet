@@ -47,21 +47,24 @@ fn key_of(found: Analysis, at: Size) -> Key {
 }
 
 fn heading(found: Analysis) -> Section {
-  var shapes: List<Html> = [
-    svg.text(margin, 48, wording.headline(found), :title, :ink),
-    svg.text(margin, 72, wording.scope(found), :body, :muted),
-  ]
+  var shapes: List<Html> = [svg.text(margin, 48, wording.headline(found), :title, :ink)]
+  var y = 72
+  for line in wording.scope_lines(found) {
+    shapes.push(svg.text(margin, y, line, :body, :muted))
+    y += note_height
+  }
+
   var x = margin
   for key in Key.all {
-    shapes.push(svg.box(x, 92, 14, 14, key.paint))
-    shapes.push(svg.text(x + 20, 104, key.label, :small, :ink))
+    shapes.push(svg.box(x, y, 14, 14, key.paint))
+    shapes.push(svg.text(x + 20, y + 12, key.label, :small, :ink))
     x += svg.text_width(key.label, :small) + 40
   }
 
-  shapes.push(svg.line((x, 99), (x + 28, 99), :accent, 2))
-  shapes.push(svg.dot((x + 14, 99), :accent))
-  shapes.push(svg.text(x + 34, 104, "Running total", :small, :ink))
-  Section { height: 120, shapes }
+  shapes.push(svg.line((x, y + 7), (x + 28, y + 7), :accent, 2))
+  shapes.push(svg.dot((x + 14, y + 7), :accent))
+  shapes.push(svg.text(x + 34, y + 12, "Running total", :small, :ink))
+  Section { height: y + 28, shapes }
 }
 
 fn height_of(amount: i128, total: i128) -> Int {

@@ -1,4 +1,6 @@
+import time { Date }
 import ./fields
+import ./periods
 import ./ranking { Rules }
 import ./sheet
 
@@ -186,4 +188,18 @@ test "however long the counts, a row's events clear them, the next panel and the
   }
 
   expect panel == edges.size
+}
+
+test "the period's line goes under the count, and all that follows moves down for it" {
+  var missed = sheet.parse("date,route,cost,causes\n2026-09-01,R,1,A")
+  plain = draw(analysis.analyze(missed, [], Rules {}, 1))
+  cut = periods.cut_list(edit missed, :from(Date { year: 2026, month: 9, day: 1 }))
+  picture = draw(analysis.analyze(missed, [], Rules {}, 1, [], cut))
+  count = "1 missed pickup cost $1.00. One with several causes is shared equally among them."
+  expect [count, "From 2026-09-01 (0 left out).", "Lesser cause", "Running total"].map(
+    words => y_of(picture, words)
+  ) == ["72", "92", "124", "124"]
+  expect y_of(plain, count) == "72" and y_of(plain, "Running total") == "104"
+  expect plain.contains("translate(0 120)") and picture.contains("translate(0 140)")
+  expect number_in(picture, "<svg", "height") == number_in(plain, "<svg", "height") + 20
 }

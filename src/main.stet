@@ -5,7 +5,7 @@ import system
 import time { Date }
 import ./analysis
 import ./chart
-import ./periods { Period }
+import ./periods { Cut, Period }
 import ./ranking { BarCount, Measure, Percent, Rules }
 import ./sheet { Problem, Sheet }
 import ./text_report
@@ -63,14 +63,11 @@ fn run(options: Options) {
   rules = Rules { measure: options.measure, top: options.top, cutoff: options.cutoff }
   missed_name = options.missed.text()
   var missed = read_sheet(options.missed.path(), missed_name)
-  if options.period() is some(period) {
-    _ = periods.cut_list(edit missed, period) catch problem {
-      fail Failure.bad_data(missed_name, problem)
-    }
-  }
-
+  cut = cut_list(options, edit missed)
   schedule = read_schedule(options, missed)
-  found = analysis.analyze(missed, schedule, rules, options.seed, options.events) catch problem {
+  found = analysis.analyze(
+    missed, schedule, rules, options.seed, options.events, cut,
+  ) catch problem {
     fail Failure.bad_data(missed_name, problem)
   }
 
@@ -100,6 +97,14 @@ fn is_read_from(input: Path?, file: io.Stat) -> Bool {
 fn read_sheet(path: Path?, name: Str) -> Sheet {
   bytes = io.reader_or_stdin(path).read_all() catch e { fail Failure.read_failed("{e}") }
   sheet.parse(bytes) catch problem { fail Failure.bad_data(name, problem) }
+}
+
+// Returns none if no period was named.
+fn cut_list(options: Options, edit missed: Sheet) -> Cut? {
+  period = try options.period()
+  periods.cut_list(edit missed, period) catch problem {
+    fail Failure.bad_data(options.missed.text(), problem)
+  }
 }
 
 fn read_schedule(options: Options, missed: Sheet) -> List<Scheduled> {

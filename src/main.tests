@@ -618,3 +618,106 @@ test "only the date is read of a row outside the period" with scenarios {
     expect untidy == report_on(year + "2026-03-02,North,1,Dog", schedule, options)
   })
 }
+
+test "a month's chart has the month's bill, and says what it left out" with scenarios {
+  expected = """
+    2 of 3 causes account for 90% of the cost of missed pickups
+    3 missed pickups cost $110.00. One with several causes is shared equally among them.
+    From 2026-09-01 to 2026-09-30 (3 left out).
+
+    Cause      Cost  Running  Rank                Leader           Led in
+    Blocked  $80.01      72%  1, too few to tell  too few to tell
+    Late     $20.00      90%  2, too few to tell  too few to tell
+    Dog       $9.99     100%  3, too few to tell
+
+    The incidents were resampled 1,000 times (seed 1). A firm rank or a dependable leader held in at least 95% of the resamples.
+
+    There are no breakdowns, since a rate per pickup needs the schedule. Name it with --pickups.
+
+    """
+  with_tool(() => {
+    expect run_command("- --text {september}", input: year) == CommandResult { stdout: expected }
+  })
+}
+
+test "each form of the period's line is in the text and in the picture" with scenarios {
+  (options, line) = each(
+    (september, "From 2026-09-01 to 2026-09-30 (1,203 left out)."),
+    ("--from 2026-09-01", "From 2026-09-01 (2 left out)."),
+    ("--to 2026-12-31", "Up to 2026-12-31 (0 left out)."),
+  )
+  list = year + "2026-12-31,North,1,Snow\n".repeat(1200)
+  with_tool(() => {
+    expect run_command("- --text {options}", input: list).stdout.lines()[2] == line
+    expect run_command("- {options}", input: list).stdout.count(">{line}</text>") == 1
+  })
+}
+
+test "a schedule that has dates is cut to the same period" with scenarios {
+  list = "date,route,cost,causes\n"
+    + "2026-09-07,North,30.00,Late\n".repeat(3)
+    + "2026-09-14,North,30.00,Late\n".repeat(3)
+    + "2026-09-14,South,30.00,Late\n"
+  schedule = """
+    date,route,pickups
+    2026-09-07,North,300
+    2026-09-07,South,2000
+    2026-10-05,North,9000
+    2026-09-14,North,300
+    2026-09-14,South,2000
+    2026-10-05,Airport,700
+    """
+  expected = """
+    1 of 1 cause accounts for 100% of the cost of missed pickups
+    7 missed pickups cost $210.00. One with several causes is shared equally among them.
+    Up to 2026-09-30 (0 left out).
+
+    Cause     Cost  Running  Rank     Leader      Led in
+    Late   $210.00     100%  1, firm  dependable    100%
+
+    The incidents were resampled 1,000 times (seed 1). A firm rank or a dependable leader held in at least 95% of the resamples.
+
+    Each leader is shown by the field that concentrates it most, out of: route. Rates are misses per 1,000 pickups.
+
+    Late. By route: North stands out
+      North         10.0    6 of 600  stands out
+      South        0.250  1 of 4,000
+      Whole fleet   1.52  7 of 4,600
+
+    """
+  with_tool(() => {
+    expect report_on(list, schedule, "--field route --to 2026-09-30") == expected
+  })
+}
+
+test "an event that crosses an end keeps its rows inside, with their own lines" with scenarios {
+  list = """
+    job,date,route,cost,causes
+    J1,2026-08-31,North,100.00,Lift arm
+    J1,2026-08-31,North,100.00,Lift arm
+    J2,2026-09-01,South,10.00,Dog
+    J1,2026-09-01,North,100.00,Lift arm
+    J4,2026-09-02,South,500.00,Dog
+    J1,2026-09-01,North,100.00,Lift arm
+    J3,2026-09-01,South,30.00,Lift arm
+    """
+  expected = """
+    1 of 2 causes accounts for 95% of the cost of missed pickups
+    4 missed pickups cost $240.00. One with several causes is shared equally among them.
+    From 2026-09-01 to 2026-09-01 (3 left out).
+
+    Cause        Cost  Events  Running  Rank                Leader           Led in
+    Lift arm  $230.00       2      95%  1, too few to tell  too few to tell
+    Dog        $10.00       1     100%  2, too few to tell
+
+    The missed pickups came in 3 events. Whole events were resampled 1,000 times (seed 1). A firm rank or a dependable leader held in at least 95% of the resamples.
+    Lift arm: $200.00 of $230.00 is one event, starting on line 5.
+
+    There are no breakdowns, since a rate per pickup needs the schedule. Name it with --pickups.
+
+    """
+  with_tool(() => {
+    expect run_command("- --text --event job --from 2026-09-01 --to 2026-09-01", input: list)
+      == CommandResult { stdout: expected }
+  })
+}

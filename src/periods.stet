@@ -5,6 +5,9 @@ import ./sheet { Problem, Sheet }
 // A period includes its ends.
 pub type Period = between(Date, Date) | from(Date) | up_to(Date)
 
+// How the files were cut. `left_out` counts the missed pickups outside the period.
+pub data Cut { period: Period, left_out: Size }
+
 // Returns none if neither end is given.
 pub fn Period.of(from: Date?, to: Date?) -> Period? {
   match (from, to) {
@@ -30,15 +33,14 @@ fn keep_period(edit table: Sheet, period: Period) {
   table.rows.retain(row => period.has(row.date(column)))
 }
 
-// Returns how many missed pickups were left out.
-pub fn cut_list(edit missed: Sheet, period: Period) -> Size {
+pub fn cut_list(edit missed: Sheet, period: Period) -> Cut {
   whole_size = missed.rows.size
   keep_period(edit missed, period)
   if missed.rows.is_empty() {
     fail Problem { message: "there are no missed pickups in the period" }
   }
 
-  whole_size - missed.rows.size
+  Cut { period, left_out: whole_size - missed.rows.size }
 }
 
 pub fn has_dates(table: Sheet) -> Bool { table.find_column("date") is not none }

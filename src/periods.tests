@@ -7,7 +7,7 @@ fn september() -> Period { period_of("2026-09-01", "2026-09-30") }
 // Returns the lines that are kept, and how many rows are left out.
 fn cut(list: Str, period: Period) -> (List<Size>, Size) {
   var missed = sheet.parse(list)
-  left_out = cut_list(edit missed, period)
+  left_out = cut_list(edit missed, period).left_out
   (missed.rows.map(row => row.line), left_out)
 }
 

@@ -8,7 +8,7 @@ import ./wording
 pub fn write(found: Analysis) -> Text uses nothing {
   notes = [wording.resampling_note(found)] + wording.large_event_notes(found)
   var sections: List<Text> = [
-    "{wording.headline(found)}\n{wording.scope(found)}\n",
+    "{wording.headline(found)}\n{wording.scope_lines(found).join("\n")}\n",
     cause_table(found),
     notes.map(note => "{printf.replace_control_chars(note)}\n").join(""),
     "{printf.replace_control_chars(wording.breakdown_note(found))}\n",

@@ -1,6 +1,7 @@
 // The numbers and sentences that the chart and the text report share.
 import ./analysis { Analysis }
 import ./breakdown { Breakdown }
+import ./periods { Cut }
 import ./ranking { Measure, parts_per_incident }
 import ./rates { Rate }
 import ./resampling { Standing, Verdict, resamples }
@@ -41,7 +42,12 @@ pub fn headline(found: Analysis) -> Text {
   "{leaders} of {found.cause_count.with_noun("cause")} {verb} for {share} of {whole}"
 }
 
-pub fn scope(found: Analysis) -> Text {
+// Returns the lines that go under the headline.
+pub fn scope_lines(found: Analysis) -> List<Text> {
+  if found.cut is some(cut) { [scope(found), period_line(cut)] } else { [scope(found)] }
+}
+
+fn scope(found: Analysis) -> Text {
   missed = found.incident_count.with_noun("missed pickup")
   bill = match found.rules.measure {
     :cost => " cost {amount(found.ranking.total, :cost)}"
@@ -56,6 +62,16 @@ pub fn scope(found: Analysis) -> Text {
   }
 
   "{missed}{bill}. One with several causes is shared equally among them.{left_out}"
+}
+
+fn period_line(cut: Cut) -> Text {
+  days = match cut.period {
+    :between(first, last) => "From {first} to {last}"
+    :from(first) => "From {first}"
+    :up_to(last) => "Up to {last}"
+  }
+
+  "{days} ({cut.left_out.with_commas()} left out)."
 }
 
 pub fn cutoff_label(found: Analysis) -> Text {
