@@ -42,8 +42,6 @@ Options is cli.Cli {
   cutoff as "--cutoff PERCENT"
 }
 
-fn Options.period(self) -> Period? { Period.of(@from, @to) }
-
 type Failure =
   | bad_data(file: Text, problem: Problem)
   | output_is_input
@@ -63,8 +61,8 @@ fn run(options: Options) {
   rules = Rules { measure: options.measure, top: options.top, cutoff: options.cutoff }
   missed_name = options.missed.text()
   var missed = read_sheet(options.missed.path(), missed_name)
-  cut = cut_list(options, edit missed)
-  schedule = read_schedule(options, missed)
+  var cut = cut_list(options, edit missed)
+  schedule = read_schedule(options, missed, edit cut)
   found = analysis.analyze(
     missed, schedule, rules, options.seed, options.events, cut,
   ) catch problem {
@@ -101,17 +99,17 @@ fn read_sheet(path: Path?, name: Str) -> Sheet {
 
 // Returns none if no period was named.
 fn cut_list(options: Options, edit missed: Sheet) -> Cut? {
-  period = try options.period()
+  period = try Period.of(options.from, options.to)
   periods.cut_list(edit missed, period) catch problem {
     fail Failure.bad_data(options.missed.text(), problem)
   }
 }
 
-fn read_schedule(options: Options, missed: Sheet) -> List<Scheduled> {
+fn read_schedule(options: Options, missed: Sheet, edit cut: Cut?) -> List<Scheduled> {
   file = options.pickups else return []
   var schedule = read_sheet(file.path(), file.text())
   {
-    if options.period() is some(period) { periods.cut_schedule(edit schedule, period) }
+    if edit cut is some(made) { made.extend_to(edit schedule) }
     fields.read_schedule(schedule, missed, options.fields)
   } catch problem {
     fail Failure.bad_data(file.text(), problem)

@@ -721,3 +721,45 @@ test "an event that crosses an end keeps its rows inside, with their own lines" 
       == CommandResult { stdout: expected }
   })
 }
+
+test "a schedule with no dates is used whole, and needn't have a route that has closed"
+    with scenarios {
+  list = "date,route,cost,causes\n2026-06-12,Harbor,25.00,Snow\n"
+    + [1, 2, 3, 8, 9, 10, 15, 16]
+      .map(day => "2026-09-{day.zero_pad(2)},North,25.00,Blocked\n")
+      .join("")
+    + "2026-09-17,South,25.00,Blocked\n"
+  expected = """
+    1 of 1 cause accounts for 100% of missed pickups
+    9 missed pickups. One with several causes is shared equally among them.
+    From 2026-09-01 (1 left out).
+
+    Cause    Missed  Running  Rank     Leader      Led in
+    Blocked       9     100%  1, firm  dependable    100%
+
+    The incidents were resampled 1,000 times (seed 1). A firm rank or a dependable leader held in at least 95% of the resamples.
+
+    Each leader is shown by the field that concentrates it most, out of: route. Rates are misses per 1,000 pickups. The schedule has no dates, so it's taken to cover just this period.
+
+    Blocked. By route: North stands out
+      North         8.00  8 of 1,000  stands out
+      South        0.250  1 of 4,000
+      Whole fleet   1.80  9 of 5,000
+
+    """
+  with_tool(() => {
+    schedule = "route,pickups\nNorth,1000\nSouth,4000\n"
+    expect report_on(list, schedule, "--by count --from 2026-09-01") == expected
+    expect run_command("- -p p.csv --from 2026-09-01", input: list).stdout
+      .contains("pickups. The schedule has no dates, so it")
+  })
+}
+
+test "the note on a schedule with no dates needs a period, and rates to follow" with scenarios {
+  with_tool(() => {
+    whole = report_on(year, "route,pickups\nNorth,9\nSouth,9", "--by count")
+    expect whole.contains("per 1,000 pickups.\n") and not whole.contains("left out")
+    expect report_on(year, "route,pickups\nNorth,9", "--from 2026-09-02")
+      .ends_with("no field has two groups to compare.\n")
+  })
+}

@@ -5,8 +5,12 @@ import ./sheet { Problem, Sheet }
 // A period includes its ends.
 pub type Period = between(Date, Date) | from(Date) | up_to(Date)
 
-// How the files were cut. `left_out` counts the missed pickups outside the period.
-pub data Cut { period: Period, left_out: Size }
+// How the files were cut.
+pub data Cut {
+  period: Period,
+  left_out: Size,  // the missed pickups outside the period
+  is_schedule_undated: Bool = false,
+}
 
 // Returns none if neither end is given.
 pub fn Period.of(from: Date?, to: Date?) -> Period? {
@@ -43,9 +47,8 @@ pub fn cut_list(edit missed: Sheet, period: Period) -> Cut {
   Cut { period, left_out: whole_size - missed.rows.size }
 }
 
-pub fn has_dates(table: Sheet) -> Bool { table.find_column("date") is not none }
-
-// A schedule that has no dates is used whole.
-pub fn cut_schedule(edit schedule: Sheet, period: Period) {
-  if has_dates(schedule) { keep_period(edit schedule, period) }
+// Cuts a schedule to the list's period. One that has no dates is used whole.
+pub fn Cut.extend_to(edit self, edit schedule: Sheet) {
+  @is_schedule_undated = schedule.find_column("date") is none
+  if not @is_schedule_undated { keep_period(edit schedule, @period) }
 }

@@ -11,6 +11,13 @@ fn cut(list: Str, period: Period) -> (List<Size>, Size) {
   (missed.rows.map(row => row.line), left_out)
 }
 
+// Returns September's part of a schedule, and whether it has no dates.
+fn cut_schedule(text: Str) -> (Sheet, Bool) {
+  var schedule = sheet.parse(text), made = Cut { period: september(), left_out: 0 }
+  made.extend_to(edit schedule)
+  (schedule, made.is_schedule_undated)
+}
+
 expect Period.of(none, none) is none
 
 test "both ends are included, in any order of rows, and rows keep their lines" {
@@ -26,9 +33,7 @@ test "a date that can't be read is refused by its line, in either file" {
   date = each("", "2026-09-31", "2025-02-29", "9/15/2026", "2026-9-15", "2026-09-15 08:00", "Total")
   file = "date,route\n2026-09-15,R1\n{date},R1"
   expect cut(file, september()) fails Problem { line: 3, .. }
-
-  var schedule = sheet.parse(file)
-  expect cut_schedule(edit schedule, september()) fails Problem { line: 3, .. }
+  expect cut_schedule(file) fails Problem { line: 3, .. }
 }
 
 expect cut("route\nR1", september()) fails Problem { message: "there is no \"date\" column", .. }
@@ -39,11 +44,8 @@ expect cut(each("date", "date\n2026-10-01"), september()) fails Problem {
 }
 
 test "a schedule is cut only if it has dates" {
-  var dated = sheet.parse(" Date ,pickups\n2026-09-07,5\n2026-10-05,7")
-  cut_schedule(edit dated, september())
-  expect dated == sheet.parse("date,pickups\n2026-09-07,5")
-
-  var undated = sheet.parse("weekday,pickups\nMonday,5")
-  cut_schedule(edit undated, september())
-  expect undated == sheet.parse("weekday,pickups\nMonday,5")
+  expect cut_schedule(" Date ,pickups\n2026-09-07,5\n2026-10-05,7")
+    == (sheet.parse("date,pickups\n2026-09-07,5"), false)
+  undated = "weekday,pickups\nMonday,5"
+  expect cut_schedule(undated) == (sheet.parse(undated), true)
 }

@@ -173,8 +173,14 @@ pub fn breakdown_note(found: Analysis) -> Text {
   } else if found.breakdowns.is_empty() {
     "There are no breakdowns, since no field has two groups to compare."
   } else {
+    undated = if found.cut is some(cut) and cut.is_schedule_undated {
+      " The schedule has no dates, so it's taken to cover just this period."
+    } else {
+      ""
+    }
+
     "Each leader is shown by the field that concentrates it most, out of: "
-      + "{found.field_names.join(", ")}. Rates are misses per 1,000 pickups."
+      + "{found.field_names.join(", ")}. Rates are misses per 1,000 pickups.{undated}"
   }
 }
 
