@@ -103,12 +103,29 @@ fn refuse_stray_rows(schedule: Sheet, counts: [Int]) {
       fail row.problem("the route is blank")
     }
 
-    is_a_sum = count == above or count == total - count
-    if is_a_sum and row.cells.any(cell => cell.lower_ascii().contains("total")) {
-      fail row.problem("this row is the total of the others; remove it")
-    }
-
+    refuse_total(row, count, above, total)
     above += count
+  }
+}
+
+fn refuse_total(row: Row, count: i128, above: i128, total: i128) {
+  is_a_sum = count == above or count == total - count
+  if is_a_sum and row.cells.any(cell => cell.lower_ascii().contains("total")) {
+    fail row.problem("this row is the total of the others; remove it")
+  }
+}
+
+// Call this before a schedule is cut, since a total can't be told from a group once the rows that
+// it adds up are gone. Only a row that's kept is refused, so the others needn't have a readable
+// count.
+pub fn refuse_kept_totals(schedule: Sheet, is_kept: fn(Row) -> Bool fails Problem) {
+  column = schedule.required_column("pickups")
+  counts = schedule.rows.map(row => i128(parse_count(row.cells[column]) else 0))
+  total = counts.sum()
+  var above: i128 = 0
+  for at, row in schedule.rows {
+    if counts[at] > 0 and is_kept(row) { refuse_total(row, counts[at], above, total) }
+    above += counts[at]
   }
 }
 

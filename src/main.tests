@@ -763,3 +763,21 @@ test "the note on a schedule with no dates needs a period, and rates to follow" 
       .ends_with("no field has two groups to compare.\n")
   })
 }
+
+test "cutting a schedule doesn't turn its total into a route" with scenarios {
+  // Both routes miss 10 in 1,000.
+  list = "date,route,cost,causes\n"
+    + "2026-09-07,Big,1,Blocked\n".repeat(500)
+    + "2026-09-07,Small,1,Blocked\n".repeat(2)
+  schedule =
+    "date,route,pickups\n2026-08-03,Big,70000\n2026-09-07,Big,50000\n2026-09-07,Small,200\n"
+  with_tool(() => {
+    write_file("p.csv", schedule + "2026-09-30,Total,{each(120_200, 50_200)}")
+    expect run_command("- -p p.csv {september}", input: list)
+      == refusal(1, "p.csv, line 5: this row is the total of the others; remove it")
+
+    // A total that's dated outside the period plays no part.
+    expect report_on(list, schedule + "2026-12-31,Total,120200", september)
+      == report_on(list, schedule, september)
+  })
+}

@@ -1,5 +1,6 @@
 // Cuts a file down to the rows whose dates fall in one period.
 import time { Date }
+import ./fields
 import ./sheet { Problem, Sheet }
 
 // A period includes its ends.
@@ -32,14 +33,14 @@ fn Period.has(self, date: Date) -> Bool {
 
 // A row whose date can't be read may belong to the period, so it's refused. Nothing else is read of
 // a row that's left out.
-fn keep_period(edit table: Sheet, period: Period) {
-  column = table.required_column("date")
+fn keep_period(edit table: Sheet, column: Size, period: Period) {
   table.rows.retain(row => period.has(row.date(column)))
 }
 
 pub fn cut_list(edit missed: Sheet, period: Period) -> Cut {
   whole_size = missed.rows.size
-  keep_period(edit missed, period)
+  column = missed.required_column("date")
+  keep_period(edit missed, column, period)
   if missed.rows.is_empty() {
     fail Problem { message: "there are no missed pickups in the period" }
   }
@@ -49,6 +50,11 @@ pub fn cut_list(edit missed: Sheet, period: Period) -> Cut {
 
 // Cuts a schedule to the list's period. One that has no dates is used whole.
 pub fn Cut.extend_to(edit self, edit schedule: Sheet) {
-  @is_schedule_undated = schedule.find_column("date") is none
-  if not @is_schedule_undated { keep_period(edit schedule, @period) }
+  column = schedule.find_column("date") else {
+    @is_schedule_undated = true
+    return
+  }
+
+  fields.refuse_kept_totals(schedule, row => @period.has(row.date(column)))
+  keep_period(edit schedule, column, @period)
 }

@@ -31,7 +31,7 @@ test "both ends are included, in any order of rows, and rows keep their lines" {
 
 test "a date that can't be read is refused by its line, in either file" {
   date = each("", "2026-09-31", "2025-02-29", "9/15/2026", "2026-9-15", "2026-09-15 08:00", "Total")
-  file = "date,route\n2026-09-15,R1\n{date},R1"
+  file = "date,pickups\n2026-09-15,5\n{date},{each(0, 5)}"
   expect cut(file, september()) fails Problem { line: 3, .. }
   expect cut_schedule(file) fails Problem { line: 3, .. }
 }
@@ -48,4 +48,9 @@ test "a schedule is cut only if it has dates" {
     == (sheet.parse("date,pickups\n2026-09-07,5"), false)
   undated = "weekday,pickups\nMonday,5"
   expect cut_schedule(undated) == (sheet.parse(undated), true)
+}
+
+test "pickups that are left out needn't be few enough to add up" {
+  outside = "2026-08-03,{Int.max_value()}\n".repeat(3)
+  expect cut_schedule("date,pickups\n{outside}2026-09-07,5").0.rows.map(row => row.line) == [5]
 }
