@@ -781,3 +781,62 @@ test "cutting a schedule doesn't turn its total into a route" with scenarios {
       == report_on(list, schedule, september)
   })
 }
+
+const dates: List<Text> = ["2025-12-31", "2026-01-01", "2026-02-28", "2026-03-01", "2027-01-01"]
+
+type Day = Int where 0 <= it <= 4
+type Choice = Int where 0 <= it <= 2
+type Copies = Int where 1 <= it <= 9
+
+data Misses { day: Day, route: Choice, cause: Choice, cents: u8, copies: Copies }
+type Log = List<Misses> where 1 <= it.size <= 8
+
+// Deletes the rows outside the period. Each leaves a blank line, so the rest keep their numbers.
+fn cut_by_hand(rows: [Text], from: Str, to: Str) -> List<Text> {
+  rows.map(row => if from <= row[..10] and row[..10] <= to { copy row } else { "" })
+}
+
+test "a period's chart is that of files cut by hand, and accounts for every row" (
+  log: Log,
+  ends: (Day, Day),
+  open_end: Choice,
+  by_event: Bool,
+  seed: Int,
+) with scenarios {
+  rows = log.flat_map(misses => {
+    row = "{dates[misses.day]},R{misses.route},{Int(misses.cents) + 1},C{misses.cause};C0"
+    List.filled(misses.copies, row)
+  })
+
+  // R0 is much the smallest route, so it often stands out.
+  shifts = dates.flat_map(day => List.filled_by(3, route => "{day},R{route},{80 + route * 900}"))
+  (first, last) = (dates[min(ends.0, ends.1)], dates[max(ends.0, ends.1)])
+  (period, from, to) = match open_end {
+    0 => ("--from {first} --to {last}", first[..], last[..])
+    1 => ("--from {first}", first[..], "9999")
+    else => ("--to {last}", "0000", last[..])
+  }
+
+  kept = cut_by_hand(rows, from, to)
+  options = "--seed {seed}{if by_event { " --event date --event route" } else { "" }}"
+  with_tool(() => {
+    list = "date,route,cost,causes\n{rows.join("\n")}"
+    if kept.all(row => row.is_empty()) {
+      expect run_command("- {period}", input: list)
+        == refusal(1, "-: there are no missed pickups in the period")
+      return
+    }
+
+    report = report_on(list, "date,route,pickups\n{shifts.join("\n")}", "{options} {period}")
+    by_hand = report_on(
+      "date,route,cost,causes\n{kept.join("\n")}",
+      "date,route,pickups\n{cut_by_hand(shifts, from, to).join("\n")}",
+      options,
+    )
+    lines = report.lines()
+    expect lines[..2] + lines[3..] == by_hand.lines()
+
+    charted = lines[1].cut(' ').0.to_int() else panic("the line doesn't begin with a count")
+    expect lines[2].ends_with(" ({rows.size - charted} left out).")
+  })
+}

@@ -60,3 +60,22 @@ for chart in [picture, by_event]:
 with open("missed.csv") as file:
     events = len({(row["date"], row["route"]) for row in csv.DictReader(file)})
 assert f"came in {events:,} events".encode() in by_event
+
+# February's chart is the one that files cut by hand give, but for the period's own line.
+def cut_by_hand(name):
+    with open(name) as whole, open(f"february-{name}", "w") as part:
+        heading, *rows = whole
+        kept = [row for row in rows if ",2026-02-" in row]
+        part.writelines([heading] + kept)
+    return len(rows) - len(kept)
+
+def words_of(arguments):
+    chart = subprocess.check_output([os.environ["PROGRAM"], *arguments])
+    return [node.text for node in xml.fromstring(chart).findall(".//{*}text")]
+
+cut_by_hand("pickups.csv")
+left_out = cut_by_hand("missed.csv")
+period = ["--from", "2026-02-01", "--to", "2026-02-28"]
+february = words_of(["missed.csv", "-p", "pickups.csv", *period])
+assert february.pop(2) == f"From 2026-02-01 to 2026-02-28 ({left_out:,} left out)."
+assert february == words_of(["february-missed.csv", "-p", "february-pickups.csv"])
