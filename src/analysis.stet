@@ -53,6 +53,10 @@ pub fn analyze(
 ) -> Analysis uses nothing {
   claim if succeeds { result.rules == rules and is_fairly_ranked(result) }
   claim if succeeds {
+    result.incident_count == missed.rows.size and result.cut == cut
+  }
+
+  claim if succeeds {
     incidents.read(missed) returns read
       and events.read(missed, event_columns) returns grouped
       and agrees_with(result, read, grouped)

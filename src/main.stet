@@ -57,6 +57,16 @@ fn run(options: Options) {
   claim never uses files except [files.read, io.save_or_print]
   claim before io.save_or_print(_, _) { refuse_to_overwrite returned _ }
 
+  // The missed pickups that are charted and those left out add up to the whole list.
+  claim before io.save_or_print(_, _) {
+    any analysis.analyze(_, _, _, _, _, _) returned shown {
+      any read_sheet(_, name) returned whole {
+        name == options.missed.text()
+          and shown.incident_count + (shown.cut?.left_out else 0) == whole.rows.size
+      }
+    }
+  }
+
   refuse_to_overwrite(options)
   rules = Rules { measure: options.measure, top: options.top, cutoff: options.cutoff }
   missed_name = options.missed.text()

@@ -1,7 +1,7 @@
 // Cuts a file down to the rows whose dates fall in one period.
 import time { Date }
 import ./fields
-import ./sheet { Problem, Sheet }
+import ./sheet { Problem, Row, Sheet }
 
 // A period includes its ends.
 pub type Period = between(Date, Date) | from(Date) | up_to(Date)
@@ -13,8 +13,44 @@ pub data Cut {
   is_schedule_undated: Bool = false,
 }
 
+spec fn Period.first_day(self) -> Date? {
+  match self {
+    :between(first, _) | :from(first) => first
+    :up_to(_) => none
+  }
+}
+
+spec fn Period.last_day(self) -> Date? {
+  match self {
+    :between(_, last) | :up_to(last) => last
+    :from(_) => none
+  }
+}
+
+spec fn is_within(date: Date, period: Period) -> Bool {
+  not (period.first_day() is some(first) and date < first)
+    and not (period.last_day() is some(last) and date > last)
+}
+
+spec fn date_of(row: Row, column: Size) -> Date? { Date.read(try row.cells.get(column)) }
+
+spec fn is_inside(row: Row, column: Size, period: Period) -> Bool {
+  date_of(row, column) is some(date) and is_within(date, period)
+}
+
+// Every date was readable, and just the rows inside are left, unchanged and in their order.
+pub spec fn is_cut_from(part: Sheet, whole: Sheet, period: Period) -> Bool {
+  part.headings == whole.headings
+    and whole.find_column("date") is some(column)
+    and every row in whole.rows { date_of(row, column) is not none }
+    and part.rows == whole.rows.filter(row => is_inside(row, column, period))
+}
+
 // Returns none if neither end is given.
 pub fn Period.of(from: Date?, to: Date?) -> Period? {
+  claim (result is none) == (from is none and to is none)
+  claim if result is some(period) { period.first_day() == from and period.last_day() == to }
+
   match (from, to) {
     (some(first), some(last)) => :between(first, last)
     (some(first), none) => :from(first)
@@ -24,6 +60,8 @@ pub fn Period.of(from: Date?, to: Date?) -> Period? {
 }
 
 fn Period.has(self, date: Date) -> Bool {
+  claim result == is_within(date, self)
+
   match self {
     :between(first, last) => first <= date and date <= last
     :from(first) => first <= date
@@ -34,10 +72,30 @@ fn Period.has(self, date: Date) -> Bool {
 // A row whose date can't be read may belong to the period, so it's refused. Nothing else is read of
 // a row that's left out.
 fn keep_period(edit table: Sheet, column: Size, period: Period) {
-  table.rows.retain(row => period.has(row.date(column)))
+  claim table.headings == old table.headings
+  claim if succeeds {
+    every row in old table.rows { date_of(row, column) is not none }
+  }
+
+  claim if succeeds {
+    table.rows == (old table.rows).filter(row => is_inside(row, column, period))
+  }
+
+  for at, row in replace(edit table.rows, []) {
+    invariant table.rows == (old table.rows)[..at].filter(each => is_inside(each, column, period))
+    invariant every earlier in (old table.rows)[..at] { date_of(earlier, column) is not none }
+
+    if period.has(row.date(column)) { table.rows.push(row) }
+  }
 }
 
 pub fn cut_list(edit missed: Sheet, period: Period) -> Cut {
+  claim if succeeds {
+    result.period == period and is_cut_from(missed, old missed, period)
+  }
+
+  claim if succeeds { missed.rows.size + result.left_out == (old missed).rows.size }
+
   whole_size = missed.rows.size
   column = missed.required_column("date")
   keep_period(edit missed, column, period)
@@ -50,6 +108,15 @@ pub fn cut_list(edit missed: Sheet, period: Period) -> Cut {
 
 // Cuts a schedule to the list's period. One that has no dates is used whole.
 pub fn Cut.extend_to(edit self, edit schedule: Sheet) {
+  claim @period == old @period and @left_out == old @left_out
+  claim if succeeds {
+    if (old schedule).find_column("date") is none {
+      schedule == old schedule and @is_schedule_undated
+    } else {
+      is_cut_from(schedule, old schedule, @period)
+    }
+  }
+
   column = schedule.find_column("date") else {
     @is_schedule_undated = true
     return
