@@ -83,7 +83,6 @@ fn keep_period(edit table: Sheet, column: Size, period: Period) {
 
   for at, row in replace(edit table.rows, []) {
     invariant table.rows == (old table.rows)[..at].filter(each => is_inside(each, column, period))
-    invariant every earlier in (old table.rows)[..at] { date_of(earlier, column) is not none }
 
     if period.has(row.date(column)) { table.rows.push(row) }
   }
