@@ -22,6 +22,7 @@ or up to 1 GB with `--event`.
 | `--cutoff PERCENT` | How much of the named causes' total the leaders cover (80) |
 | `--field NAME` | Break down only by this field. It can be repeated |
 | `--event COLUMN` | Count rows that agree in this column as one event. It can be repeated |
+| `--from DATE`, `--to DATE` | Chart only this period, both ends included. Either can be given alone |
 | `--seed N` | The seed for resampling (1) |
 
 It exits with 1 for bad data, 2 for a bad option or an unreadable file, and 3 if it can't write.
@@ -45,6 +46,42 @@ a `weekday` field (Monday to Sunday).
 
 A quoted cell may hold line breaks, as CSV allows. So two stray quotes, one that opens a cell and one
 that ends a later cell, can swallow the rows between them with no warning.
+
+## Charting one period
+`--from` and `--to` keep the missed pickups whose `date` is in the period, in whatever order the rows
+come. This is October's chart, as text. Leave out `--text` for the SVG, which has the same third line.
+
+    tmp/pareto examples/missed.csv --text --from 2026-10-01 --to 2026-10-31
+
+    5 of 10 causes account for 79% of the cost of missed pickups
+    149 missed pickups cost $5,596.24. One with several causes is shared equally among them. The cutoff leaves out $285.09 logged as Other.
+    From 2026-10-01 to 2026-10-31 (223 left out).
+
+    Cause                        Cost  Running  Rank                 Leader         Led in
+    Blocked by parked cars  $1,376.28      24%  1, could be 1 to 3   dependable       100%
+    Lift arm fault          $1,078.91      43%  2, could be 1 to 4   dependable       100%
+    Ran out of shift time     $995.42      61%  3, could be 1 to 4   dependable       100%
+    Cart not out              $655.36      73%  4, could be 3 to 5   dependable        99%
+    Overweight cart           $354.70      79%  5, could be 4 to 8   could be luck     51%
+    Wrong address             $250.59      84%  6, could be 5 to 9
+    Road works                $218.26      88%  7, could be 5 to 10
+    Locked gate               $177.06      91%  8, could be 5 to 10
+    Other                     $489.66     100%
+
+The other rows play no part, as if you'd deleted them. So a route that has closed needn't be in the
+schedule, and an event that crosses an end keeps only its rows inside. Line numbers are those of the
+file that you gave. Every row needs a readable date, since one without might belong to the period.
+
+**The schedule must cover the same days as the chart,** or the rates will be wrong:
+- **With a `date` column,** it's cut to the period too, so one schedule can serve all year. It must
+  have all the pickups that were due in the period, since days that it lacks make the rates too high.
+  Give each row the day that its pickups were due: a week's row is kept or dropped whole, by its date.
+- **Without one,** it's used whole, and the chart says so. It must count just the period's pickups. A
+  year's schedule would make a month's rates about a twelfth of what they are. examples/pickups.csv
+  has no dates and covers all twelve weeks of the sample, so it doesn't suit October alone.
+
+A date that isn't real, or a `--from` later than `--to`, exits with 2. A list with no `date` column, or
+with no missed pickups in the period, exits with 1.
 
 ## Reading the chart
 - **Leaders** are the fewest causes that reach the cutoff. Other is always last, and never leads.
@@ -135,10 +172,15 @@ Proved, for the numbers that go into the chart:
 - **Marks.** When a field's groups are marked, none stands out while most of the others are unmarked
   and did no better. The step that takes marks away for that takes no others. Which groups pass the
   test for luck is only tested, as is that the marks reach the smaller chart unchanged.
-- **Rows.** Once the CSV is split into rows, each becomes one incident with its own cost, or the file
-  is refused. No group is accepted with more misses than pickups. No file is written until both
-  files are accepted. Reading the CSV, numbers, dates and names is only tested, as is which rows are
-  refused and the line that's reported.
+- **Periods.** Cutting the list, or a schedule with dates, keeps just the rows dated in the period,
+  ends included, with their order, cells and line numbers. It never accepts a row with an unreadable
+  date, and leaves a schedule with no dates whole. The missed pickups charted and those left out add
+  up to the whole list. That the command cuts both files to the period that you named, and so gives
+  the chart that files cut by hand would, is only tested.
+- **Rows.** Once the CSV is split into rows and cut to any period, each becomes one incident with its
+  own cost, or the file is refused. No group is accepted with more misses than pickups. No file is
+  written until both files are accepted. Reading the CSV, numbers, dates and names is only tested, as
+  is which rows are refused and the line that's reported.
 
 The compiler also checks that the analysis and the drawing use no clock, file or unseeded random
 number. A script tests that one core and several draw the same chart.
