@@ -144,48 +144,54 @@ a random one of 12 routes, 8 trucks and 5 weekdays. With batches, the limit of 1
 | 60, of 1 to 30 stops each | 100% | 0% |
 
 ## What's proved and what's tested
-Proved, for the numbers that go into the chart:
+The proofs are about the numbers that go into the chart. These steps come before or after all of them,
+and are only tested:
+- Reading the files: the CSV, numbers, dates and names, and which causes a row lists.
+- Which files are refused, and the line that's reported. No proof says that a good file is accepted.
+- That the options you give are the ones used, such as the period, the cutoff and the event columns.
+- The drawing and wording, including that they show what was found, and where the dashed line goes.
+
+Proved:
 - **Cents.** An incident's shares add up to its cost to the cent, and differ by at most a cent. By
-  cost, the bars add up to the whole bill. Which cause gets which share is only tested.
+  cost, the bars add up to the whole bill. That each share goes to the right cause, so that each bar's
+  own amount is right, is only tested.
 - **Order.** Every named cause is ranked, from tallest to shortest, and the tallest get the bars. The
   leftover group can only be last, and never leads. The order of causes that tie is only tested.
 - **Leaders.** They reach the cutoff's share of the named causes, and fewer bars wouldn't. They only
-  fall short if every named bar above zero already leads. That rows logged as Other add nothing to a
-  named cause, and so never change the leaders, is only tested.
+  fall short if every named bar above zero already leads. That rows logged as Other never change the
+  leaders is only tested.
 - **Ties and handfuls.** A rank is never firm if another cause has the same amount to two places,
-  even a cause with no bar. A cause has too few to tell exactly when fewer than five events list it,
-  counting by cost only rows that cost something. Which rows make up an event, and that each is its own
-  without `--event`, is only tested.
+  even a cause with no bar. A cause has too few to tell exactly when fewer than five events list it.
+  By cost, only rows that cost something count toward the five.
 - **Events.** `--event` changes no cause's amount or place, or whether it leads. Each named bar, in the
-  main chart or a smaller one, counts each of its events once, and none in a smaller chart is marked
-  with fewer than five. The events of a leftover group and of the fleet are only tested.
-- **The tally.** A cause's rank in a resample follows from that resample's totals. Its range is the
-  narrowest that covers its ranks on the chart and leaves out at most 25 resamples at each end. Its
-  times as a leader are counted exactly, and the verdicts follow the thresholds above. Drawing and
-  totaling each resample, finding its leaders, and giving each cause its own results and its own ranks
-  on the chart are only tested, against a plain bootstrap.
-- **Smaller charts.** Each named bar has one group's pickups, and that group's incidents that list
-  the cause, alone or with others. The bars and the leftover add up to the fleet's misses and pickups.
-  Named bars are in order of rate, with the leftover after them, and no group stands out unless its
-  rate is above the fleet's. Adding up the schedule, matching a row to its group, showing no group
-  twice and giving each leader its own chart are only tested.
-- **Marks.** When a field's groups are marked, none stands out while most of the others are unmarked
-  and did no better. The step that takes marks away for that takes no others. Which groups pass the
-  test for luck is only tested, as is that the marks reach the smaller chart unchanged.
+  main chart or a smaller one, counts each of its events once. Which rows make up an event, and that
+  each row is its own without `--event`, is only tested. So are the events of a leftover group and of
+  the fleet.
+- **Verdicts.** Given a cause's results in the resamples, its range of ranks and how often it led are
+  worked out correctly, and "firm" and "dependable" follow the thresholds above. The resampling itself
+  is only tested: drawing and totaling each resample, finding its leaders, and giving each cause its
+  own results.
+- **Smaller charts.** Each named bar has one group's pickups, and that group's misses that list the
+  cause. The bars and the leftover add up to the fleet's misses and pickups. Named bars are in order of
+  rate, with the leftover after them. Which groups get a bar is only tested, so no proof says that the
+  worst is shown, or that none is shown twice. Adding up the schedule, matching a row to its group, and
+  building each leader's chart from the right cause and events are only tested too.
+- **Standing out.** No group stands out unless its rate is above the fleet's and its misses came in at
+  least five events. A group that passes the test for luck loses its mark exactly when most of the
+  others fail it and did no better. Which groups pass is only tested, as is that the smaller chart
+  shows just the marks that are left, and counts them correctly.
 - **Periods.** Cutting the list, or a schedule with dates, keeps just the rows dated in the period,
   ends included, with their order, cells and line numbers. It never accepts a row with an unreadable
   date, and leaves a schedule with no dates whole. The missed pickups charted and those left out add
-  up to the whole list. That the command cuts both files to the period that you named, and so gives
-  the chart that files cut by hand would, is only tested.
-- **Rows.** Once the CSV is split into rows and cut to any period, each becomes one incident with its
-  own cost, or the file is refused. No group is accepted with more misses than pickups. No file is
-  written until both files are accepted. Reading the CSV, numbers, dates and names is only tested, as
-  is which rows are refused and the line that's reported.
+  up to the whole list. That the chart is the one that files cut by hand would give is only tested.
+- **Rows.** Each row of the list, or of its period, becomes one incident with its own cost, or the file
+  is refused. In the fields that are used, no group is accepted with more misses than pickups. No file
+  is written until both files are accepted.
 
 The compiler also checks that the analysis and the drawing use no clock, file or unseeded random
 number. A script tests that one core and several draw the same chart.
 
-Only tested:
+Also only tested:
 - The choice of field and the groups that stand out, against a model on made-up fleets.
 - Batch sizes, and finding the event that's most of a leader's amount.
 - That if every row is its own event, the verdicts, marks and fields are those without `--event`.
@@ -193,7 +199,5 @@ Only tested:
 - Refusing a schedule's totals, and an output file that is one of the inputs.
 - The rate of false alarms, with 1 to 40 fields, by simulation and by adding up exact chances. With
   batches, by simulation alone.
-- All the drawing and wording, including that they show the names, amounts and verdicts that were found,
-  and that the dashed line shows the cutoff that was used.
 
 Indexes and overflow are checked at run time, and the proofs say nothing about a run that panics.
