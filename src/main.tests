@@ -840,3 +840,68 @@ test "a period's chart is that of files cut by hand, and accounts for every row"
     expect lines[2].ends_with(" ({rows.size - charted} left out).")
   })
 }
+
+fn warning(percent: Int, first: Str, last: Str) -> Text {
+  " {percent}% of the scheduled pickups fall outside {first} to {last}, the first and last days "
+    + "with a miss. If the list doesn't cover them, the rates are too low: use --from and --to."
+}
+
+test "a year's schedule beside a week's list gets a warning, in the text and the picture"
+    with scenarios {
+  var list = "date,route,cost,causes\n", schedule = "date,route,pickups\n"
+  new_year = Date { year: 2027, month: 1, day: 1 }
+  for at, day in new_year.through(Date { ..new_year, month: 12, day: 31 }) {
+    for route in 0..4 {
+      schedule.add("{day},R{route},1000\n")
+      if at < 7 { list.add("{day},R{route},30,Late\n".repeat(5)) }
+    }
+  }
+
+  note = "per 1,000 pickups.{warning(98, "2027-01-01", "2027-01-07")}"
+  options = each("--from 2027-01-01", "--by cost")
+  with_tool(() => {
+    report = report_on(list, schedule, options)
+    expect report.contains("{note}\n\nLate. By date: 7 stand out\n") and report.contains(" 0.0959 ")
+    expect words_in(run_command("- -p p.csv {options}", input: list).stdout).contains(note)
+    expect report_on(list, schedule, "--to 2027-01-07").contains("per 1,000 pickups.\n")
+  })
+}
+
+// Returns all of a picture's text, with a space between its lines.
+fn words_in(picture: Str) -> Text {
+  lines = picture.split_text("</text>").map(piece => copy piece.cut_last('>').1 else "")
+  lines.join(" ").replace("&#39;", "'")
+}
+
+test "the warning counts kept pickups on both sides of the charted misses" with scenarios {
+  list = """
+    date,route,cost,causes
+    2027-01-11,North,20.00,Late
+    2026-12-28,North,50.00,Snow
+    2027-01-04,South,20.00,Late
+    2027-01-04,North,20.00,Late
+    """
+  schedule = """
+    date,route,pickups
+    2026-12-28,North,9000
+    2027-01-01,North,1000
+    2027-01-04,North,500
+    2027-01-04,South,500
+    2027-01-11,North,500
+    2027-01-11,South,500
+    2027-01-18,North,1000
+    2027-01-25,South,2000
+    """
+  expected = """
+    Rates are misses per 1,000 pickups.{warning(66, "2027-01-04", "2027-01-11")}
+
+    Late. By route: none stands out beyond luck
+      North        0.667  2 of 3,000
+      South        0.333  1 of 3,000
+      Whole fleet  0.500  3 of 6,000
+
+    """
+  with_tool(() => {
+    expect report_on(list, schedule, "--field route --from 2027-01-01").ends_with(expected)
+  })
+}
