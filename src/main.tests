@@ -905,3 +905,63 @@ test "the warning counts kept pickups on both sides of the charted misses" with 
     expect report_on(list, schedule, "--field route --from 2027-01-01").ends_with(expected)
   })
 }
+
+type MissDays = List<Day> where 1 <= it.size <= 3
+type Shifts = List<(Day, u8)> where it.size <= 6
+
+test "the rates get a warning just when over a tenth of the pickups lie beyond the misses" (
+  miss_days: MissDays,
+  shifts: Shifts,
+  from: Day?,
+) with scenarios {
+  start = from else 0
+  charted = miss_days.filter(day => day >= start).sorted()
+  (some(first), some(last)) = (charted.first(), charted.last()) else return
+  var list = "date,route,cost,causes\n", schedule = "date,route,pickups\n{dates[first]},B,1\n"
+  for day in miss_days {
+    list.add("{dates[day]},A,1,Late\n")
+    schedule.add("{dates[day]},A,20\n")
+  }
+
+  var covered = 1 + 20 * charted.size, beyond = 0
+  for (day, pickups) in shifts {
+    schedule.add("{dates[day]},B,{pickups}\n")
+    if first <= day <= last { covered += pickups } else if day >= start { beyond += pickups }
+  }
+
+  expected = if beyond * 9 > covered {
+    warning(beyond * 100 / (beyond + covered), dates[first], dates[last])
+  } else {
+    ""
+  }
+
+  options = if from is none { "--by cost" } else { "--from {dates[start]}" }
+  with_tool(() => {
+    expect report_on(list, schedule, options).contains("per 1,000 pickups.{expected}\n")
+  })
+}
+
+test "the warning needs more than a tenth, even of the largest schedule" with scenarios {
+  list = "date,route,cost,causes\n2027-01-04,A,1,Late"
+  tenth = each(1, 1000, Int.max_value() / 10)
+  with_tool(() => {
+    covered = "date,route,pickups\n2027-01-04,A,{tenth * 9}\n"
+    expect report_on(list, "{covered}2027-01-05,B,{tenth}", "--field route")
+      .contains("per 1,000 pickups.\n")
+    expect report_on(list, "{covered}2027-01-05,B,{tenth + 1}", "--field route")
+      .contains(warning(if tenth == 1 { 18 } else { 10 }, "2027-01-04", "2027-01-04"))
+  })
+}
+
+test "the warning needs rates, and a readable date on every row" with scenarios {
+  list = "date,route,cost,causes\n2027-01-04,A,1,Late\n"
+  schedule = "date,route,pickups\n2027-01-04,A,5\n2027-01-05,A,500\n"
+  date = each("", "1/4/27")
+  with_tool(() => {
+    expect report_on(list, schedule, "--field route").ends_with("two groups to compare.\n")
+    expect report_on(list + "{date},A,1,Late", schedule + "2027-01-04,B,5", "--field route")
+      .contains("per 1,000 pickups.\n")
+    expect report_on(list, schedule + "2027-01-04,B,5\n{date},B,{each(0, 5)}", "--field route")
+      .contains("per 1,000 pickups.\n")
+  })
+}
