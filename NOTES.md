@@ -44,7 +44,9 @@
 - Percentages are rounded down. A count is rounded to two places, with halves going up.
 - A cost is in dollars, may have a `$` and commas between thousands, and can't be negative or hold a
   fraction of a cent. A number such as 0,500 is refused, since its comma may be a decimal point.
-- A date is written as 2026-09-30, and is only read if its weekday is needed or a period is named.
+- A date is written as 2026-09-30, and is only refused if its weekday is needed or a period is named.
+  Otherwise one that's blank or unreadable, even on a row with no pickups, just means that there's no
+  warning of a schedule that runs past the list's days.
 - With a period, a row of either file is refused if its date is blank or can't be read. So is a row
   that isn't well-formed CSV or has the wrong number of cells, whatever date it seems to have.
 - Rows that are wholly blank are ignored. A missed pickup with a blank route or list of causes is

@@ -80,6 +80,16 @@ file that you gave. Every row needs a readable date, since one without might bel
   year's schedule would make a month's rates about a twelfth of what they are. examples/pickups.csv
   has no dates and covers all twelve weeks of the sample, so it doesn't suit October alone.
 
+**So must the list,** since a scheduled day that it lacks counts as a day with no misses. Where there
+are rates and both files have dates, with or without a period, the schedule's kept pickups are counted
+if they're dated before the first charted miss or after the last. If they're more than a tenth, the
+note on rates goes on:
+
+    98% of the scheduled pickups fall outside 2027-01-01 to 2027-01-07, the first and last days with a miss. If the list doesn't cover them, the rates are too low: use --from and --to.
+
+The warning changes no number, and can't tell days that the list lacks from days with no misses. There's
+none for a gap in the middle of the list, for a tenth or less, or if any date in either file can't be read.
+
 A date that isn't real, or a `--from` later than `--to`, exits with 2. A list with no `date` column, or
 with no missed pickups in the period, exits with 1.
 
@@ -196,6 +206,7 @@ Also only tested:
 - Batch sizes, and finding the event that's most of a leader's amount.
 - That if every row is its own event, the verdicts, marks and fields are those without `--event`.
 - The count of other groups that did no better than one that stands out.
+- The warning that the schedule runs past the list's days.
 - Refusing a schedule's totals, and an output file that is one of the inputs.
 - The rate of false alarms, with 1 to 40 fields, by simulation and by adding up exact chances. With
   batches, by simulation alone.

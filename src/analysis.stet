@@ -1,5 +1,6 @@
 // Everything that the command finds out, ready to be printed or drawn.
 import ./breakdown { Breakdown }
+import ./coverage { Overhang }
 import ./events { Events }
 import ./fields { Scheduled }
 import ./incidents { History }
@@ -19,6 +20,7 @@ pub data Analysis {
   ranking: Ranking,
   standings: List<Standing>,            // one for each named bar
   large_events: List<LargeEvent>,       // in the order of their leaders
+  overhang: Overhang?,                  // none unless the rates need that warning
   field_names: List<Text>,              // empty if there's no schedule
   breakdowns: List<(Text, Breakdown)>,  // each with its leader's name
 }
@@ -50,6 +52,7 @@ pub fn analyze(
   seed: Int,
   event_columns: [Text] = [],
   cut: Cut? = none,  // The files have been cut already, so this is only reported.
+  overhang: Overhang? = none,
 ) -> Analysis uses nothing {
   claim if succeeds { result.rules == rules and is_fairly_ranked(result) }
   claim if succeeds {
@@ -97,6 +100,7 @@ pub fn analyze(
     standings: resampling.standings(history, grouped, ranked, rules, seed),
     large_events: large,
     ranking: ranked,
+    overhang,
     field_names: matched.map(field => copy field.name),
     breakdowns,
   }

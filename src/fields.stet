@@ -77,7 +77,7 @@ pub fn read_schedule(schedule: Sheet, missed: Sheet, asked_for: [Text]) -> List<
   })
 }
 
-fn read_counts(schedule: Sheet) -> List<Int> {
+pub fn read_counts(schedule: Sheet) -> List<Int> {
   column = schedule.required_column("pickups")
   var counts = List<Int>(), total = 0
   for row in schedule.rows {

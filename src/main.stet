@@ -5,6 +5,7 @@ import system
 import time { Date }
 import ./analysis
 import ./chart
+import ./coverage { Overhang }
 import ./periods { Cut, Period }
 import ./ranking { BarCount, Measure, Percent, Rules }
 import ./sheet { Problem, Sheet }
@@ -59,7 +60,7 @@ fn run(options: Options) {
 
   // The missed pickups that are charted and those left out add up to the whole list.
   claim before io.save_or_print(_, _) {
-    any analysis.analyze(_, _, _, _, _, _) returned shown {
+    any analysis.analyze(_, _, _, _, _, _, _) returned shown {
       any read_sheet(_, name) returned whole {
         name == options.missed.text()
           and shown.incident_count + (shown.cut?.left_out else 0) == whole.rows.size
@@ -72,9 +73,9 @@ fn run(options: Options) {
   missed_name = options.missed.text()
   var missed = read_sheet(options.missed.path(), missed_name)
   var cut = cut_list(options, edit missed)
-  schedule = read_schedule(options, missed, edit cut)
+  (schedule, overhang) = read_schedule(options, missed, edit cut)
   found = analysis.analyze(
-    missed, schedule, rules, options.seed, options.events, cut,
+    missed, schedule, rules, options.seed, options.events, cut, overhang,
   ) catch problem {
     fail Failure.bad_data(missed_name, problem)
   }
@@ -115,12 +116,13 @@ fn cut_list(options: Options, edit missed: Sheet) -> Cut? {
   }
 }
 
-fn read_schedule(options: Options, missed: Sheet, edit cut: Cut?) -> List<Scheduled> {
-  file = options.pickups else return []
+fn read_schedule(options: Options, missed: Sheet, edit cut: Cut?) -> (List<Scheduled>, Overhang?) {
+  file = options.pickups else return ([], none)
   var schedule = read_sheet(file.path(), file.text())
   {
     if edit cut is some(made) { made.extend_to(edit schedule) }
-    fields.read_schedule(schedule, missed, options.fields)
+    scheduled = fields.read_schedule(schedule, missed, options.fields)
+    (scheduled, coverage.find_overhang(schedule, missed))
   } catch problem {
     fail Failure.bad_data(file.text(), problem)
   }

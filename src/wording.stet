@@ -173,15 +173,21 @@ pub fn breakdown_note(found: Analysis) -> Text {
   } else if found.breakdowns.is_empty() {
     "There are no breakdowns, since no field has two groups to compare."
   } else {
-    undated = if found.cut is some(cut) and cut.is_schedule_undated {
-      " The schedule has no dates, so it's taken to cover just this period."
-    } else {
-      ""
-    }
-
     "Each leader is shown by the field that concentrates it most, out of: "
-      + "{found.field_names.join(", ")}. Rates are misses per 1,000 pickups.{undated}"
+      + "{found.field_names.join(", ")}. Rates are misses per 1,000 pickups.{schedule_caveat(found)}"
   }
+}
+
+// The rates are only right if both files cover the same days.
+fn schedule_caveat(found: Analysis) -> Text {
+  if found.cut is some(cut) and cut.is_schedule_undated {
+    return " The schedule has no dates, so it's taken to cover just this period."
+  }
+
+  overhang = found.overhang else return ""
+  " {percent(overhang.outside, overhang.pickups)} of the scheduled pickups fall outside "
+    + "{overhang.first} to {overhang.last}, the first and last days with a miss. "
+    + "If the list doesn't cover them, the rates are too low: use --from and --to."
 }
 
 expect rate(Rate { missed: 1, pickups: 3 }) == "333"
