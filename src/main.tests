@@ -965,3 +965,61 @@ test "the warning needs rates, and a readable date on every row" with scenarios 
       .contains("per 1,000 pickups.\n")
   })
 }
+
+fn blank_refusal(file: Str, line: Int, column: Str) -> CommandResult {
+  advice = "fill it in, or choose other fields with --field"
+  refusal(1, "{file}, line {line}: the {column} is blank; {advice}")
+}
+
+const sample_list: Str = embed "../examples/missed.csv"
+const sample_schedule: Str = embed "../examples/pickups.csv"
+
+test "blank trucks in the sample are refused, and don't hide Friday" with scenarios {
+  var list = ""
+  for at, row in sample_list.lines() {
+    var cells = row.split(',').list()
+    if at % 10 == 9 { cells[2] = "" }
+    list.add("{cells.join(",")}\n")
+  }
+
+  with_tool(() => {
+    write_file("p.csv", sample_schedule + "Downtown,,Monday,100")
+    expect run_command("- --text -p p.csv", input: list) == blank_refusal("p.csv", 82, "truck")
+    expect run_command("- --text -p p.csv --field route --field weekday", input: list).stdout
+      .contains("Ran out of shift time. By weekday: Friday stands out")
+    write_file("p.csv", sample_schedule)
+    expect run_command("- --text -p p.csv", input: list) == blank_refusal("-", 10, "truck")
+  })
+}
+
+test "a blank in the schedule is refused, whether or not a miss has one" with scenarios {
+  list = "route,truck,cost,causes\nNorth,T1,10.00,Late\n"
+    + "North,{each("T1", "")},10.00,Late\n".repeat(7)
+  with_tool(() => {
+    write_file("p.csv", "route,truck,pickups\nNorth,T1,5000\nSouth,T2,5000\nNorth,,100")
+    expect run_command("- --text -p p.csv", input: list) == blank_refusal("p.csv", 4, "truck")
+  })
+}
+
+test "a blank doesn't matter in a field that isn't used" with scenarios {
+  list = "date,route,truck,cost,causes\n2027-01-04,North,T1,20,Late\n2027-01-11,South,,20,Late"
+  schedule = """
+    date,route,truck,pickups
+    2027-01-04,North,T1,400
+    2027-01-11,South,,500
+    2027-01-18,South,T2,100
+    """
+  expected = """
+    out of: route. Rates are misses per 1,000 pickups.
+
+    Late. By route: none stands out beyond luck
+      North        2.50    1 of 400
+      South        1.67    1 of 600
+      Whole fleet  2.00  2 of 1,000
+
+    """
+  with_tool(() => {
+    expect report_on(list, schedule, "--field route").ends_with(expected)
+    expect report_on(list, schedule, "--field route --event truck").contains("came in 2 events")
+  })
+}
