@@ -1023,3 +1023,79 @@ test "a blank doesn't matter in a field that isn't used" with scenarios {
     expect report_on(list, schedule, "--field route --event truck").contains("came in 2 events")
   })
 }
+
+type Heading = truck | crew
+
+// A row that may have a gap. Only a row of the schedule can be idle, with no pickups.
+data Entry { gap: Heading?, is_kept: Bool, is_idle: Bool }
+type Entries = List<Entry> where it.size <= 3
+
+fn Entry.row(self, filler: Str) -> Text {
+  cells = Heading.all.map(heading => if @gap == heading { filler } else { "X" })
+  "{if @is_kept { "2026-09-07" } else { "2026-08-03" }},R,{cells.join(",")}"
+}
+
+fn run_with_gaps(misses: [Entry], shifts: [Entry], filler: Str, options: Str) -> CommandResult {
+  var list = "date,route,truck,crew,cost,causes\n", schedule = "date,route,truck,crew,pickups\n"
+  for miss in misses { list.add("{miss.row(filler)},1,Late\n") }
+  for shift in shifts {
+    schedule.add("{shift.row(filler)},{if shift.is_idle { 0 } else { 9 }}\n")
+  }
+
+  write_file("p.csv", schedule + "2026-09-07,R,X,X,50\n2026-09-07,S,Y,Y,70")
+  run_command("- --text -p p.csv {options}", input: list + "2026-09-07,R,X,X,1,Late")
+}
+
+test "a blank that would count in a rate is refused where it is, and any other changes nothing" (
+  misses: Entries,
+  shifts: Entries,
+  only_field: Heading?,
+) with scenarios {
+  var refusals = List<CommandResult>()
+  for (file, entries) in [("-", misses), ("p.csv", shifts)] {
+    for at, entry in entries {
+      gap = entry.gap else continue
+      counts = entry.is_kept and (file == "-" or not entry.is_idle)
+      is_used = only_field is none or only_field == gap
+      if counts and is_used { refusals.push(blank_refusal(file, at + 2, gap.name)) }
+    }
+  }
+
+  options = if only_field is some(field) { "{september} --field {field.name}" } else { september }
+  with_tool(() => {
+    ran = run_with_gaps(misses, shifts, "", options)
+    if refusals.is_empty() {
+      expect ran.exit_code == 0 and ran == run_with_gaps(misses, shifts, "X", options)
+    } else {
+      expect refusals.has(ran)
+    }
+  })
+}
+
+test "a column that's blank throughout both files does no harm" with scenarios {
+  (column, fields) = each(("notes", "route, notes"), ("date", "route, date, weekday"))
+  list = "Big,1,Late,\n".repeat(30) + "Small,1,Late,\n".repeat(20)
+  schedule = "Big,9000,\nSmall,500,\n"
+  with_tool(() => {
+    without = report_on("route,cost,causes,\n{list}", "route,pickups,\n{schedule}", "--by cost")
+    expect without.contains("Small stands out")
+    expect report_on(
+      "route,cost,causes,{column}\n{list}",
+      "route,pickups,{column}\n{schedule}",
+      "--by cost",
+    ) == without.replace("out of: route", "out of: {fields}")
+  })
+}
+
+test "a column that's blank throughout one file is refused there" with scenarios {
+  with_tool(() => {
+    write_file("p.csv", "route,truck,pickups\nR,,5\nS,,5")
+    expect run_command("- -p p.csv", input: "route,truck,cost,causes\nR,,1,A\nR,T1,1,A")
+      == blank_refusal("p.csv", 2, "truck")
+    write_file("p.csv", "route,truck,weekday,pickups\nR,T1,Monday,5\nS,T1,Friday,5")
+    expect run_command("- -p p.csv", input: "route,truck,cost,causes\nR,,1,A")
+      == blank_refusal("-", 2, "truck")
+    expect run_command("- -p p.csv", input: "route,date,cost,causes\nR,,1,A")
+      == blank_refusal("-", 2, "date")
+  })
+}
