@@ -25,6 +25,7 @@
 11. Any chart of a period has the amounts, verdicts, rates and marks that files holding only that
     period's rows would give, for the same seed.
 12. The missed pickups charted and those left out add up to the whole list.
+13. A blank is never blamed.
 
 ## Other rules
 - An incident is shared equally among its causes. Odd cents go to the causes listed first, but are
@@ -50,8 +51,9 @@
 - With a period, a row of either file is refused if its date is blank or can't be read. So is a row
   that isn't well-formed CSV or has the wrong number of cells, whatever date it seems to have.
 - Rows that are wholly blank are ignored. A missed pickup with a blank route or list of causes is
-  refused, and so are scheduled pickups with a blank route. Any other blank in a field is the group
-  "(blank)".
+  refused, and so are scheduled pickups with a blank route.
+- A field counts as blank throughout if it's blank on every charted miss and every kept row that has
+  pickups. The note on rates still lists it. A blank date is a blank weekday.
 - A row of the schedule is refused as a total if it says "total" and its pickups are the sum of the
   rows above it, or of all the others. A sum under any other name counts as a group. With a period,
   that goes for a row inside it, whether it sums the period's rows or the whole file's.

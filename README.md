@@ -44,6 +44,11 @@ any totals:
 Any other column that both files have is a field to break causes down by. A `date` column also gives
 a `weekday` field (Monday to Sunday).
 
+**A blank is never blamed.** In a field that's used, a blank is refused by its line and column, if it's
+on a charted miss or on a kept row of the schedule that has pickups. Fill it in, or choose other fields
+with `--field`. A column that's blank throughout both files does no harm. Only an empty cell is a blank:
+"unknown", "n/a" or "(blank)" is a name like any other, and can stand out.
+
 A quoted cell may hold line breaks, as CSV allows. So two stray quotes, one that opens a cell and one
 that ends a later cell, can swallow the rows between them with no warning.
 
@@ -207,7 +212,7 @@ Also only tested:
 - That if every row is its own event, the verdicts, marks and fields are those without `--event`.
 - The count of other groups that did no better than one that stands out.
 - The warning that the schedule runs past the list's days.
-- Refusing a schedule's totals, and an output file that is one of the inputs.
+- Refusing blanks in a field, a schedule's totals, and an output file that is one of the inputs.
 - The rate of false alarms, with 1 to 40 fields, by simulation and by adding up exact chances. With
   batches, by simulation alone.
 

@@ -30,11 +30,26 @@ fn find_column(table: Sheet, field: Str) -> Column? {
   if field == "weekday" { :weekday_of_date(try table.find_column("date")) } else { none }
 }
 
+fn Column.position(self) -> Size {
+  match self {
+    :plain(at) | :weekday_of_date(at) => at
+  }
+}
+
+fn Column.is_blank(self, row: Row) -> Bool { row.cells[@position()].is_empty() }
+
+// A blank cell gives an empty label.
 fn Column.value(self, row: Row) -> Text {
   match self {
-    :plain(at) => if row.cells[at].is_empty() { "(blank)" } else { row.cells[at] }
-    :weekday_of_date(at) => weekdays[row.date(at).weekday() - 1]
+    :plain(at) => row.cells[at]
+    :weekday_of_date(at) => if @is_blank(row) { "" } else { weekdays[row.date(at).weekday() - 1] }
   }
+}
+
+// A blank only means that nobody knows, so it mustn't be compared with the other groups.
+fn Column.blank_problem(self, table: Sheet, row: Row) -> Problem {
+  heading = table.headings[@position()]
+  row.problem("the {heading} is blank; fill it in, or choose other fields with --field")
 }
 
 // Returns the fields that were asked for, or else all that both files have.
@@ -61,10 +76,12 @@ pub fn read_schedule(schedule: Sheet, missed: Sheet, asked_for: [Text]) -> List<
   refuse_stray_rows(schedule, counts)
   choose_fields(schedule, missed, asked_for).map(name => {
     column = find_column(schedule, name) else panic("the schedule has each chosen field")
+    may_be_blank = is_blank_throughout(name, schedule, counts, missed)
     var names = Names.new(), groups = List<Group>()
     for at, row in schedule.rows {
       pickups = Pickups.of(counts[at]) else continue  // A group with no pickups has no rate.
       label = column.value(row)
+      if label.is_empty() and not may_be_blank { fail column.blank_problem(schedule, row) }
       id = names.add(label)
       if id == groups.size {
         groups.push(Group { label, pickups })
@@ -75,6 +92,17 @@ pub fn read_schedule(schedule: Sheet, missed: Sheet, asked_for: [Text]) -> List<
 
     Scheduled { name, names, groups }
   })
+}
+
+// Such a field has only one group, so it's never used.
+fn is_blank_throughout(field: Str, schedule: Sheet, counts: [Int], missed: Sheet) -> Bool {
+  in_schedule = find_column(schedule, field) else panic("the schedule has each chosen field")
+  in_list = find_column(missed, field) else panic("the list has each chosen field")
+  for at, row in schedule.rows {
+    if counts[at] > 0 and not in_schedule.is_blank(row) { return false }
+  }
+
+  missed.rows.all(row => in_list.is_blank(row))
 }
 
 pub fn read_counts(schedule: Sheet) -> List<Int> {
@@ -151,7 +179,11 @@ pub fn Scheduled.match_incidents(self, missed: Sheet) -> Field {
     }
 
     label = column.value(row)
-    id = @names.find(label) else fail row.problem("{@name} \"{label}\" has no scheduled pickups")
+    id = @names.find(label) else {
+      if label.is_empty() { fail column.blank_problem(missed, row) }
+      fail row.problem("{@name} \"{label}\" has no scheduled pickups")
+    }
+
     misses[id] += 1
     if misses[id] > @groups[id].pickups {
       fail row.problem("{@name} \"{label}\" missed more pickups than it was scheduled for")

@@ -14,11 +14,9 @@ test "pickups are added up by group, for each column that both files have" {
   ]
 }
 
-test "a blank in any field but the route is a group" {
-  found = fields_of("route,truck,pickups\nR1,T1,5\nR1,,2", "route,truck\nR1,", ["truck"])
-  expect found[0].groups
-    == [Group { label: "T1", pickups: 5 }, Group { label: "(blank)", pickups: 2 }]
-  expect found[0].group_of == [1]
+test "a blank is never a group beside others" {
+  schedule = "route,truck,pickups\nR1,T1,5\nR1,,2"
+  expect fields_of(schedule, "route,truck\nR1,", ["truck"]) fails Problem { line: 3, .. }
 }
 
 test "a date gives the weekday" {
