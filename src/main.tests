@@ -1099,3 +1099,41 @@ test "a column that's blank throughout one file is refused there" with scenarios
       == blank_refusal("-", 2, "date")
   })
 }
+
+test "extra spacing doesn't split the top cause" with scenarios {
+  rows = "A,30,Snow\n".repeat(45) + "A,30,Late start\n".repeat(30) + "A,30,Late  start\n".repeat(30)
+  with_tool(() => {
+    expect top_of_report("", rows).lines()[4].starts_with("Late start  $1,800.00 ")
+  })
+}
+
+test "a name is shown as first spelled, with its spacing tidied" with scenarios {
+  list = """
+    route,cost,causes
+    Old  Town,30.00,Late  start
+    Old Town,30.00,late start;Late\u{a0}start
+    North,90.00,Snow
+    North,30.00,Late\tstart
+    Old\u{a0}Town,30.00,Late start\u{200b}
+    """
+  expected = """
+    1 of 2 causes accounts for 57% of the cost of missed pickups
+    5 missed pickups cost $210.00. One with several causes is shared equally among them.
+
+    Cause          Cost  Running  Rank                Leader           Led in
+    Late start  $120.00      57%  1, too few to tell  too few to tell
+    Snow         $90.00     100%  2, too few to tell
+
+    The incidents were resampled 1,000 times (seed 1). A firm rank or a dependable leader held in at least 95% of the resamples.
+
+    Each leader is shown by the field that concentrates it most, out of: route. Rates are misses per 1,000 pickups.
+
+    Late start. By route: none stands out beyond luck
+      Old Town     6.00    3 of 500
+      North        1.00  1 of 1,000
+      Whole fleet  2.67  4 of 1,500
+
+    """
+  schedule = "route,pickups\nOld Town,400\nNorth,1000\nOld   Town,100"
+  with_tool(() => { expect report_on(list, schedule, "--cutoff 50") == expected })
+}
