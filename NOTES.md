@@ -26,13 +26,14 @@
     period's rows would give, for the same seed.
 12. The missed pickups charted and those left out add up to the whole list.
 13. A blank is never blamed.
+14. Spacing inside a name never changes an amount, verdict or mark.
 
 ## Other rules
 - An incident is shared equally among its causes. Odd cents go to the causes listed first, but are
   ignored in resampling. A cause that's listed twice in a row counts once.
 - In a breakdown, an incident counts in full for each of its causes, and its cost plays no part.
-- Headings, causes and groups are matched ignoring case and surrounding spaces. The first spelling is
-  the one shown, and for a group that's the schedule's.
+- The spelling that's shown for a group is the schedule's first.
+- Spacing inside a cost, a count of pickups or a date isn't tidied, so it makes that cell unreadable.
 - Names are printed in full, on as many lines as they need.
 - A cause named Other goes in the leftover group. Causes that tie are in order of name.
 - If the named bars can't reach the cutoff, all of them that aren't zero lead, and the headline says

@@ -46,8 +46,13 @@ a `weekday` field (Monday to Sunday).
 
 **A blank is never blamed.** In a field that's used, a blank is refused by its line and column, if it's
 on a charted miss or on a kept row of the schedule that has pickups. Fill it in, or choose other fields
-with `--field`. A column that's blank throughout both files does no harm. Only an empty cell is a blank:
-"unknown", "n/a" or "(blank)" is a name like any other, and can stand out.
+with `--field`. A column that's blank throughout both files does no harm. A blank is a cell with nothing
+but spacing in it. "Unknown", "n/a" or "(blank)" is a name like any other, and can stand out.
+
+In causes, groups, headings and events, case is ignored, and any run of white space counts as one
+space, including tabs, line breaks and no-break spaces. Zero-width spaces (U+200B, U+2060 and U+FEFF)
+are ignored. The first spelling is shown, tidied in that way. Any other difference makes a new name, even
+a missing space, as in "Latestart", or another invisible character, such as a soft hyphen.
 
 A quoted cell may hold line breaks, as CSV allows. So two stray quotes, one that opens a cell and one
 that ends a later cell, can swallow the rows between them with no warning.
@@ -129,7 +134,7 @@ with no missed pickups in the period, exits with 1.
 ## Misses that come in batches
 One breakdown that misses a dozen stops is one piece of evidence, not twelve. `--event` names the
 columns that say which rows belong together. Rows that agree in all of them, ignoring case and
-surrounding spaces, are one event, and a row that's blank in any of them is an event of its own.
+extra spacing, are one event, and a row that's blank in any of them is an event of its own.
 
 Name your event or work order number if you have one. **If you don't, use `--event date --event
 truck`,** which makes each truck's day one event, or `--event date --event route` if trucks aren't
@@ -208,6 +213,7 @@ number. A script tests that one core and several draw the same chart.
 
 Also only tested:
 - The choice of field and the groups that stand out, against a model on made-up fleets.
+- That spacing inside a name changes nothing.
 - Batch sizes, and finding the event that's most of a leader's amount.
 - That if every row is its own event, the verdicts, marks and fields are those without `--event`.
 - The count of other groups that did no better than one that stands out.

@@ -1,5 +1,5 @@
 // Says which missed pickups belong together, such as all the stops that one breakdown missed.
-import unicode
+import ./names
 import ./sheet { Problem, Row, Sheet }
 
 // Events are numbered from 0, in the order of their first rows.
@@ -28,15 +28,15 @@ pub fn read(missed: Sheet, column_names: [Text]) -> Events {
 
 // A blank name doesn't pick out a column that has no heading.
 fn named_column(missed: Sheet, name: Str) -> Size {
-  heading = unicode.name_key(name)
+  heading = names.key(name)
   if not heading.is_empty() and missed.find_column(heading) is some(column) { return column }
   fail Problem { message: "there is no \"{name}\" column for --event" }
 }
 
 // Returns none for a row that's an event of its own.
 fn key_of(row: Row, columns: [Size]) -> List<Text>? {
-  if columns.is_empty() or columns.any(column => row.cells[column].is_empty()) { return none }
-  columns.map(column => unicode.name_key(row.cells[column]))
+  if columns.is_empty() or columns.any(column => row.is_blank(column)) { return none }
+  columns.map(column => names.key(row.cells[column]))
 }
 
 spec fn without_repeats(ids: [Size]) -> [Size] {

@@ -1,6 +1,5 @@
 // The ways to divide the fleet's pickups, such as by truck or by weekday. The schedule says how
 // many pickups each group had, and the list of missed pickups says which group each belongs to.
-import unicode
 import ./names { Names }
 import ./sheet { Problem, Row, Sheet }
 
@@ -36,12 +35,12 @@ fn Column.position(self) -> Size {
   }
 }
 
-fn Column.is_blank(self, row: Row) -> Bool { row.cells[@position()].is_empty() }
+fn Column.is_blank(self, row: Row) -> Bool { row.is_blank(@position()) }
 
 // A blank cell gives an empty label.
 fn Column.value(self, row: Row) -> Text {
   match self {
-    :plain(at) => row.cells[at]
+    :plain(at) => names.tidy(row.cells[at])
     :weekday_of_date(at) => if @is_blank(row) { "" } else { weekdays[row.date(at).weekday() - 1] }
   }
 }
@@ -62,7 +61,7 @@ fn choose_fields(schedule: Sheet, missed: Sheet, asked_for: [Text]) -> List<Text
     fail Problem { message: "no column, such as route, is also in the list of missed pickups" }
   }
 
-  wanted = asked_for.map(field => unicode.name_key(field))
+  wanted = asked_for.map(field => names.key(field))
   if wanted.first_where(field => not shared.has(field)) is some(unknown) {
     fail Problem { message: "\"{unknown}\" isn't a field of both files; try {shared.join(", ")}" }
   }
@@ -77,12 +76,12 @@ pub fn read_schedule(schedule: Sheet, missed: Sheet, asked_for: [Text]) -> List<
   choose_fields(schedule, missed, asked_for).map(name => {
     column = find_column(schedule, name) else panic("the schedule has each chosen field")
     may_be_blank = is_blank_throughout(name, schedule, counts, missed)
-    var names = Names.new(), groups = List<Group>()
+    var labels = Names.new(), groups = List<Group>()
     for at, row in schedule.rows {
       pickups = Pickups.of(counts[at]) else continue  // A group with no pickups has no rate.
       label = column.value(row)
       if label.is_empty() and not may_be_blank { fail column.blank_problem(schedule, row) }
-      id = names.add(label)
+      id = labels.add(label)
       if id == groups.size {
         groups.push(Group { label, pickups })
       } else {
@@ -90,7 +89,7 @@ pub fn read_schedule(schedule: Sheet, missed: Sheet, asked_for: [Text]) -> List<
       }
     }
 
-    Scheduled { name, names, groups }
+    Scheduled { name, names: labels, groups }
   })
 }
 
@@ -127,7 +126,7 @@ fn refuse_stray_rows(schedule: Sheet, counts: [Int]) {
   for at, row in schedule.rows {
     count = counts[at]
     if count == 0 { continue }
-    if route_column is some(column) and row.cells[column].is_empty() {
+    if route_column is some(column) and row.is_blank(column) {
       fail row.problem("the route is blank")
     }
 
@@ -138,7 +137,7 @@ fn refuse_stray_rows(schedule: Sheet, counts: [Int]) {
 
 fn refuse_total(row: Row, count: i128, above: i128, total: i128) {
   is_a_sum = count == above or count == total - count
-  if is_a_sum and row.cells.any(cell => cell.lower_ascii().contains("total")) {
+  if is_a_sum and row.cells.any(cell => names.tidy(cell).lower_ascii().contains("total")) {
     fail row.problem("this row is the total of the others; remove it")
   }
 }

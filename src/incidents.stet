@@ -1,6 +1,5 @@
 // The list of missed pickups.
-import unicode
-import ./names { Names }
+import ./names { Names, is_blank }
 import ./shares { Amount }
 import ./sheet { Problem, Row, Sheet }
 
@@ -34,7 +33,7 @@ pub fn read(missed: Sheet) -> History {
 
   var names = Names.new(), incidents = List<Incident>(), bill = 0
   for row in missed.rows {
-    if row.cells[route_column].is_empty() { fail row.problem("the route is blank") }
+    if row.is_blank(route_column) { fail row.problem("the route is blank") }
     cost = row.cells[cost_column]
     cents =
       parse_cents(cost) else fail row.problem("the cost \"{cost}\" isn't an amount like 12.50")
@@ -61,9 +60,8 @@ fn parse_cents(cost: Str) -> Amount? {
 
 fn read_causes(row: Row, column: Size, edit names: Names) -> CauseIds {
   var causes = Set<Size>()
-  for part in row.cells[column].split(';') {
-    name = unicode.trim(part)
-    if not name.is_empty() { _ = causes.add(names.add(name)) }
+  for name in row.cells[column].split(';') {
+    if not is_blank(name) { _ = causes.add(names.add(name)) }
   }
 
   CauseIds.of(causes.keys()) else fail row.problem("no cause is given; write Other if it's unknown")

@@ -2,13 +2,14 @@
 import csv
 import time
 import unicode
+import ./names
 
 // What is wrong with an input file, in words for the person who keeps it.
 pub data Problem { line: Size? = none, message: Text }
 
 pub data Row { line: Size, cells: List<Text> }
 
-// The headings are in lower case, and the cells are trimmed.
+// The headings are names' keys. The cells are only trimmed, since they may be numbers or dates.
 pub data Sheet { headings: List<Text>, rows: List<Row> }
 
 pub fn parse(bytes: [u8]) -> Sheet {
@@ -26,7 +27,7 @@ pub fn parse(bytes: [u8]) -> Sheet {
   if rows.is_empty() { return Sheet { headings: [], rows } }
 
   header = rows.remove(0)
-  headings = header.cells.map(heading => unicode.name_key(heading))
+  headings = header.cells.map(heading => names.key(heading))
   named = headings.filter(heading => not heading.is_empty())
   if Set.of(named).size < named.size { fail problem_at(header.line, :duplicate_column) }
   if rows.first_where(row => row.cells.size != headings.size) is some(uneven) {
@@ -41,7 +42,7 @@ fn filled_rows(text: Str) -> List<Row> {
   var reader = csv.reader(text, ','), rows = List<Row>()
   while reader.next() {
     cells: List<Text> = reader.row.map(cell => copy unicode.trim(cell))
-    if cells.any(cell => not cell.is_empty()) { rows.push(Row { line: reader.line, cells }) }
+    if cells.any(cell => not names.is_blank(cell)) { rows.push(Row { line: reader.line, cells }) }
   }
 
   rows
@@ -60,6 +61,8 @@ pub fn Sheet.required_column(self, heading: Str) -> Size {
 }
 
 pub fn Row.problem(self, take message: Text) -> Problem { Problem { line: @line, message } }
+
+pub fn Row.is_blank(self, column: Size) -> Bool { names.is_blank(@cells[column]) }
 
 pub fn Row.date(self, column: Size) -> time.Date {
   cell = @cells[column]

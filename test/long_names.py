@@ -2,7 +2,7 @@
 # No name is slow to lay out, even if it's full of characters that take no room.
 import os, subprocess
 
-for piece in ["\u200b", "\u200b ", "\u0301", "\x01", "W", "W "]:
+for piece in ["\u200b", "\u200b ", "\u200d", "\u200d ", "\u0301", "\x01", "W", "W "]:
     name = piece * 300_000 + "W" * 200
     with open("missed.csv", "w", encoding="utf-8") as file:
         file.write(f"route,cost,causes\n{name},1,{name}\n")
