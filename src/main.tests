@@ -1233,3 +1233,33 @@ test "spacing inside a number or a date isn't guessed at" with scenarios {
     expect run_command("- {september}", input: year + row).stderr.starts_with("pareto: -, line 8: ")
   })
 }
+
+test "a route that has a miss isn't a total, though it equals last month's pickups" with scenarios {
+  list = "date,route,truck,cost,causes\n2026-10-05,Total Wine Plaza,T1,10,Late\n"
+    + "2026-09-01,Harbor,,5,Snow"
+  schedule = """
+    date,route,hauler,pickups
+    2026-09-28,Total Wine Plaza,Total Waste,40
+    2026-10-05,Total Wine Plaza,Total Waste,40
+    2026-10-05,North,Total Waste,80
+    2026-10-05,South,Total Waste,700
+    """
+  expected = """
+    Late. By route: none stands out beyond luck
+      Total Wine Plaza  25.0   1 of 40
+      North                0   0 of 80
+      South                0  0 of 700
+      Whole fleet       1.22  1 of 820
+
+    """
+  with_tool(() => {
+    expect report_on(list, schedule, "--field route --from 2026-10-01").ends_with(expected)
+  })
+}
+
+test "two equal routes aren't totals because of their hauler's name" with scenarios {
+  schedule = "route,hauler,pickups\nR1,Total Waste,500\nR2,Total Waste,500"
+  with_tool(() => {
+    expect report_on(missed, schedule, "--by cost").contains("2 of 1,000\n")
+  })
+}
