@@ -1263,3 +1263,55 @@ test "two equal routes aren't totals because of their hauler's name" with scenar
     expect report_on(missed, schedule, "--by cost").contains("2 of 1,000\n")
   })
 }
+
+// With so few sizes, a row often equals the sum of the others, or of those above it.
+type Stops = List<(Choice, Bool)> where 1 <= it.size <= 4
+
+test "the word total in the names of real routes and their one hauler changes nothing" (
+  stops: Stops,
+  has_period: Bool,
+) with scenarios {
+  var list = "date,cost,causes,route\n", schedule = "date,route,hauler,pickups\n"
+  for at, (size, is_kept) in stops {
+    is_left_out = has_period and at > 0 and not is_kept
+    date = if is_left_out { "2026-08-03" } else { "2026-09-07" }
+    hauler = if is_left_out { "City" } else { ["Total Waste", "Total  waste"][at % 2] }
+    list.add("{date},1,Late,Total  WINE {at}\n")
+    schedule.add("{date},Total Wine {at},{hauler},{size + 1}\n")
+  }
+
+  options = if has_period { september } else { "--by cost" }
+  with_tool(() => {
+    renamed = report_on(list.replace("Total", "Motel"), schedule.replace("Total", "Motel"), options)
+    expect report_on(list, schedule, options) == renamed.replace("Motel", "Total")
+  })
+}
+
+test "a sum is still a total unless the files show its name to be real" with scenarios {
+  list = "date,route,truck,,cost,causes\n2026-09-07,A,Totals,Totals,1,Late\n"
+    + "2026-08-03,Totals,T1,,1,Late\n2026-09-07,Grand TOTAL,T1,,1,Late"
+  names = each(
+    "Totals,Total Waste,",       // Only a miss that's left out, or another column, has it.
+    "A,Total Waste,Totals",      // Columns with no heading aren't the same column.
+    "Grand TOTAL,Total Waste,",  // A miss has it, but it ends in "total".
+    "Grand total\u{200b},Total Waste,",
+    "A,Total Haulage,",  // The other rows have another hauler.
+  )
+  schedule = "date,route,hauler,,pickups\n2026-08-03,A,City,,5\n"
+    + "2026-09-07,A,Total Waste,,30\n2026-09-07,B,Total Waste,,70\n"
+  total = refusal(1, "p.csv, line 5: this row is the total of the others; remove it")
+  with_tool(() => {
+    write_file("p.csv", schedule + "2026-09-07,{names},{each(100, 105)}")
+    expect run_command("- -p p.csv {september}", input: list) == total
+  })
+}
+
+test "a name on every row makes a total if it ends in that word, or an idle row lacks it"
+    with scenarios {
+  with_tool(() => {
+    rows = each("R1,Subtotal,5\nR2,Subtotal,5", "R1,Total Waste,5\nR2,Total Waste,5\nR3,City,0")
+    write_file("p.csv", "route,hauler,pickups\n{rows}")
+    expect run_command("missed.csv -p p.csv")
+      == refusal(1, "p.csv, line 2: this row is the total of the others; remove it")
+  })
+}
