@@ -55,9 +55,9 @@
   refused, and so are scheduled pickups with a blank route.
 - A field counts as blank throughout if it's blank on every charted miss and every kept row that has
   pickups. The note on rates still lists it. A blank date is a blank weekday.
-- A row of the schedule is refused as a total if it says "total" and its pickups are the sum of the
-  rows above it, or of all the others. A sum under any other name counts as a group. With a period,
-  that goes for a row inside it, whether it sums the period's rows or the whole file's.
+- With a period, only a row inside it is refused as a total, whether it sums the period's rows or the
+  whole file's. A kept row with no pickups counts among "every kept row". A miss can show that a name
+  is real in any column with the same heading, even one that isn't used as a field.
 - The note that the schedule has no dates appears only with a period, and only where there are rates.
 - These are refused too: a list with no incidents, ranking by cost when every cost is zero, a group
   with more misses than scheduled pickups, and an output file that is one of the inputs, even one

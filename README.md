@@ -41,6 +41,12 @@ any totals:
     route,truck,weekday,pickups
     Old Town,T-17,Friday,624
 
+A row is refused as a total if a name in it says "total", and its pickups are the sum of the rows above
+it, or of all the others. A name doesn't count if a charted miss, or every kept row of the schedule, has
+it in that column, unless it ends in "total". So the route Total Wine Plaza can still be refused in a
+period when it has no miss. And a sum named "All routes" counts as a group, as does one named "Totals" if
+a row of the list has that name too.
+
 Any other column that both files have is a field to break causes down by. A `date` column also gives
 a `weekday` field (Monday to Sunday).
 

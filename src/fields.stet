@@ -72,7 +72,7 @@ fn choose_fields(schedule: Sheet, missed: Sheet, asked_for: [Text]) -> List<Text
 // Adds up the pickups of each group. Any failure is about the schedule.
 pub fn read_schedule(schedule: Sheet, missed: Sheet, asked_for: [Text]) -> List<Scheduled> {
   counts = read_counts(schedule)
-  refuse_stray_rows(schedule, counts)
+  refuse_stray_rows(schedule, counts, missed)
   choose_fields(schedule, missed, asked_for).map(name => {
     column = find_column(schedule, name) else panic("the schedule has each chosen field")
     may_be_blank = is_blank_throughout(name, schedule, counts, missed)
@@ -119,7 +119,7 @@ pub fn read_counts(schedule: Sheet) -> List<Int> {
 
 // Pickups that no miss could belong to would lower the fleet's rate, and then a large route would
 // stand out for having the same rate as the rest.
-fn refuse_stray_rows(schedule: Sheet, counts: [Int]) {
+fn refuse_stray_rows(schedule: Sheet, counts: [Int], missed: Sheet) {
   route_column = schedule.find_column("route")
   total = counts.sum()
   var above = 0
@@ -130,30 +130,50 @@ fn refuse_stray_rows(schedule: Sheet, counts: [Int]) {
       fail row.problem("the route is blank")
     }
 
-    refuse_total(row, count, above, total)
+    if is_a_sum(count, above, total) { refuse_if_total(row, schedule, missed) }
     above += count
   }
 }
 
-fn refuse_total(row: Row, count: i128, above: i128, total: i128) {
-  is_a_sum = count == above or count == total - count
-  if is_a_sum and row.cells.any(cell => names.tidy(cell).lower_ascii().contains("total")) {
-    fail row.problem("this row is the total of the others; remove it")
-  }
+fn is_a_sum(count: i128, above: i128, total: i128) -> Bool {
+  count > 0 and (count == above or count == total - count)
 }
 
 // Call this before a schedule is cut, since a total can't be told from a group once the rows that
 // it adds up are gone. Only a row that's kept is refused, so the others needn't have a readable
 // count.
-pub fn refuse_kept_totals(schedule: Sheet, is_kept: fn(Row) -> Bool fails Problem) {
+pub fn find_sums(schedule: Sheet) -> List<Row> {
   column = schedule.required_column("pickups")
   counts = schedule.rows.map(row => i128(parse_count(row.cells[column]) else 0))
   total = counts.sum()
-  var above: i128 = 0
+  var above: i128 = 0, sums = List<Row>()
   for at, row in schedule.rows {
-    if counts[at] > 0 and is_kept(row) { refuse_total(row, counts[at], above, total) }
+    if is_a_sum(counts[at], above, total) { sums.push(row) }
     above += counts[at]
   }
+
+  sums
+}
+
+// A row's pickups may be the sum of others by chance, so it's only refused if a name says so too.
+// Both files have been cut to any period.
+pub fn refuse_if_total(sum: Row, schedule: Sheet, missed: Sheet) {
+  for column, cell in sum.cells {
+    name = names.key(cell)
+    if not name.contains("total") { continue }
+    if name.ends_with("total") or not is_real_name(name, column, schedule, missed) {
+      fail sum.problem("this row is the total of the others; remove it")
+    }
+  }
+}
+
+// A name is real if every row of the schedule has it in this column, or any miss does.
+fn is_real_name(key: Str, column: Size, schedule: Sheet, missed: Sheet) -> Bool {
+  if schedule.rows.all(row => names.key(row.cells[column]) == key) { return true }
+  heading = schedule.headings[column]
+  not heading.is_empty()
+    and missed.find_column(heading) is some(in_list)
+    and missed.rows.any(row => names.key(row.cells[in_list]) == key)
 }
 
 fn parse_count(cell: Str) -> Int? { Int.of(try (try sheet.without_commas(cell)).to_u64()) }

@@ -120,7 +120,7 @@ fn read_schedule(options: Options, missed: Sheet, edit cut: Cut?) -> (List<Sched
   file = options.pickups else return ([], none)
   var schedule = read_sheet(file.path(), file.text())
   {
-    if edit cut is some(made) { made.extend_to(edit schedule) }
+    if edit cut is some(made) { made.extend_to(edit schedule, missed) }
     scheduled = fields.read_schedule(schedule, missed, options.fields)
     (scheduled, coverage.find_overhang(schedule, missed))
   } catch problem {

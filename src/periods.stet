@@ -105,8 +105,8 @@ pub fn cut_list(edit missed: Sheet, period: Period) -> Cut {
   Cut { period, left_out: whole_size - missed.rows.size }
 }
 
-// Cuts a schedule to the list's period. One that has no dates is used whole.
-pub fn Cut.extend_to(edit self, edit schedule: Sheet) {
+// Cuts a schedule to the period that `missed` was cut to. One that has no dates is used whole.
+pub fn Cut.extend_to(edit self, edit schedule: Sheet, missed: Sheet) {
   claim @period == old @period and @left_out == old @left_out
   claim if succeeds {
     if (old schedule).find_column("date") is none {
@@ -121,6 +121,9 @@ pub fn Cut.extend_to(edit self, edit schedule: Sheet) {
     return
   }
 
-  fields.refuse_kept_totals(schedule, row => @period.has(row.date(column)))
+  sums = fields.find_sums(schedule)
   keep_period(edit schedule, column, @period)
+  for sum in sums {
+    if @period.has(sum.date(column)) { fields.refuse_if_total(sum, schedule, missed) }
+  }
 }

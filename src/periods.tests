@@ -14,7 +14,7 @@ fn cut(list: Str, period: Period) -> (List<Size>, Size) {
 // Returns September's part of a schedule, and whether it has no dates.
 fn cut_schedule(text: Str) -> (Sheet, Bool) {
   var schedule = sheet.parse(text), made = Cut { period: september(), left_out: 0 }
-  made.extend_to(edit schedule)
+  made.extend_to(edit schedule, sheet.parse("date\n2026-09-07"))
   (schedule, made.is_schedule_undated)
 }
 
