@@ -203,3 +203,52 @@ test "the period's line goes under the count, and all that follows moves down fo
   expect plain.contains("translate(0 120)") and picture.contains("translate(0 140)")
   expect number_in(picture, "<svg", "height") == number_in(plain, "<svg", "height") + 20
 }
+
+data Area { left: Int, right: Int, top: Int, bottom: Int }
+
+fn Area.touches(self, other: Area) -> Bool {
+  @left <= other.right and other.left <= @right and @top <= other.bottom and other.top <= @bottom
+}
+
+// A line of text reaches its font's size above its baseline, and a quarter of that below.
+fn area_of_text(line: Str) -> Area {
+  size = number_in(line, "<text", "font-size")
+  font = svg.Font.all.first_where(font => font.size == size) else panic("no font has that size")
+  words = line.trim_suffix("</text>").cut('>').1 else panic("the tag isn't closed")
+  (x, y) = (number_in(line, "<text", "x"), number_in(line, "<text", "y"))
+  width = svg.text_width(words, font)
+  left = match attributes(line, "<text", "text-anchor")[0][..] {
+    "end" => x - width
+    "middle" => x - width / 2
+    else => x
+  }
+
+  Area { left, right: left + width, top: y - size, bottom: y + size.ceil_div(4) }
+}
+
+// Returns the text in the main chart that the dashed line or its label touches.
+fn touched_by_cutoff(picture: Str) -> List<Text> {
+  lines = picture.split_text("<g transform").list()[2].lines()
+  at = lines.find_where(line => line.contains("dasharray=\"5\"")) else panic("no line is dashed")
+  [left, right, y] = ["x1", "x2", "y1"].map(name => number_in(lines[at], "<line", name))
+    else panic("there are three names")
+  (dashes, label) = (Area { left, right, top: y - 1, bottom: y + 1 }, area_of_text(lines[at + 1]))
+  var touched = List<Text>()
+  for other, line in lines {
+    if not line.starts_with("<text") { continue }
+    area = area_of_text(line)
+    if area.touches(dashes) or (other != at + 1 and area.touches(label)) { touched.push(line) }
+  }
+
+  touched
+}
+
+const sample: [u8] = embed "../examples/missed.csv"
+
+test "the dashed line doesn't touch the 73% in the sample's November" {
+  var missed = sheet.parse(sample)
+  first = Date { year: 2026, month: 11, day: 1 }
+  cut = periods.cut_list(edit missed, :between(first, first.with_day(30)))
+  picture = draw(analysis.analyze(missed, [], Rules {}, 1, [], cut))
+  expect picture.contains(">73%</text>") and touched_by_cutoff(picture) == []
+}
