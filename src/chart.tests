@@ -252,3 +252,30 @@ test "the dashed line doesn't touch the 73% in the sample's November" {
   picture = draw(analysis.analyze(missed, [], Rules {}, 1, [], cut))
   expect picture.contains(">73%</text>") and touched_by_cutoff(picture) == []
 }
+
+type Costs = List<u8> where it.size <= 12
+
+test "at any cutoff, neither the dashed line nor its label touches other text" (
+  costs: Costs,
+  other: u16?,
+  rules: Rules,
+) {
+  var rows = "R,1,Overweight cart\n"
+  for at, cost in costs { rows.add("R,{cost},Overweight {at}\n") }
+  if other is some(cost) { rows.add("R,{cost},Other") }
+  expect touched_by_cutoff(chart_of(rows, rules)) == []
+}
+
+test "the dashed line and its label touch no text at any height, even among the narrowest bars" {
+  rows = List.filled_by(12, at => "R,{at * at},Overweight {at}\n").join("")
+  rules = Rules { top: 11, cutoff: each(1..=100) }
+  expect touched_by_cutoff(chart_of(rows + each("", "R,1,Other"), rules)) == []
+}
+
+test "a percentage that makes way for the dashed line stays over its own dot, untouched" {
+  picture = chart_of("R,60,A\nR,40,B", Rules { cutoff: each(50..=80) })
+  line = picture.lines().last_where(line => line.ends_with(">60%</text>")) else panic("it's gone")
+  (area, dot_y) = (area_of_text(line), 348 - 192)
+  expect area.right == number_in(picture.cut_text("</g>").1 else "", "<circle", "cx") - 2
+  expect dot_y - 32 <= area.bottom <= dot_y - 6
+}
