@@ -115,6 +115,9 @@ with no missed pickups in the period, exits with 1.
   Other. Causes that have no bar count in it, and each resample has its own. The dashed line is at the
   amount that the leaders must reach, and the chart says how much the cutoff leaves out. The bars and
   their percentages, and the headline's, are shares of the whole.
+- In the SVG, neither the dashed line nor its label touches other text. A percentage that's in the way
+  moves just above the line, so it's the dot that shows whether the cutoff was reached. The room is
+  measured for Helvetica or Arial, and a viewer may choose another font.
 - The incidents are resampled 1,000 times. A leader is **dependable** if it led in at least 95% of
   the resamples. A rank is **firm** if the middle 95% all gave it and no other cause shows the same
   amount. Otherwise its range is shown. A cause with fewer than five incidents has **too few to tell**.
@@ -175,7 +178,8 @@ and are only tested:
 - Reading the files: the CSV, numbers, dates and names, and which causes a row lists.
 - Which files are refused, and the line that's reported. No proof says that a good file is accepted.
 - That the options you give are the ones used, such as the period, the cutoff and the event columns.
-- The drawing and wording, including that they show what was found, and where the dashed line goes.
+- The drawing and wording, including that they show what was found, and where the dashed line goes
+  and that it touches no text.
 
 Proved:
 - **Cents.** An incident's shares add up to its cost to the cent, and differ by at most a cent. By

@@ -15,6 +15,8 @@ const plot_height = 320
 const baseline = plot_top + plot_height
 const line_height = 16
 const note_height = 20
+const clear_above = 6   // Text is clear of a line if it's written this far above it,
+const clear_below = 16  // or this far below.
 const space = Section { height: 12, shapes: [] }
 
 pub fn draw(found: Analysis) -> Text uses nothing {
@@ -147,13 +149,16 @@ fn grid(right: Int) -> List<Html> {
 }
 
 // The line is at the amount that the leaders must reach, which needn't be a whole number of cents.
-fn cutoff_line(found: Analysis, right: Int) -> List<Html> {
+fn cutoff_y(found: Analysis) -> Int {
   to_reach = i128(found.ranking.named_total()) * found.rules.cutoff
-  y = baseline - height_of(to_reach, i128(found.ranking.total) * 100)
+  baseline - height_of(to_reach, i128(found.ranking.total) * 100)
+}
 
-  // If nearly everything was logged as Other, a label below the line would cover that bar's name.
-  is_crowded = found.ranking.logged_as_other() > 0 and y + 16 > baseline
-  label_y = if is_crowded { y - 6 } else { y + 16 }
+fn cutoff_line(found: Analysis, right: Int) -> List<Html> {
+  y = cutoff_y(found)
+
+  // Near the axis, a label below the line would touch the last bar's name.
+  label_y = if y + clear_below > baseline { y - clear_above } else { y + clear_below }
   [
     svg.line((plot_left, y), (right, y), :muted, dash: 5),
     svg.text(right, label_y, wording.cutoff_label(found), :small, :muted, :end),
@@ -166,10 +171,15 @@ fn cumulative_line(found: Analysis, points: [(Int, Int)]) -> List<Html> {
     shapes.push(svg.line(points[at - 1], points[at], :accent, 2))
   }
 
+  dashed = cutoff_y(found)
   for at, (x, y) in points {
     share = wording.percent(found.ranking.running_total(at + 1), found.ranking.total)
     shapes.push(svg.dot((x, y), :accent))
-    shapes.push(svg.text(x - 2, y - 10, share, :strong, :accent, :end))
+
+    // A percentage that the dashed line would touch goes just above it.
+    usual = y - 10
+    label_y = if usual < dashed + clear_below { min(usual, dashed - clear_above) } else { usual }
+    shapes.push(svg.text(x - 2, label_y, share, :strong, :accent, :end))
   }
 
   shapes
