@@ -610,12 +610,24 @@ test "a row that may be in the period is refused by its own file and line" with 
   })
 }
 
-test "only the date is read of a row outside the period" with scenarios {
+test "a row outside the period is refused if it can't be read" with scenarios {
+  list = "date,route,cost,causes\n2026-09-02,A,3.00,Late\n"
+  with_tool(() => {
+    expect run_command("- --text --from 2026-09-01", input: list + "2026-08-01,A,abc,Late")
+      == refusal(1, "-, line 3: the cost \"abc\" isn't an amount like 12.50")
+    write_file("p.csv", "date,route,pickups\n2026-09-02,A,100\n2026-09-02,B,200\n2026-08-01,A,lots")
+    expect run_command("- --text -p p.csv --from 2026-09-01", input: list)
+      == refusal(1, "p.csv, line 4: \"lots\" isn't a whole number of pickups")
+  })
+}
+
+test "a readable row outside the period needn't match, be filled in or add up" with scenarios {
   schedule = "date,route,pickups\n2026-09-01,North,9\n2026-09-01,South,9\n"
+  closed = "2026-03-02,Harbor,92233720368547758.07,Dog\n".repeat(2)
   with_tool(() => {
     options = "--field route {september}"
-    untidy = report_on(year + "2026-03-02,,lots,", schedule + "2026-03-02,,many", options)
-    expect untidy == report_on(year + "2026-03-02,North,1,Dog", schedule, options)
+    untidy = report_on(year + closed, schedule + "2026-03-02,,7", options)
+    expect untidy == report_on(year + "2026-03-02,North,1,Dog\n".repeat(2), schedule, options)
   })
 }
 
