@@ -104,6 +104,12 @@ fn is_blank_throughout(field: Str, schedule: Sheet, counts: [Int], missed: Sheet
   missed.rows.all(row => in_list.is_blank(row))
 }
 
+pub spec fn has_readable_counts(schedule: Sheet) -> Bool {
+  schedule.find_column("pickups") is some(column) and every row in schedule.rows {
+    row.cells.get(column) is some(cell) and parse_count(cell) is not none
+  }
+}
+
 pub fn read_counts(schedule: Sheet) -> List<Int> {
   column = schedule.required_column("pickups")
   var counts = List<Int>(), total = 0

@@ -17,6 +17,23 @@ pub spec fn times_listed(history: History, cause: Size) -> Int {
   history.incidents.count(incident => incident.causes.has(cause))
 }
 
+// Every row has a route, a cost and a cause.
+pub spec fn is_readable(missed: Sheet) -> Bool {
+  missed.find_column("route") is some(route)
+    and missed.find_column("cost") is some(cost)
+    and missed.find_column("causes") is some(causes)
+    and every row in missed.rows { is_complete(row, route, cost, causes) }
+}
+
+spec fn is_complete(row: Row, route: Size, cost: Size, causes: Size) -> Bool {
+  row.cells.get(route) is some(name)
+    and not is_blank(name)
+    and row.cells.get(cost) is some(amount)
+    and parse_cents(amount) is not none
+    and row.cells.get(causes) is some(listed)
+    and listed.split(';').any(cause => not is_blank(cause))
+}
+
 pub fn read(missed: Sheet) -> History {
   claim if succeeds { result.incidents.size == missed.rows.size }
   claim if succeeds {

@@ -6,6 +6,7 @@ import time { Date }
 import ./analysis
 import ./chart
 import ./coverage { Overhang }
+import ./incidents
 import ./periods { Cut, Period }
 import ./ranking { BarCount, Measure, Percent, Rules }
 import ./sheet { Problem, Sheet }
@@ -64,6 +65,21 @@ fn run(options: Options) {
       any read_sheet(_, name) returned whole {
         name == options.missed.text()
           and shown.incident_count + (shown.cut?.left_out else 0) == whole.rows.size
+      }
+    }
+  }
+
+  // Every row of each file was readable, whether it's inside the period or not.
+  claim before io.save_or_print(_, _) {
+    any read_sheet(_, name) returned whole {
+      name == options.missed.text() and incidents.is_readable(whole)
+    }
+  }
+
+  claim before io.save_or_print(_, _) {
+    if options.pickups is some(file) {
+      any read_sheet(_, name) returned whole {
+        name == file.text() and fields.has_readable_counts(whole)
       }
     }
   }

@@ -1327,3 +1327,34 @@ test "a name on every row makes a total if it ends in that word, or an idle row 
       == refusal(1, "p.csv, line 2: this row is the total of the others; remove it")
   })
 }
+
+table Flaw       | miss: Str          | shift: Str {
+  word_for_cost  | "A,abc,Late"       | "A,5"
+  no_cost        | "A,,Late"          | "A,5"
+  negative_cost  | "A,-1,Late"        | "A,5"
+  no_route       | " \u{200b},1,Late" | "A,5"
+  no_causes      | "A,1, ;"           | "A,5"
+  word_for_count | "A,1,Late"         | "A,lots"
+  no_count       | "A,1,Late"         | "A,"
+  broken_count   | "A,1,Late"         | "A,2.5"
+}
+
+test "whatever the period, an unreadable row is refused just as it is without one" (
+  flaw: Flaw,
+  day: Day,
+  above: Choice,
+  ends: (Day, Day),
+) with scenarios {
+  (first, last) = (dates[min(ends.0, ends.1)], dates[max(ends.0, ends.1)])
+  var misses = List.filled(2, "{first},A,1,Late"), shifts = List.filled(2, "{first},A,9")
+  misses.insert(above, "{dates[day]},{flaw.miss}")
+  shifts.insert(above, "{dates[day]},{flaw.shift}")
+  list = "date,route,cost,causes\n{misses.join("\n")}"
+  with_tool(() => {
+    write_file("p.csv", "date,route,pickups\n{shifts.join("\n")}")
+    refused = run_command("- -p p.csv", input: list)
+    expect refused.exit_code == 1 and refused.stdout == ""
+    expect refused.stderr.contains(", line {above + 2}: ")
+    expect run_command("- -p p.csv --from {first} --to {last}", input: list) == refused
+  })
+}
