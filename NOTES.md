@@ -1,9 +1,7 @@
 # Notes
 
 ## Open questions
-- Should a bad cost, route, cause or count of pickups stop the chart if its row is dated outside the
-  period? Today it doesn't. Those rows "play no part", so only their dates are read, and rule 7 is
-  taken to be about the cells that the chart needs.
+None.
 
 ## Rules that must always hold
 1. The shares of an incident's cost add up to that cost to the cent, and the bars add up to the
@@ -16,7 +14,8 @@
 5. A rank that's tied is never called firm, and a handful of incidents is never called dependable. By
    cost, a cause with fewer than five incidents that cost something is never firm or dependable.
 6. The same files and seed give the same chart.
-7. A row that can't be read is never skipped or guessed at. I'm told its line, and get no chart.
+7. A row that can't be read is never skipped or guessed at, inside the period or outside it. I'm told
+   its line, and get no chart.
 8. However many rows they have, fewer than five events never make a cause firm or dependable, or a
    group stand out.
 9. `--event` never changes a cause's amount, its place, whether it leads, or any group's rate.
@@ -52,7 +51,7 @@
 - With a period, a row of either file is refused if its date is blank or can't be read. So is a row
   that isn't well-formed CSV or has the wrong number of cells, whatever date it seems to have.
 - Rows that are wholly blank are ignored. A missed pickup with a blank route or list of causes is
-  refused, and so are scheduled pickups with a blank route.
+  refused, and so is a kept row of the schedule that has pickups and a blank route.
 - A field counts as blank throughout if it's blank on every charted miss and every kept row that has
   pickups. The note on rates still lists it. A blank date is a blank weekday.
 - With a period, only a row inside it is refused as a total, whether it sums the period's rows or the

@@ -84,9 +84,12 @@ come. This is October's chart, as text. Leave out `--text` for the SVG, which ha
     Locked gate               $177.06      91%  8, could be 5 to 10
     Other                     $489.66     100%
 
-The other rows play no part, as if you'd deleted them. So a route that has closed needn't be in the
-schedule, and an event that crosses an end keeps only its rows inside. Line numbers are those of the
-file that you gave. Every row needs a readable date, since one without might belong to the period.
+The other rows play no part in the chart. So a route that has closed needn't be in the schedule, and an
+event that crosses an end keeps only its rows inside. Line numbers are those of the file that you gave.
+
+**Every row must still be readable.** Whatever its date, a missed pickup with a bad cost, a blank route
+or no causes is refused by its line, and so is a bad count of pickups. Every row needs a readable date
+too, since one without might belong to the period. Other blanks outside the period don't matter.
 
 **The schedule must cover the same days as the chart,** or the rates will be wrong:
 - **With a `date` column,** it's cut to the period too, so one schedule can serve all year. It must
@@ -215,7 +218,9 @@ Proved:
   date, and leaves a schedule with no dates whole. The missed pickups charted and those left out add
   up to the whole list. That the chart is the one that files cut by hand would give is only tested.
 - **Rows.** Each row of the list, or of its period, becomes one incident with its own cost, or the file
-  is refused. In the fields that are used, no group is accepted with more misses than pickups. No file
+  is refused. No chart is made if any row, inside the period or outside it, has a bad cost or count of
+  pickups, or is a missed pickup with a blank route or no causes. What counts as bad or blank is only
+  tested. In the fields that are used, no group is accepted with more misses than pickups. No file
   is written until both files are accepted.
 
 The compiler also checks that the analysis and the drawing use no clock, file or unseeded random

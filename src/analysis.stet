@@ -56,7 +56,9 @@ pub fn analyze(
 ) -> Analysis uses nothing {
   claim if succeeds { result.rules == rules and is_fairly_ranked(result) }
   claim if succeeds {
-    result.incident_count == missed.rows.size and result.cut == cut
+    incidents.is_readable(missed)
+      and result.incident_count == missed.rows.size
+      and result.cut == cut
   }
 
   claim if succeeds {

@@ -71,6 +71,8 @@ fn choose_fields(schedule: Sheet, missed: Sheet, asked_for: [Text]) -> List<Text
 
 // Adds up the pickups of each group. Any failure is about the schedule.
 pub fn read_schedule(schedule: Sheet, missed: Sheet, asked_for: [Text]) -> List<Scheduled> {
+  claim if succeeds { has_readable_counts(schedule) }
+
   counts = read_counts(schedule)
   refuse_stray_rows(schedule, counts, missed)
   choose_fields(schedule, missed, asked_for).map(name => {
@@ -111,11 +113,12 @@ pub spec fn has_readable_counts(schedule: Sheet) -> Bool {
 }
 
 pub fn read_counts(schedule: Sheet) -> List<Int> {
+  claim if succeeds { has_readable_counts(schedule) }
+
   column = schedule.required_column("pickups")
   var counts = List<Int>(), total = 0
   for row in schedule.rows {
-    cell = row.cells[column]
-    count = parse_count(cell) else fail row.problem("\"{cell}\" isn't a whole number of pickups")
+    count = read_count(row, column)
     total = total.checked_add(count) else fail row.problem("the pickups are too many to add up")
     counts.push(count)
   }
@@ -146,11 +149,12 @@ fn is_a_sum(count: i128, above: i128, total: i128) -> Bool {
 }
 
 // Call this before a schedule is cut, since a total can't be told from a group once the rows that
-// it adds up are gone. Only a row that's kept is refused, so the others needn't have a readable
-// count.
+// it adds up are gone. Every count has to be readable, but they needn't be few enough to add up.
 pub fn find_sums(schedule: Sheet) -> List<Row> {
+  claim if succeeds { has_readable_counts(schedule) }
+
   column = schedule.required_column("pickups")
-  counts = schedule.rows.map(row => i128(parse_count(row.cells[column]) else 0))
+  counts = schedule.rows.map(row => i128(read_count(row, column)))
   total = counts.sum()
   var above: i128 = 0, sums = List<Row>()
   for at, row in schedule.rows {
@@ -180,6 +184,11 @@ fn is_real_name(key: Str, column: Size, schedule: Sheet, missed: Sheet) -> Bool 
   not heading.is_empty()
     and missed.find_column(heading) is some(in_list)
     and missed.rows.any(row => names.key(row.cells[in_list]) == key)
+}
+
+fn read_count(row: Row, column: Size) -> Int {
+  cell = row.cells[column]
+  parse_count(cell) else fail row.problem("\"{cell}\" isn't a whole number of pickups")
 }
 
 fn parse_count(cell: Str) -> Int? { Int.of(try (try sheet.without_commas(cell)).to_u64()) }

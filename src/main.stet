@@ -127,7 +127,10 @@ fn read_sheet(path: Path?, name: Str) -> Sheet {
 // Returns none if no period was named.
 fn cut_list(options: Options, edit missed: Sheet) -> Cut? {
   period = try Period.of(options.from, options.to)
-  periods.cut_list(edit missed, period) catch problem {
+  {
+    incidents.refuse_unreadable(missed)
+    periods.cut_list(edit missed, period)
+  } catch problem {
     fail Failure.bad_data(options.missed.text(), problem)
   }
 }

@@ -69,8 +69,7 @@ fn Period.has(self, date: Date) -> Bool {
   }
 }
 
-// A row whose date can't be read may belong to the period, so it's refused. Nothing else is read of
-// a row that's left out.
+// A row whose date can't be read may belong to the period, so it's refused.
 fn keep_period(edit table: Sheet, column: Size, period: Period) {
   claim table.headings == old table.headings
   claim if succeeds {
@@ -112,7 +111,7 @@ pub fn Cut.extend_to(edit self, edit schedule: Sheet, missed: Sheet) {
     if (old schedule).find_column("date") is none {
       schedule == old schedule and @is_schedule_undated
     } else {
-      is_cut_from(schedule, old schedule, @period)
+      is_cut_from(schedule, old schedule, @period) and fields.has_readable_counts(old schedule)
     }
   }
 
