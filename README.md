@@ -99,10 +99,10 @@ too, since one without might belong to the period. Other blanks outside the peri
   year's schedule would make a month's rates about a twelfth of what they are. examples/pickups.csv
   has no dates and covers all twelve weeks of the sample, so it doesn't suit October alone.
 
-**So must the list,** since a scheduled day that it lacks counts as a day with no misses. Where there
-are rates and both files have dates, with or without a period, the schedule's kept pickups are counted
-if they're dated before the first charted miss or after the last. If they're more than a tenth, the
-note on rates goes on:
+**The list must cover the schedule's days too,** since a day that it lacks counts as one with no misses.
+Where there are rates and both files have dates, with or without a period, the chart checks for this. If
+more than a tenth of the schedule's kept pickups are dated before the first charted miss or after the
+last, the note on rates goes on:
 
     98% of the scheduled pickups fall outside 2027-01-01 to 2027-01-07, the first and last days with a miss. If the list doesn't cover them, the rates are too low: use --from and --to.
 
@@ -219,9 +219,9 @@ Proved:
   up to the whole list. That the chart is the one that files cut by hand would give is only tested.
 - **Rows.** Each row of the list, or of its period, becomes one incident with its own cost, or the file
   is refused. No chart is made if any row, inside the period or outside it, has a bad cost or count of
-  pickups, or is a missed pickup with a blank route or no causes. What counts as bad or blank is only
-  tested. In the fields that are used, no group is accepted with more misses than pickups. No file
-  is written until both files are accepted.
+  pickups, or is a missed pickup with a blank route or no causes. What counts as bad, as blank or as a
+  cause is only tested. In the fields that are used, no group is accepted with more misses than pickups.
+  No file is written until both files are accepted.
 
 The compiler also checks that the analysis and the drawing use no clock, file or unseeded random
 number. A script tests that one core and several draw the same chart.
