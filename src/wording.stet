@@ -174,7 +174,8 @@ pub fn breakdown_note(found: Analysis) -> Text {
     "There are no breakdowns, since no field has two groups to compare."
   } else {
     "Each leader is shown by the field that concentrates it most, out of: "
-      + "{found.field_names.join(", ")}. Rates are misses per 1,000 pickups.{schedule_caveat(found)}"
+      + "{found.field_names.join(", ")}. Rates are misses per 1,000 pickups."
+      + schedule_caveat(found)
   }
 }
 
