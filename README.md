@@ -25,7 +25,8 @@ or up to 1 GB with `--event`.
 | `--from DATE`, `--to DATE` | Chart only this period, both ends included. Either can be given alone |
 | `--seed N` | The seed for resampling (1) |
 
-It exits with 1 for bad data, 2 for a bad option or an unreadable file, and 3 if it can't write.
+It exits with 1 for bad data, 2 for a bad option or an unreadable file, and 3 if it can't write. It
+can't see what feeds a pipe, so `cat missed.csv | pareto - -o missed.csv` replaces the list.
 
 ## The files
 Both are UTF-8 CSV. The **missed pickups** (or `-` for standard input) need `route`, `cost` and
@@ -131,6 +132,7 @@ with no missed pickups in the period, exits with 1.
 - A smaller chart ranks one field's groups by misses per 1,000 pickups. A group **stands out** if its
   rate is further above the fleet's than luck explains. If all pickups are equally and independently
   at risk, that's a false alarm for at most 1 cause in 20.
+- A smaller chart has at most seven bars, counting its leftover group.
 - It takes many pickups to rule out luck, so a large group can pass that test without being the worst.
   It doesn't stand out if more than half of the field's other groups, with or without a bar, fail the
   test and have a rate at least as high. If only some do, it stands out, and the chart says how many.
