@@ -104,6 +104,36 @@ test "a leader that just reaches its share of the named causes isn't short" with
   })
 }
 
+test "a repeated cause counts once, the first gets the odd cent, and a tie goes by name"
+    with scenarios {
+  list = "route,cost,causes\nA,\"$1,200.01\",Snow;Late;snow\nA,5,Gate\nA,$5.00,Dog\nA,3,Works\n"
+  expected = """
+    2 of 5 causes account for 98% of the cost of missed pickups
+    4 missed pickups cost $1,213.01. One with several causes is shared equally among them.
+
+    Cause     Cost  Running  Rank                Leader           Led in
+    Snow   $600.01      49%  1, too few to tell  too few to tell
+    Late   $600.00      98%  2, too few to tell  too few to tell
+    Dog      $5.00      99%  3, too few to tell
+    Other    $8.00     100%
+
+    The incidents were resampled 1,000 times (seed 1). A firm rank or a dependable leader held in at least 95% of the resamples.
+
+    There are no breakdowns, since a rate per pickup needs the schedule. Name it with --pickups.
+
+    """
+  with_tool(() => {
+    expect run_command("- --text --top 3", input: list) == CommandResult { stdout: expected }
+  })
+}
+
+test "a list in which nothing cost anything can't be ranked by cost" with scenarios {
+  with_tool(() => {
+    expect run_command("- --text", input: "route,cost,causes\nA,0,Late\nB,0.00,Snow\n")
+      == refusal(1, "-: every cost is zero; try --by count")
+  })
+}
+
 test "by cost, a free incident doesn't make four into five" with scenarios {
   expected = """
     1 of 2 causes accounts for 97% of the cost of missed pickups
@@ -257,6 +287,68 @@ test "routes that stand out don't excuse each other" with scenarios {
   })
 }
 
+test "the list's dates are matched with the schedule's weekdays" with scenarios {
+  list = "date,route,cost,causes\n"
+    + "2027-01-08,North,15.00,Late\n2027-01-08,South,15.00,Late\n".repeat(6)
+    + "2027-01-04,North,15.00,Late\n2027-01-05,South,15.00,Late\n"
+  schedule = """
+    route,weekday,pickups
+    North,Monday,500
+    North,Tuesday,500
+    North,Friday,500
+    South,Monday,500
+    South,Tuesday,500
+    South,Friday,500
+    """
+  expected = """
+    1 of 1 cause accounts for 100% of the cost of missed pickups
+    14 missed pickups cost $210.00. One with several causes is shared equally among them.
+
+    Cause     Cost  Running  Rank     Leader      Led in
+    Late   $210.00     100%  1, firm  dependable    100%
+
+    The incidents were resampled 1,000 times (seed 1). A firm rank or a dependable leader held in at least 95% of the resamples.
+
+    Each leader is shown by the field that concentrates it most, out of: route, weekday. Rates are misses per 1,000 pickups.
+
+    Late. By weekday: Friday stands out
+      Friday       12.0  12 of 1,000  stands out
+      Monday       1.00   1 of 1,000
+      Tuesday      1.00   1 of 1,000
+      Whole fleet  4.67  14 of 3,000
+
+    """
+  with_tool(() => { expect report_on(list, schedule, "--by cost") == expected })
+}
+
+test "there are no breakdowns if everything was logged as Other" with scenarios {
+  list = "route,cost,causes\nA,4.00,other\nB,6.00,Other\n"
+  expected = """
+    No named cause leads
+    2 missed pickups cost $10.00. One with several causes is shared equally among them. The cutoff leaves out $10.00 logged as Other.
+
+    Cause    Cost  Running  Rank  Leader  Led in
+    Other  $10.00     100%
+
+    The incidents were resampled 1,000 times (seed 1). A firm rank or a dependable leader held in at least 95% of the resamples.
+
+    There are no breakdowns, since no named cause leads.
+
+    """
+  with_tool(() => {
+    expect report_on(list, "route,pickups\nA,100\nB,200\n", "--by cost") == expected
+  })
+}
+
+test "a route's misses can't outnumber its pickups, whatever their causes" with scenarios {
+  list = "route,cost,causes\nA,1,Late\nB,1,Late\nA,1,Snow\nA,1,Dog\n"
+  with_tool(() => {
+    write_file("p.csv", "route,pickups\nA,2\nB,50\n")
+    expect run_command("- --text -p p.csv", input: list)
+      == refusal(1, "-, line 5: route \"A\" missed more pickups than it was scheduled for")
+  })
+}
+
 test "--seed and --field reach the analysis" with scenarios {
   list = "route,truck,cost,causes\n" + "R1,T1,1,A\n".repeat(30) + "R2,T1,1,B\n".repeat(9)
   with_tool(() => {
@@ -290,6 +382,16 @@ test "a sum at the foot of the schedule isn't taken for a route" with scenarios 
     write_file("p.csv", "route,pickups\nBig,50000\nSmall,1000\nTotal,51000")
     expect run_command("- --text -p p.csv", input: list)
       == refusal(1, "p.csv, line 4: this row is the total of the others; remove it")
+  })
+}
+
+test "the output can't replace the schedule, even by another path" with scenarios {
+  schedule = "route,pickups\nA,5\nB,5\n"
+  with_tool(() => {
+    write_file("missed.csv", "route,cost,causes\nA,1,Late\n")
+    write_file("p.csv", schedule)
+    expect run_command("missed.csv -p p.csv -o ./p.csv") == refusal(2, "--out names an input file")
+    expect scenarios.read_file("p.csv") == schedule
   })
 }
 
@@ -794,6 +896,22 @@ test "cutting a schedule doesn't turn its total into a route" with scenarios {
   })
 }
 
+test "a total of the whole schedule is refused in a period that has no end" with scenarios {
+  list = "date,route,cost,causes\n2026-09-07,Big,1.00,Late\n"
+  schedule = """
+    date,route,pickups
+    2026-08-03,Big,700
+    2026-09-07,Big,500
+    2026-09-07,Small,20
+    2026-09-30,Total,1220
+    """
+  with_tool(() => {
+    write_file("p.csv", schedule)
+    expect run_command("- --text -p p.csv --from 2026-09-01", input: list)
+      == refusal(1, "p.csv, line 5: this row is the total of the others; remove it")
+  })
+}
+
 const dates: List<Text> = ["2025-12-31", "2026-01-01", "2026-02-28", "2026-03-01", "2027-01-01"]
 
 type Day = Int where 0 <= it <= 4
@@ -1097,6 +1215,29 @@ test "a column that's blank throughout both files does no harm" with scenarios {
       "--by cost",
     ) == without.replace("out of: route", "out of: {fields}")
   })
+}
+
+test "a column is still blank throughout if only a row with no pickups fills it in" with scenarios {
+  list = "route,truck,cost,causes\n" + "North,,20.00,Late\n".repeat(6) + "South,,20.00,Late\n"
+  schedule = "route,truck,pickups\nNorth,,600\nSouth,,4000\nHarbor,T9,0\n"
+  expected = """
+    1 of 1 cause accounts for 100% of the cost of missed pickups
+    7 missed pickups cost $140.00. One with several causes is shared equally among them.
+
+    Cause     Cost  Running  Rank     Leader      Led in
+    Late   $140.00     100%  1, firm  dependable    100%
+
+    The incidents were resampled 1,000 times (seed 1). A firm rank or a dependable leader held in at least 95% of the resamples.
+
+    Each leader is shown by the field that concentrates it most, out of: route, truck. Rates are misses per 1,000 pickups.
+
+    Late. By route: North stands out
+      North         10.0    6 of 600  stands out
+      South        0.250  1 of 4,000
+      Whole fleet   1.52  7 of 4,600
+
+    """
+  with_tool(() => { expect report_on(list, schedule, "--by cost") == expected })
 }
 
 test "a column that's blank throughout one file is refused there" with scenarios {
