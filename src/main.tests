@@ -1499,3 +1499,31 @@ test "whatever the period, an unreadable row is refused just as it is without on
     expect run_command("- -p p.csv --from {first} --to {last}", input: list) == refused
   })
 }
+
+test "of several faults in a schedule, the same one is always reported" with scenarios {
+  most = "2026-09-07,A,{Int.max_value()}\n"
+  (one, total) = ("2026-09-07,A,1\n", "2026-09-07,Total,1\n")
+  (no_count, no_date, no_route) = ("2026-09-07,A,x\n", "x,A,1\n", "2026-09-07,,1\n")
+  bad_count = "\"x\" isn't a whole number of pickups"
+  bad_date = "the date \"x\" isn't one like 2026-09-30"
+  too_many = "the pickups are too many to add up"
+  is_total = "this row is the total of the others; remove it"
+  blank_route = "the route is blank"
+  (rows, if_whole, if_cut) = each(
+    (most + one + no_count, "3: {too_many}", "4: {bad_count}"),
+    (no_date + no_count, "3: {bad_count}", "3: {bad_count}"),
+    (one + total + no_date, "3: {is_total}", "4: {bad_date}"),
+    (one + total + most, "4: {too_many}", "3: {is_total}"),
+    (no_route + most, "3: {too_many}", "3: {too_many}"),
+    (no_route + total, "2: {blank_route}", "3: {is_total}"),
+    (one + total + no_route, "3: {is_total}", "3: {is_total}"),
+    ("2026-08-03,A,9\n" + one + total + no_route, "5: {blank_route}", "4: {is_total}"),
+  )
+  with_tool(() => {
+    // The field is a fault too, and the last to be reported.
+    command = "- -p p.csv --field crew"
+    write_file("p.csv", "date,route,pickups\n{rows}")
+    expect run_command(command, input: year) == refusal(1, "p.csv, line {if_whole}")
+    expect run_command("{command} {september}", input: year) == refusal(1, "p.csv, line {if_cut}")
+  })
+}
