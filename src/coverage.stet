@@ -1,6 +1,6 @@
 // Notices a schedule that runs well past the list's days, which then count as having no misses.
 import time { Date }
-import ./fields
+import ./counts
 import ./sheet { Sheet }
 
 // Of all the scheduled `pickups`, `outside` are dated before the first miss or after the last.
@@ -12,13 +12,13 @@ pub fn find_overhang(schedule: Sheet, missed: Sheet) -> Overhang? {
   due_dates = try dates_of(schedule)
   miss_dates = try dates_of(missed)
   (first, last) = (try miss_dates.min(), try miss_dates.max())
-  counts = fields.read_counts(schedule)
+  row_pickups = counts.read(schedule, must_add_up: true)
   var outside = 0
   for at, date in due_dates {
-    if date < first or date > last { outside += counts[at] }
+    if date < first or date > last { outside += row_pickups[at] }
   }
 
-  pickups = counts.sum()
+  pickups = row_pickups.sum()
   if outside > pickups / 10 { Overhang { first, last, outside, pickups } } else { none }
 }
 

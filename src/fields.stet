@@ -1,7 +1,9 @@
 // The ways to divide the fleet's pickups, such as by truck or by weekday. The schedule says how
 // many pickups each group had, and the list of missed pickups says which group each belongs to.
+import ./counts
 import ./names { Names }
 import ./sheet { Problem, Row, Sheet }
+import ./totals
 
 pub type Pickups = Int where it >= 1
 
@@ -71,16 +73,16 @@ fn choose_fields(schedule: Sheet, missed: Sheet, asked_for: [Text]) -> List<Text
 
 // Adds up the pickups of each group. Any failure is about the schedule.
 pub fn read_schedule(schedule: Sheet, missed: Sheet, asked_for: [Text]) -> List<Scheduled> {
-  claim if succeeds { has_readable_counts(schedule) }
+  claim if succeeds { counts.are_readable(schedule) }
 
-  counts = read_counts(schedule)
-  refuse_stray_rows(schedule, counts, missed)
+  row_pickups = counts.read(schedule, must_add_up: true)
+  refuse_stray_rows(schedule, row_pickups, missed)
   choose_fields(schedule, missed, asked_for).map(name => {
     column = find_column(schedule, name) else panic("the schedule has each chosen field")
-    may_be_blank = is_blank_throughout(name, schedule, counts, missed)
+    may_be_blank = is_blank_throughout(name, schedule, row_pickups, missed)
     var labels = Names.new(), groups = List<Group>()
     for at, row in schedule.rows {
-      pickups = Pickups.of(counts[at]) else continue  // A group with no pickups has no rate.
+      pickups = Pickups.of(row_pickups[at]) else continue  // A group with no pickups has no rate.
       label = column.value(row)
       if label.is_empty() and not may_be_blank { fail column.blank_problem(schedule, row) }
       id = labels.add(label)
@@ -96,102 +98,29 @@ pub fn read_schedule(schedule: Sheet, missed: Sheet, asked_for: [Text]) -> List<
 }
 
 // Such a field has only one group, so it's never used.
-fn is_blank_throughout(field: Str, schedule: Sheet, counts: [Int], missed: Sheet) -> Bool {
+fn is_blank_throughout(field: Str, schedule: Sheet, pickups: [Int], missed: Sheet) -> Bool {
   in_schedule = find_column(schedule, field) else panic("the schedule has each chosen field")
   in_list = find_column(missed, field) else panic("the list has each chosen field")
   for at, row in schedule.rows {
-    if counts[at] > 0 and not in_schedule.is_blank(row) { return false }
+    if pickups[at] > 0 and not in_schedule.is_blank(row) { return false }
   }
 
   missed.rows.all(row => in_list.is_blank(row))
 }
 
-pub spec fn has_readable_counts(schedule: Sheet) -> Bool {
-  schedule.find_column("pickups") is some(column) and every row in schedule.rows {
-    row.cells.get(column) is some(cell) and parse_count(cell) is not none
-  }
-}
-
-pub fn read_counts(schedule: Sheet) -> List<Int> {
-  claim if succeeds { has_readable_counts(schedule) }
-
-  column = schedule.required_column("pickups")
-  var counts = List<Int>(), total = 0
-  for row in schedule.rows {
-    count = read_count(row, column)
-    total = total.checked_add(count) else fail row.problem("the pickups are too many to add up")
-    counts.push(count)
-  }
-
-  counts
-}
-
 // Pickups that no miss could belong to would lower the fleet's rate, and then a large route would
 // stand out for having the same rate as the rest.
-fn refuse_stray_rows(schedule: Sheet, counts: [Int], missed: Sheet) {
+fn refuse_stray_rows(schedule: Sheet, pickups: [Int], missed: Sheet) {
   route_column = schedule.find_column("route")
-  total = counts.sum()
-  var above = 0
+  is_sum = totals.find_sums(pickups)
   for at, row in schedule.rows {
-    count = counts[at]
-    if count == 0 { continue }
-    if route_column is some(column) and row.is_blank(column) {
+    if pickups[at] > 0 and route_column is some(column) and row.is_blank(column) {
       fail row.problem("the route is blank")
     }
 
-    if is_a_sum(count, above, total) { refuse_if_total(row, schedule, missed) }
-    above += count
+    if is_sum[at] { totals.refuse_if_total(row, schedule, missed) }
   }
 }
-
-fn is_a_sum(count: i128, above: i128, total: i128) -> Bool {
-  count > 0 and (count == above or count == total - count)
-}
-
-// Call this before a schedule is cut, since a total can't be told from a group once the rows that
-// it adds up are gone. Every count has to be readable, but they needn't be few enough to add up.
-pub fn find_sums(schedule: Sheet) -> List<Row> {
-  claim if succeeds { has_readable_counts(schedule) }
-
-  column = schedule.required_column("pickups")
-  counts = schedule.rows.map(row => i128(read_count(row, column)))
-  total = counts.sum()
-  var above: i128 = 0, sums = List<Row>()
-  for at, row in schedule.rows {
-    if is_a_sum(counts[at], above, total) { sums.push(row) }
-    above += counts[at]
-  }
-
-  sums
-}
-
-// A row's pickups may be the sum of others by chance, so it's only refused if a name says so too.
-// Both files have been cut to any period.
-pub fn refuse_if_total(sum: Row, schedule: Sheet, missed: Sheet) {
-  for column, cell in sum.cells {
-    name = names.key(cell)
-    if not name.contains("total") { continue }
-    if name.ends_with("total") or not is_real_name(name, column, schedule, missed) {
-      fail sum.problem("this row is the total of the others; remove it")
-    }
-  }
-}
-
-// A name is real if every row of the schedule has it in this column, or any miss does.
-fn is_real_name(key: Str, column: Size, schedule: Sheet, missed: Sheet) -> Bool {
-  if schedule.rows.all(row => names.key(row.cells[column]) == key) { return true }
-  heading = schedule.headings[column]
-  not heading.is_empty()
-    and missed.find_column(heading) is some(in_list)
-    and missed.rows.any(row => names.key(row.cells[in_list]) == key)
-}
-
-fn read_count(row: Row, column: Size) -> Int {
-  cell = row.cells[column]
-  parse_count(cell) else fail row.problem("\"{cell}\" isn't a whole number of pickups")
-}
-
-fn parse_count(cell: Str) -> Int? { Int.of(try (try sheet.without_commas(cell)).to_u64()) }
 
 // Finds each incident's group. Any failure is about the list of missed pickups, which has to be the
 // one that the schedule was read with.

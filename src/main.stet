@@ -5,6 +5,7 @@ import system
 import time { Date }
 import ./analysis
 import ./chart
+import ./counts
 import ./coverage { Overhang }
 import ./incidents
 import ./periods { Cut, Period }
@@ -78,9 +79,7 @@ fn run(options: Options) {
 
   claim before io.save_or_print(_, _) {
     if options.pickups is some(file) {
-      any read_sheet(_, name) returned whole {
-        name == file.text() and fields.has_readable_counts(whole)
-      }
+      any read_sheet(_, name) returned whole { name == file.text() and counts.are_readable(whole) }
     }
   }
 

@@ -1,7 +1,8 @@
 // Cuts a file down to the rows whose dates fall in one period.
 import time { Date }
-import ./fields
+import ./counts
 import ./sheet { Problem, Row, Sheet }
+import ./totals
 
 // A period includes its ends.
 pub type Period = between(Date, Date) | from(Date) | up_to(Date)
@@ -69,8 +70,9 @@ fn Period.has(self, date: Date) -> Bool {
   }
 }
 
-// A row whose date can't be read may belong to the period, so it's refused.
-fn keep_period(edit table: Sheet, column: Size, period: Period) {
+// Returns the position that each kept row had. A row whose date can't be read may belong to the
+// period, so it's refused.
+fn keep_period(edit table: Sheet, column: Size, period: Period) -> List<Size> {
   claim table.headings == old table.headings
   claim if succeeds {
     every row in old table.rows { date_of(row, column) is not none }
@@ -80,11 +82,17 @@ fn keep_period(edit table: Sheet, column: Size, period: Period) {
     table.rows == (old table.rows).filter(row => is_inside(row, column, period))
   }
 
+  var kept = List<Size>()
   for at, row in replace(edit table.rows, []) {
     invariant table.rows == (old table.rows)[..at].filter(each => is_inside(each, column, period))
 
-    if period.has(row.date(column)) { table.rows.push(row) }
+    if period.has(row.date(column)) {
+      table.rows.push(row)
+      kept.push(at)
+    }
   }
+
+  kept
 }
 
 pub fn cut_list(edit missed: Sheet, period: Period) -> Cut {
@@ -96,7 +104,7 @@ pub fn cut_list(edit missed: Sheet, period: Period) -> Cut {
 
   whole_size = missed.rows.size
   column = missed.required_column("date")
-  keep_period(edit missed, column, period)
+  _ = keep_period(edit missed, column, period)
   if missed.rows.is_empty() {
     fail Problem { message: "there are no missed pickups in the period" }
   }
@@ -111,7 +119,7 @@ pub fn Cut.extend_to(edit self, edit schedule: Sheet, missed: Sheet) {
     if (old schedule).find_column("date") is none {
       schedule == old schedule and @is_schedule_undated
     } else {
-      is_cut_from(schedule, old schedule, @period) and fields.has_readable_counts(old schedule)
+      is_cut_from(schedule, old schedule, @period) and counts.are_readable(old schedule)
     }
   }
 
@@ -120,9 +128,10 @@ pub fn Cut.extend_to(edit self, edit schedule: Sheet, missed: Sheet) {
     return
   }
 
-  sums = fields.find_sums(schedule)
-  keep_period(edit schedule, column, @period)
-  for sum in sums {
-    if @period.has(sum.date(column)) { fields.refuse_if_total(sum, schedule, missed) }
+  // A total can't be told from a group once the rows that it adds up are gone.
+  was_sum = totals.find_sums(counts.read(schedule, must_add_up: false))
+  kept = keep_period(edit schedule, column, @period)
+  for at, row in schedule.rows {
+    if was_sum[kept[at]] { totals.refuse_if_total(row, schedule, missed) }
   }
 }
