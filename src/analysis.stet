@@ -1,13 +1,13 @@
 // Everything that the command finds out, ready to be printed or drawn.
 import ./breakdown { Breakdown }
-import ./coverage { Overhang }
+import ./coverage { Caveat }
 import ./events { Events }
-import ./fields { Scheduled }
 import ./incidents { History }
 import ./large_events { LargeEvent }
 import ./periods { Cut }
 import ./ranking { Ranking, Rules }
 import ./resampling { Standing }
+import ./schedules { Schedule }
 import ./sheet { Problem, Sheet }
 
 pub data Analysis {
@@ -18,9 +18,9 @@ pub data Analysis {
   event_count: Size?,  // none if no column was named for events
   cause_count: Size,
   ranking: Ranking,
-  standings: List<Standing>,            // one for each named bar
-  large_events: List<LargeEvent>,       // in the order of their leaders
-  overhang: Overhang?,                  // none unless the rates need that warning
+  standings: List<Standing>,       // one for each named bar
+  large_events: List<LargeEvent>,  // in the order of their leaders
+  schedule_caveat: Caveat?,
   field_names: List<Text>,              // empty if there's no schedule
   breakdowns: List<(Text, Breakdown)>,  // each with its leader's name
 }
@@ -47,12 +47,11 @@ spec fn agrees_with(found: Analysis, history: History, grouped: Events) -> Bool 
 // This uses no clock or other port, so the same files and seed give the same findings.
 pub fn analyze(
   missed: Sheet,
-  schedule: [Scheduled],
+  schedule: Schedule?,
   rules: Rules,
   seed: Int,
   event_columns: [Text] = [],
   cut: Cut? = none,  // The files have been cut already, so this is only reported.
-  overhang: Overhang? = none,
 ) -> Analysis uses nothing {
   claim if succeeds { result.rules == rules and is_fairly_ranked(result) }
   claim if succeeds {
@@ -79,7 +78,7 @@ pub fn analyze(
     fail Problem { message: "every cost is zero; try --by count" }
   }
 
-  matched = schedule.map(field => field.match_incidents(missed))
+  matched = schedule?.fields.map(field => field.match_incidents(missed)) else []
   breakdowns = ranked.leaders().filter_map(leader => {
     cause = leader.cause else panic("the leftover group never leads")
     (copy leader.label, try breakdown.choose(history, grouped, cause, matched))
@@ -102,7 +101,7 @@ pub fn analyze(
     standings: resampling.standings(history, grouped, ranked, rules, seed),
     large_events: large,
     ranking: ranked,
-    overhang,
+    schedule_caveat: schedule?.caveat,
     field_names: matched.map(field => copy field.name),
     breakdowns,
   }

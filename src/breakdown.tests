@@ -1,4 +1,5 @@
 import random
+import ./schedules
 import ./sheet
 import ./wording
 
@@ -11,7 +12,7 @@ fn breakdown_of(rows: [(Text, Text, Int, Int)]) -> Breakdown? {
   }
 
   missed = sheet.parse(list)
-  scheduled = fields.read_schedule(sheet.parse(schedule), missed, [])
+  scheduled = schedules.read(sheet.parse(schedule), missed, none, []).fields
   matched = scheduled.map(field => field.match_incidents(missed))
   choose(incidents.read(missed), events.read(missed, []), 0, matched)
 }
@@ -176,7 +177,7 @@ fn breakdowns_of(shifts: [Shift]) -> List<(Text, Breakdown?)> {
   if shifts.all(shift => shift.misses.sum() == 0) { return [] }
   missed = sheet.parse(list)
   history = incidents.read(missed)
-  scheduled = fields.read_schedule(sheet.parse(schedule), missed, [])
+  scheduled = schedules.read(sheet.parse(schedule), missed, none, []).fields
   matched = scheduled.map(field => field.match_incidents(missed))
   grouped = if has_jobs(shifts) { events.read(missed, ["job"]) } else { events.read(missed, []) }
   List.filled_by(

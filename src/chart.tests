@@ -1,11 +1,11 @@
 import time { Date }
-import ./fields
 import ./periods
 import ./ranking { Rules }
+import ./schedules
 import ./sheet
 
 fn chart_of(rows: Str, rules: Rules = Rules {}) -> Text {
-  draw(analysis.analyze(sheet.parse("route,cost,causes\n{rows}"), [], rules, 1))
+  draw(analysis.analyze(sheet.parse("route,cost,causes\n{rows}"), none, rules, 1))
 }
 
 // Returns an attribute of the first `tag` in each piece of the picture that follows a `marker`.
@@ -29,7 +29,7 @@ test "bars are drawn to scale with the leftover last, under a line that ends at 
 
 test "a leader's smaller chart is drawn by rate, and marks only the hot spot" {
   missed = sheet.parse("route,cost,causes\n" + "Big,1,A\n".repeat(40) + "Small,1,A\n".repeat(20))
-  schedule = fields.read_schedule(sheet.parse("route,pickups\nBig,10000\nSmall,500"), missed, [])
+  schedule = schedules.read(sheet.parse("route,pickups\nBig,10000\nSmall,500"), missed, none, [])
   picture = draw(analysis.analyze(missed, schedule, Rules {}, 1))
   (_, some(panel)) = picture.cut_text("By route: Small stands out") else panic("there's no panel")
   expect attributes(panel, "<rect", "width") == ["190", "19"]
@@ -42,7 +42,7 @@ test "a leader's smaller chart is drawn by rate, and marks only the hot spot" {
 test "a smaller chart's leftover group is drawn last, in its own color" {
   routes = List.filled_by(8, number => "R{number},10\n").join("")
   missed = sheet.parse("route,cost,causes\nR7,1,A")
-  schedule = fields.read_schedule(sheet.parse("route,pickups\n{routes}"), missed, [])
+  schedule = schedules.read(sheet.parse("route,pickups\n{routes}"), missed, none, [])
   picture = draw(analysis.analyze(missed, schedule, Rules {}, 1))
   (_, some(panel)) = picture.cut_text("By route") else panic("there's no panel")
   fills = attributes(panel, "<rect", "fill")
@@ -111,7 +111,7 @@ fn printed_letters(picture: Str) -> Text {
 
 fn chart_by_route(rows: Str, routes: Str) -> Text {
   missed = sheet.parse("route,cost,causes\n{rows}")
-  schedule = fields.read_schedule(sheet.parse("route,pickups\n{routes}"), missed, [])
+  schedule = schedules.read(sheet.parse("route,pickups\n{routes}"), missed, none, [])
   draw(analysis.analyze(missed, schedule, Rules { cutoff: 100 }, 1))
 }
 
@@ -145,7 +145,7 @@ fn y_of(picture: Str, words: Str) -> Text {
 
 test "each note under a bar is level with its name" {
   missed = sheet.parse("job,route,cost,causes\n" + ",R,1,A\n".repeat(7))
-  picture = draw(analysis.analyze(missed, [], Rules {}, 1, ["job"]))
+  picture = draw(analysis.analyze(missed, none, Rules {}, 1, ["job"]))
   notes = ["$7.00", "7", "firm", "dependable"]
   for at, name in ["Cost", "Events", "Rank", "Leader"] {
     expect y_of(picture, name) == y_of(picture, notes[at])
@@ -167,7 +167,7 @@ test "however long the counts, a row's events clear them, the next panel and the
   (pickups, causes) = (each(2000, 30_000_000, Int.max_value() / 2), each("A", "A;B", "A;B;C"))
   missed = sheet.parse("job,route,cost,causes\n" + ",R1,1,{causes}\n".repeat(100))
   routes = sheet.parse("route,pickups\nR1,{pickups}\nR2,{pickups}")
-  schedule = fields.read_schedule(routes, missed, [])
+  schedule = schedules.read(routes, missed, none, [])
   picture = draw(analysis.analyze(missed, schedule, Rules { cutoff: 100 }, 1, ["job"]))
   lines = picture.lines()
   edges = lines.filter(line => line.contains("y1=\"8\"")).map(line => {
@@ -192,9 +192,9 @@ test "however long the counts, a row's events clear them, the next panel and the
 
 test "the period's line goes under the count, and all that follows moves down for it" {
   var missed = sheet.parse("date,route,cost,causes\n2026-09-01,R,1,A")
-  plain = draw(analysis.analyze(missed, [], Rules {}, 1))
+  plain = draw(analysis.analyze(missed, none, Rules {}, 1))
   cut = periods.cut_list(edit missed, :from(Date { year: 2026, month: 9, day: 1 }))
-  picture = draw(analysis.analyze(missed, [], Rules {}, 1, [], cut))
+  picture = draw(analysis.analyze(missed, none, Rules {}, 1, [], cut))
   count = "1 missed pickup cost $1.00. One with several causes is shared equally among them."
   expect [count, "From 2026-09-01 (0 left out).", "Lesser cause", "Running total"].map(
     words => y_of(picture, words)
@@ -249,7 +249,7 @@ test "the dashed line doesn't touch the 73% in the sample's November" {
   var missed = sheet.parse(sample)
   first = Date { year: 2026, month: 11, day: 1 }
   cut = periods.cut_list(edit missed, :between(first, first.with_day(30)))
-  picture = draw(analysis.analyze(missed, [], Rules {}, 1, [], cut))
+  picture = draw(analysis.analyze(missed, none, Rules {}, 1, [], cut))
   expect picture.contains(">73%</text>") and touched_by_cutoff(picture) == []
 }
 

@@ -7,9 +7,17 @@ pub spec fn are_readable(schedule: Sheet) -> Bool {
   }
 }
 
+pub spec fn belong_to(counts: [Int], schedule: Sheet) -> Bool {
+  counts.size == schedule.rows.size
+    and schedule.find_column("pickups") is some(column)
+    and every at, row in schedule.rows {
+      row.cells.get(column) is some(cell) and parse_count(cell) == counts[at]
+    }
+}
+
 // With `must_add_up`, this also refuses the row that makes the total too large.
 pub fn read(schedule: Sheet, must_add_up: Bool) -> List<Int> {
-  claim if succeeds { are_readable(schedule) }
+  claim if succeeds { are_readable(schedule) and belong_to(result, schedule) }
 
   column = schedule.required_column("pickups")
   var counts = List<Int>(), total = 0
@@ -21,6 +29,11 @@ pub fn read(schedule: Sheet, must_add_up: Bool) -> List<Int> {
   }
 
   counts
+}
+
+pub fn refuse_too_many(counts: [Int], schedule: Sheet) {
+  var total = 0
+  for at, row in schedule.rows { total = add(total, counts[at], row) }
 }
 
 fn add(total: Int, count: Int, row: Row) -> Int {

@@ -1,18 +1,26 @@
-// Notices a schedule that runs well past the list's days, which then count as having no misses.
+// A rate is only right if both files cover the same days. This notices when they may not.
 import time { Date }
-import ./counts
+import ./periods { Period }
 import ./sheet { Sheet }
+
+pub type Caveat =
+  | undated             // A period was named, but the schedule has no dates to cut it by.
+  | overhang(Overhang)  // The schedule runs well past the list's days.
 
 // Of all the scheduled `pickups`, `outside` are dated before the first miss or after the last.
 pub data Overhang { first: Date, last: Date, outside: Int, pickups: Int }
 
+pub fn find_caveat(schedule: Sheet, row_pickups: [Int], missed: Sheet, period: Period?) -> Caveat? {
+  if period is not none and schedule.find_column("date") is none { return :undated }
+  :overhang(try find_overhang(schedule, row_pickups, missed))
+}
+
 // Returns none if at most a tenth of the pickups are outside, or a row of either file has no
-// readable date. Any failure is about the schedule.
-pub fn find_overhang(schedule: Sheet, missed: Sheet) -> Overhang? {
+// readable date.
+fn find_overhang(schedule: Sheet, row_pickups: [Int], missed: Sheet) -> Overhang? {
   due_dates = try dates_of(schedule)
   miss_dates = try dates_of(missed)
   (first, last) = (try miss_dates.min(), try miss_dates.max())
-  row_pickups = counts.read(schedule, must_add_up: true)
   var outside = 0
   for at, date in due_dates {
     if date < first or date > last { outside += row_pickups[at] }

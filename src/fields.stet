@@ -1,9 +1,7 @@
 // The ways to divide the fleet's pickups, such as by truck or by weekday. The schedule says how
 // many pickups each group had, and the list of missed pickups says which group each belongs to.
-import ./counts
 import ./names { Names }
 import ./sheet { Problem, Row, Sheet }
-import ./totals
 
 pub type Pickups = Int where it >= 1
 
@@ -54,7 +52,7 @@ fn Column.blank_problem(self, table: Sheet, row: Row) -> Problem {
 }
 
 // Returns the fields that were asked for, or else all that both files have.
-fn choose_fields(schedule: Sheet, missed: Sheet, asked_for: [Text]) -> List<Text> {
+pub fn choose(schedule: Sheet, missed: Sheet, asked_for: [Text]) -> List<Text> {
   shared = Set.of(schedule.headings + ["weekday"]).keys().filter(field => {
     find_column(schedule, field) is not none and find_column(missed, field) is not none
   })
@@ -71,30 +69,24 @@ fn choose_fields(schedule: Sheet, missed: Sheet, asked_for: [Text]) -> List<Text
   shared.filter(field => wanted.is_empty() or wanted.has(field))
 }
 
-// Adds up the pickups of each group. Any failure is about the schedule.
-pub fn read_schedule(schedule: Sheet, missed: Sheet, asked_for: [Text]) -> List<Scheduled> {
-  claim if succeeds { counts.are_readable(schedule) }
-
-  row_pickups = counts.read(schedule, must_add_up: true)
-  refuse_stray_rows(schedule, row_pickups, missed)
-  choose_fields(schedule, missed, asked_for).map(name => {
-    column = find_column(schedule, name) else panic("the schedule has each chosen field")
-    may_be_blank = is_blank_throughout(name, schedule, row_pickups, missed)
-    var labels = Names.new(), groups = List<Group>()
-    for at, row in schedule.rows {
-      pickups = Pickups.of(row_pickups[at]) else continue  // A group with no pickups has no rate.
-      label = column.value(row)
-      if label.is_empty() and not may_be_blank { fail column.blank_problem(schedule, row) }
-      id = labels.add(label)
-      if id == groups.size {
-        groups.push(Group { label, pickups })
-      } else {
-        groups[id].pickups += pickups
-      }
+// Adds up the pickups of each of a field's groups. Any failure is about the schedule.
+pub fn add_up(name: Str, schedule: Sheet, row_pickups: [Int], missed: Sheet) -> Scheduled {
+  column = find_column(schedule, name) else panic("the schedule has each chosen field")
+  may_be_blank = is_blank_throughout(name, schedule, row_pickups, missed)
+  var labels = Names.new(), groups = List<Group>()
+  for at, row in schedule.rows {
+    pickups = Pickups.of(row_pickups[at]) else continue  // A group with no pickups has no rate.
+    label = column.value(row)
+    if label.is_empty() and not may_be_blank { fail column.blank_problem(schedule, row) }
+    id = labels.add(label)
+    if id == groups.size {
+      groups.push(Group { label, pickups })
+    } else {
+      groups[id].pickups += pickups
     }
+  }
 
-    Scheduled { name, names: labels, groups }
-  })
+  Scheduled { name, names: labels, groups }
 }
 
 // Such a field has only one group, so it's never used.
@@ -106,20 +98,6 @@ fn is_blank_throughout(field: Str, schedule: Sheet, pickups: [Int], missed: Shee
   }
 
   missed.rows.all(row => in_list.is_blank(row))
-}
-
-// Pickups that no miss could belong to would lower the fleet's rate, and then a large route would
-// stand out for having the same rate as the rest.
-fn refuse_stray_rows(schedule: Sheet, pickups: [Int], missed: Sheet) {
-  route_column = schedule.find_column("route")
-  is_sum = totals.find_sums(pickups)
-  for at, row in schedule.rows {
-    if pickups[at] > 0 and route_column is some(column) and row.is_blank(column) {
-      fail row.problem("the route is blank")
-    }
-
-    if is_sum[at] { totals.refuse_if_total(row, schedule, missed) }
-  }
 }
 
 // Finds each incident's group. Any failure is about the list of missed pickups, which has to be the

@@ -1,6 +1,9 @@
+import ./schedules
+
 fn fields_of(schedule: Str, missed: Str, asked_for: [Text] = []) -> List<Field> {
   list = sheet.parse(missed)
-  read_schedule(sheet.parse(schedule), list, asked_for).map(field => field.match_incidents(list))
+  scheduled = schedules.read(sheet.parse(schedule), list, none, asked_for)
+  scheduled.fields.map(field => field.match_incidents(list))
 }
 
 test "pickups are added up by group, for each column that both files have" {

@@ -6,13 +6,12 @@ import time { Date }
 import ./analysis
 import ./chart
 import ./counts
-import ./coverage { Overhang }
 import ./incidents
 import ./periods { Cut, Period }
 import ./ranking { BarCount, Measure, Percent, Rules }
+import ./schedules { Schedule }
 import ./sheet { Problem, Sheet }
 import ./text_report
-import ./fields { Scheduled }
 
 // Charts the few causes behind most missed pickups. MISSED is a CSV file, or - for standard input,
 // with the columns route, cost and causes. Put semicolons between causes.
@@ -54,7 +53,7 @@ type Failure =
 fn run(options: Options) {
   // Nothing is printed or saved if either file was refused.
   claim before io.save_or_print(_, _) { analysis.analyze returned _ }
-  claim before io.save_or_print(_, _) { options.pickups is none or fields.read_schedule returned _ }
+  claim before io.save_or_print(_, _) { options.pickups is none or schedules.read returned _ }
 
   // That's the only way to write a file, and it comes after the check on the inputs.
   claim never uses files except [files.read, io.save_or_print]
@@ -62,7 +61,7 @@ fn run(options: Options) {
 
   // The missed pickups that are charted and those left out add up to the whole list.
   claim before io.save_or_print(_, _) {
-    any analysis.analyze(_, _, _, _, _, _, _) returned shown {
+    any analysis.analyze(_, _, _, _, _, _) returned shown {
       any read_sheet(_, name) returned whole {
         name == options.missed.text()
           and shown.incident_count + (shown.cut?.left_out else 0) == whole.rows.size
@@ -87,10 +86,10 @@ fn run(options: Options) {
   rules = Rules { measure: options.measure, top: options.top, cutoff: options.cutoff }
   missed_name = options.missed.text()
   var missed = read_sheet(options.missed.path(), missed_name)
-  var cut = cut_list(options, edit missed)
-  (schedule, overhang) = read_schedule(options, missed, edit cut)
+  cut = cut_list(options, edit missed)
+  schedule = read_schedule(options, missed, cut?.period)
   found = analysis.analyze(
-    missed, schedule, rules, options.seed, options.events, cut, overhang,
+    missed, schedule, rules, options.seed, options.events, cut,
   ) catch problem {
     fail Failure.bad_data(missed_name, problem)
   }
@@ -134,14 +133,10 @@ fn cut_list(options: Options, edit missed: Sheet) -> Cut? {
   }
 }
 
-fn read_schedule(options: Options, missed: Sheet, edit cut: Cut?) -> (List<Scheduled>, Overhang?) {
-  file = options.pickups else return ([], none)
-  var schedule = read_sheet(file.path(), file.text())
-  {
-    if edit cut is some(made) { made.extend_to(edit schedule, missed) }
-    scheduled = fields.read_schedule(schedule, missed, options.fields)
-    (scheduled, coverage.find_overhang(schedule, missed))
-  } catch problem {
+fn read_schedule(options: Options, missed: Sheet, period: Period?) -> Schedule? {
+  file = try options.pickups
+  table = read_sheet(file.path(), file.text())
+  schedules.read(table, missed, period, options.fields) catch problem {
     fail Failure.bad_data(file.text(), problem)
   }
 }

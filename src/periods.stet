@@ -1,17 +1,14 @@
 // Cuts a file down to the rows whose dates fall in one period.
 import time { Date }
-import ./counts
 import ./sheet { Problem, Row, Sheet }
-import ./totals
 
 // A period includes its ends.
 pub type Period = between(Date, Date) | from(Date) | up_to(Date)
 
-// How the files were cut.
+// How the list of missed pickups was cut.
 pub data Cut {
   period: Period,
   left_out: Size,  // the missed pickups outside the period
-  is_schedule_undated: Bool = false,
 }
 
 spec fn Period.first_day(self) -> Date? {
@@ -72,16 +69,14 @@ fn Period.has(self, date: Date) -> Bool {
 
 // Returns the position that each kept row had. A row whose date can't be read may belong to the
 // period, so it's refused.
-fn keep_period(edit table: Sheet, column: Size, period: Period) -> List<Size> {
-  claim table.headings == old table.headings
+pub fn keep(edit table: Sheet, period: Period) -> List<Size> {
+  claim if succeeds { is_cut_from(table, old table, period) }
   claim if succeeds {
-    every row in old table.rows { date_of(row, column) is not none }
+    result.size == table.rows.size
+      and every at, position in result { (old table.rows).get(position) == table.rows[at] }
   }
 
-  claim if succeeds {
-    table.rows == (old table.rows).filter(row => is_inside(row, column, period))
-  }
-
+  column = table.required_column("date")
   var kept = List<Size>()
   for at, row in replace(edit table.rows, []) {
     invariant table.rows == (old table.rows)[..at].filter(each => is_inside(each, column, period))
@@ -103,35 +98,10 @@ pub fn cut_list(edit missed: Sheet, period: Period) -> Cut {
   claim if succeeds { missed.rows.size + result.left_out == (old missed).rows.size }
 
   whole_size = missed.rows.size
-  column = missed.required_column("date")
-  _ = keep_period(edit missed, column, period)
+  _ = keep(edit missed, period)
   if missed.rows.is_empty() {
     fail Problem { message: "there are no missed pickups in the period" }
   }
 
   Cut { period, left_out: whole_size - missed.rows.size }
-}
-
-// Cuts a schedule to the period that `missed` was cut to. One that has no dates is used whole.
-pub fn Cut.extend_to(edit self, edit schedule: Sheet, missed: Sheet) {
-  claim @period == old @period and @left_out == old @left_out
-  claim if succeeds {
-    if (old schedule).find_column("date") is none {
-      schedule == old schedule and @is_schedule_undated
-    } else {
-      is_cut_from(schedule, old schedule, @period) and counts.are_readable(old schedule)
-    }
-  }
-
-  column = schedule.find_column("date") else {
-    @is_schedule_undated = true
-    return
-  }
-
-  // A total can't be told from a group once the rows that it adds up are gone.
-  was_sum = totals.find_sums(counts.read(schedule, must_add_up: false))
-  kept = keep_period(edit schedule, column, @period)
-  for at, row in schedule.rows {
-    if was_sum[kept[at]] { totals.refuse_if_total(row, schedule, missed) }
-  }
 }

@@ -1,6 +1,7 @@
 // The numbers and sentences that the chart and the text report share.
 import ./analysis { Analysis }
 import ./breakdown { Breakdown }
+import ./coverage { Caveat, Overhang }
 import ./periods { Cut }
 import ./ranking { Measure, parts_per_incident }
 import ./rates { Rate }
@@ -148,12 +149,12 @@ pub fn finding(found: Breakdown, shows_events: Bool) -> Text {
     else => "{found.hot_spot_count.with_commas()} stand out"
   }
 
-  "By {found.field}: {verdict}{caveat(found.spared_count, shows_events)}"
+  "By {found.field}: {verdict}{mark_caveat(found.spared_count, shows_events)}"
 }
 
 // It takes many pickups to rule out luck, so a large group can stand out without being the worst.
 // With events, a larger group can be spared too, if its misses came in a few batches.
-fn caveat(spared_count: Size, shows_events: Bool) -> Text {
+fn mark_caveat(spared_count: Size, shows_events: Bool) -> Text {
   if spared_count == 0 { return "" }
   verb = if spared_count == 1 { "has" } else { "have" }
   spared = if shows_events {
@@ -175,20 +176,18 @@ pub fn breakdown_note(found: Analysis) -> Text {
   } else {
     "Each leader is shown by the field that concentrates it most, out of: "
       + "{found.field_names.join(", ")}. Rates are misses per 1,000 pickups."
-      + schedule_caveat(found)
+      + if found.schedule_caveat is some(caveat) { " {schedule_caveat(caveat)}" } else { "" }
   }
 }
 
-// The rates are only right if both files cover the same days.
-fn schedule_caveat(found: Analysis) -> Text {
-  if found.cut is some(cut) and cut.is_schedule_undated {
-    return " The schedule has no dates, so it's taken to cover just this period."
+fn schedule_caveat(caveat: Caveat) -> Text {
+  match caveat {
+    :undated => "The schedule has no dates, so it's taken to cover just this period."
+    :overhang(Overhang { first, last, outside, pickups }) =>
+      "{percent(outside, pickups)} of the scheduled pickups fall outside {first} to {last}, "
+        + "the first and last days with a miss. "
+        + "If the list doesn't cover them, the rates are too low: use --from and --to."
   }
-
-  overhang = found.overhang else return ""
-  " {percent(overhang.outside, overhang.pickups)} of the scheduled pickups fall outside "
-    + "{overhang.first} to {overhang.last}, the first and last days with a miss. "
-    + "If the list doesn't cover them, the rates are too low: use --from and --to."
 }
 
 expect rate(Rate { missed: 1, pickups: 3 }) == "333"
