@@ -1,4 +1,5 @@
 import ./schedules
+import ./sheet { Problem }
 
 fn fields_of(schedule: Str, missed: Str, asked_for: [Text] = []) -> List<Field> {
   list = sheet.parse(missed)

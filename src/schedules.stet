@@ -1,4 +1,5 @@
 // Takes a schedule through its steps, whose order decides which of its faults is reported.
+import ./columns
 import ./counts
 import ./coverage { Caveat }
 import ./fields { Scheduled }
@@ -45,7 +46,7 @@ pub fn read(take table: Sheet, missed: Sheet, period: Period?, asked_for: [Text]
   }
 
   refuse_stray_rows(table, pickups, missed)
-  chosen = fields.choose(table, missed, asked_for)
+  chosen = columns.choose_fields(table, missed, asked_for)
   Schedule {
     fields: chosen.map(name => fields.add_up(name, table, pickups, missed)),
     caveat: coverage.find_caveat(table, pickups, missed, period),
