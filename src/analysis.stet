@@ -10,6 +10,13 @@ import ./resampling { Standing }
 import ./schedules { Schedule }
 import ./sheet { Problem, Sheet }
 
+// The files, once they've been read and cut to any period.
+pub data Inputs {
+  missed: Sheet,
+  cut: Cut? = none,  // none if no period was named
+  schedule: Schedule? = none,
+}
+
 pub data Analysis {
   rules: Rules,
   seed: Int,
@@ -45,40 +52,34 @@ spec fn agrees_with(found: Analysis, history: History, grouped: Events) -> Bool 
 }
 
 // This uses no clock or other port, so the same files and seed give the same findings.
-pub fn analyze(
-  missed: Sheet,
-  schedule: Schedule?,
-  rules: Rules,
-  seed: Int,
-  event_columns: [Text] = [],
-  cut: Cut? = none,  // The files have been cut already, so this is only reported.
-) -> Analysis uses nothing {
+pub fn analyze(inputs: Inputs, rules: Rules, seed: Int, event_columns: [Text] = []) -> Analysis
+    uses nothing {
   claim if succeeds { result.rules == rules and is_fairly_ranked(result) }
   claim if succeeds {
-    incidents.is_readable(missed)
-      and result.incident_count == missed.rows.size
-      and result.cut == cut
+    incidents.is_readable(inputs.missed)
+      and result.incident_count == inputs.missed.rows.size
+      and result.cut == inputs.cut
   }
 
   claim if succeeds {
-    incidents.read(missed) returns read
-      and events.read(missed, event_columns) returns grouped
+    incidents.read(inputs.missed) returns read
+      and events.read(inputs.missed, event_columns) returns grouped
       and agrees_with(result, read, grouped)
   }
 
   // The events play no part in the amounts, the order or the leaders.
   claim if succeeds {
-    incidents.read(missed) returns read and result.ranking == ranking.rank(read, rules)
+    incidents.read(inputs.missed) returns read and result.ranking == ranking.rank(read, rules)
   }
 
-  history = incidents.read(missed)
-  grouped = events.read(missed, event_columns)
+  history = incidents.read(inputs.missed)
+  grouped = events.read(inputs.missed, event_columns)
   ranked = ranking.rank(history, rules)
   if ranked.total == 0 {
     fail Problem { message: "every cost is zero; try --by count" }
   }
 
-  matched = schedule?.fields.map(field => field.match_incidents(missed)) else []
+  matched = inputs.schedule?.fields.map(field => field.match_incidents(inputs.missed)) else []
   breakdowns = ranked.leaders().filter_map(leader => {
     cause = leader.cause else panic("the leftover group never leads")
     (copy leader.label, try breakdown.choose(history, grouped, cause, matched))
@@ -95,13 +96,13 @@ pub fn analyze(
     rules,
     seed,
     incident_count: history.incidents.size,
-    cut,
+    cut: inputs.cut,
     event_count: if event_columns.is_empty() { none } else { grouped.count() },
     cause_count: history.causes.count(cause => not ranking.is_leftover(cause)),
     standings: resampling.standings(history, grouped, ranked, rules, seed),
     large_events: large,
     ranking: ranked,
-    schedule_caveat: schedule?.caveat,
+    schedule_caveat: inputs.schedule?.caveat,
     field_names: matched.map(field => copy field.name),
     breakdowns,
   }

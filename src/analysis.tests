@@ -2,16 +2,18 @@ import ./chart
 import ./sheet
 import ./text_report
 
+pub fn inputs_of(list_text: [u8], schedule_text: [u8]? = none) -> Inputs {
+  missed = sheet.parse(list_text)
+  text = schedule_text else return Inputs { missed }
+  Inputs { schedule: schedules.read(sheet.parse(text), missed, none, []), missed }
+}
+
 const list = "date,route,cost,causes\n2027-01-08,R1,\"$1,000.01\",A;B\n2027-01-09,R2,0,Other\n"
 const schedule = "route,weekday,pickups\nR1,Friday,10\nR2,Saturday,1\n"
 
 fn write_both_reports(missed_bytes: [u8], schedule_bytes: [u8], rules: Rules) {
-  missed = sheet.parse(missed_bytes)
-  scheduled = schedules.read(sheet.parse(schedule_bytes), missed, none, [])
-  for found in [
-    analyze(missed, scheduled, rules, 1),
-    analyze(missed, scheduled, rules, 1, ["route"]),
-  ] {
+  inputs = inputs_of(missed_bytes, schedule_bytes)
+  for found in [analyze(inputs, rules, 1), analyze(inputs, rules, 1, ["route"])] {
     expect chart.draw(found).ends_with("</svg>\n")
     expect text_report.write(found).ends_with("\n")
   }
@@ -62,7 +64,7 @@ const brackets = ascii_set("<>")
 
 test "each bar gets its own verdicts, in the text and in the picture" {
   rows = "R,1,A\n".repeat(100) + "R,1,B;C\n".repeat(60) + "R,1,D\n".repeat(4) + "R,10,Other"
-  found = analyze(sheet.parse("route,cost,causes\n{rows}"), none, Rules { cutoff: 64 }, 1)
+  found = analyze(inputs_of("route,cost,causes\n{rows}"), Rules { cutoff: 64 }, 1)
   expect printed_rows(found).map(cells => cells.join("|")) == [
     "A|$100.00|57%|1, firm|dependable|100%",
     "B|$30.00|74%|2, could be 2 to 3|could be luck|0%",
@@ -81,7 +83,7 @@ test "each bar gets its own verdicts, in the text and in the picture" {
 
 test "each named bar gives its events after its amount, in the text and in the picture" {
   rows = ",R,1,A\n".repeat(1200) + "J1,R,1,B\n".repeat(9) + "J2,R,0,B\nJ1,R,5,Other"
-  found = analyze(sheet.parse("job,route,cost,causes\n{rows}"), none, Rules {}, 1, ["job"])
+  found = analyze(inputs_of("job,route,cost,causes\n{rows}"), Rules {}, 1, ["job"])
   expect printed_rows(found).map(cells => cells.join("|")) == [
     "A|$1,200.00|1,200|98%|1, firm|dependable|100%",
     "B|$9.00|1|99%|2, too few to tell",
@@ -96,8 +98,8 @@ test "each named bar gives its events after its amount, in the text and in the p
 
 test "only leaders that are mostly one event get a line, in order, and only with --event" {
   rows = "J1,R,1,Dog\nJ2,R,5,Late\u{1b}\n" + ",R,3,Snow\n".repeat(3) + "J1,R,10,Arm\n".repeat(2)
-  missed = sheet.parse("job,route,cost,causes\n{rows}")
-  found = analyze(missed, none, Rules { cutoff: 90 }, 1, ["job"])
+  inputs = inputs_of("job,route,cost,causes\n{rows}")
+  found = analyze(inputs, Rules { cutoff: 90 }, 1, ["job"])
   first = "Arm: $20.00 of $20.00 is one event, starting on line 2."
   second = "Late\u{fffd}: $5.00 of $5.00 is one event, starting on line 3."
   expect text_report.write(found).contains("of the resamples.\n{first}\n{second}\n\n")
@@ -107,17 +109,17 @@ test "only leaders that are mostly one event get a line, in order, and only with
   at = paragraphs.find(first) else panic("the first line isn't drawn")
   expect paragraphs[at - 1].ends_with("of the resamples.") and paragraphs[at + 1] == second
   expect paragraphs[at + 2].starts_with("There are no breakdowns")
-  expect analyze(missed, none, Rules { cutoff: 90 }, 1).large_events.is_empty()
+  expect analyze(inputs, Rules { cutoff: 90 }, 1).large_events.is_empty()
 }
 
 const sample: [u8] = embed "../examples/missed.csv"
 
 test "the sample has four leaders" {
-  expect analyze(sheet.parse(sample), none, Rules {}, 1).ranking.leader_count == 4
+  expect analyze(inputs_of(sample), Rules {}, 1).ranking.leader_count == 4
 }
 
 test "a cause can be a dependable leader though its rank could be luck" {
-  found = analyze(sheet.parse("route,cost,causes\n" + "R,1,A;B\n".repeat(10)), none, Rules {}, 1)
+  found = analyze(inputs_of("route,cost,causes\n" + "R,1,A;B\n".repeat(10)), Rules {}, 1)
   expect printed_rows(found)[0].join("|") == "A|$5.00|50%|1, could be 1 to 2|dependable|100%"
   expect drawn_rows(found)[0].join("|") == "A|$5.00|could be 1 to 2|dependable|100%"
 }
@@ -132,7 +134,7 @@ test "what's shown adds up to the bill, is in order and calls no tie firm" (
 ) {
   lines =
     entries.map(((cents, first, second)) => "R,0.0{cents},{first.name};{second.name}\n".repeat(40))
-  found = analyze(sheet.parse("route,cost,causes\n{lines.join("")}"), none, Rules {}, seed)
+  found = analyze(inputs_of("route,cost,causes\n{lines.join("")}"), Rules {}, seed)
   for rows in [printed_rows(found), drawn_rows(found)] {
     amounts =
       rows.map(cells => cells[1][1..].replace(".", "").to_int() else panic("it isn't a cost"))
@@ -156,8 +158,7 @@ test "a smaller chart shows each group's counts, with its leftover last" {
     rows.add("t{number},1,A\n")
   }
 
-  missed = sheet.parse("route,cost,causes\n{rows}")
-  found = analyze(missed, schedules.read(sheet.parse(pickups), missed, none, []), Rules {}, 1)
+  found = analyze(inputs_of("route,cost,causes\n{rows}", pickups), Rules {}, 1)
   expect drawn_rows(found)[2..].map(cells => cells.join("|")) == [
     "t1|1,000|(1 of 1)",
     "t2|500|(1 of 2)",
@@ -186,9 +187,11 @@ test "a smaller chart shows each group's counts, with its leftover last" {
 test "each row of a smaller chart is drawn with its events, and so is the fleet" {
   routes = List.filled_by(8, number => "R{number},{number + 1}00\n").join("")
   storm = List.filled_by(8, number => "Storm,R{number},1,A\n").join("")
-  missed = sheet.parse("job,route,cost,causes\n{storm},R0,0,A\n,R0,1,A\n,R7,1,A\n,R1,0,B")
-  scheduled = schedules.read(sheet.parse("route,pickups\n{routes}"), missed, none, [])
-  found = analyze(missed, scheduled, Rules { top: 1 }, 1, ["job"])
+  inputs = inputs_of(
+    "job,route,cost,causes\n{storm},R0,0,A\n,R0,1,A\n,R7,1,A\n,R1,0,B",
+    "route,pickups\n{routes}",
+  )
+  found = analyze(inputs, Rules { top: 1 }, 1, ["job"])
   expect drawn_rows(found)[2..].map(cells => cells.join("|")) == [
     "R0|30.0|(3 of 100)|3 events",
     "R1|5.00|(1 of 200)|1 event",
@@ -202,16 +205,17 @@ test "each row of a smaller chart is drawn with its events, and so is the fleet"
 }
 
 test "in a smaller chart, free incidents count toward the five misses" {
-  missed = sheet.parse("route,cost,causes\nR1,100,A\n" + "R1,0,A\n".repeat(4))
-  scheduled = schedules.read(sheet.parse("route,pickups\nR1,10\nR2,9000"), missed, none, [])
-  expect text_report.write(analyze(missed, scheduled, Rules {}, 1)).contains("R1 stands out")
+  inputs = inputs_of(
+    "route,cost,causes\nR1,100,A\n" + "R1,0,A\n".repeat(4),
+    "route,pickups\nR1,10\nR2,9000",
+  )
+  expect text_report.write(analyze(inputs, Rules {}, 1)).contains("R1 stands out")
 }
 
 test "each leader gets its own breakdown, whatever order the causes came in" {
   rows = "R1,0,Dog\n" + "R1,1,Snow\n".repeat(20) + "R2,1,Late\n".repeat(30)
-  missed = sheet.parse("route,cost,causes\n{rows}")
-  scheduled = schedules.read(sheet.parse("route,pickups\nR1,500\nR2,500"), missed, none, [])
-  found = analyze(missed, scheduled, Rules {}, 1)
+  inputs = inputs_of("route,cost,causes\n{rows}", "route,pickups\nR1,500\nR2,500")
+  found = analyze(inputs, Rules {}, 1)
   expect found.breakdowns.map(((cause, by_route)) => "{cause}: {by_route.bars[0].label}")
     == ["Late: R2", "Snow: R1"]
 }
@@ -246,9 +250,8 @@ fn analyze_runs(
     }
   }
 
-  missed = sheet.parse(rows)
-  pickups = sheet.parse("route,truck,pickups\nR0,T1,200\nR1,T2,900\nR2,T3,4000\nR3,T0,500")
-  analyze(missed, schedules.read(pickups, missed, none, []), Rules { measure }, seed, event_columns)
+  pickups = "route,truck,pickups\nR0,T1,200\nR1,T2,900\nR2,T3,4000\nR3,T0,500"
+  analyze(inputs_of(rows, pickups), Rules { measure }, seed, event_columns)
 }
 
 test "four events never make a cause firm or dependable, or a group stand out" (

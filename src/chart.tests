@@ -1,11 +1,11 @@
 import time { Date }
-import ./periods
+import ./analysis { Inputs, inputs_of }
+import ./periods { Period }
 import ./ranking { Rules }
-import ./schedules
 import ./sheet
 
 fn chart_of(rows: Str, rules: Rules = Rules {}) -> Text {
-  draw(analysis.analyze(sheet.parse("route,cost,causes\n{rows}"), none, rules, 1))
+  draw(analysis.analyze(inputs_of("route,cost,causes\n{rows}"), rules, 1))
 }
 
 // Returns an attribute of the first `tag` in each piece of the picture that follows a `marker`.
@@ -28,9 +28,11 @@ test "bars are drawn to scale with the leftover last, under a line that ends at 
 }
 
 test "a leader's smaller chart is drawn by rate, and marks only the hot spot" {
-  missed = sheet.parse("route,cost,causes\n" + "Big,1,A\n".repeat(40) + "Small,1,A\n".repeat(20))
-  schedule = schedules.read(sheet.parse("route,pickups\nBig,10000\nSmall,500"), missed, none, [])
-  picture = draw(analysis.analyze(missed, schedule, Rules {}, 1))
+  inputs = inputs_of(
+    "route,cost,causes\n" + "Big,1,A\n".repeat(40) + "Small,1,A\n".repeat(20),
+    "route,pickups\nBig,10000\nSmall,500",
+  )
+  picture = draw(analysis.analyze(inputs, Rules {}, 1))
   (_, some(panel)) = picture.cut_text("By route: Small stands out") else panic("there's no panel")
   expect attributes(panel, "<rect", "width") == ["190", "19"]
   expect attributes(panel, "<rect", "fill") == [Paint.accent.value, Paint.minor.value]
@@ -41,9 +43,8 @@ test "a leader's smaller chart is drawn by rate, and marks only the hot spot" {
 
 test "a smaller chart's leftover group is drawn last, in its own color" {
   routes = List.filled_by(8, number => "R{number},10\n").join("")
-  missed = sheet.parse("route,cost,causes\nR7,1,A")
-  schedule = schedules.read(sheet.parse("route,pickups\n{routes}"), missed, none, [])
-  picture = draw(analysis.analyze(missed, schedule, Rules {}, 1))
+  inputs = inputs_of("route,cost,causes\nR7,1,A", "route,pickups\n{routes}")
+  picture = draw(analysis.analyze(inputs, Rules {}, 1))
   (_, some(panel)) = picture.cut_text("By route") else panic("there's no panel")
   fills = attributes(panel, "<rect", "fill")
   expect fills[..6].all(fill => fill == Paint.minor.value)
@@ -110,9 +111,8 @@ fn printed_letters(picture: Str) -> Text {
 }
 
 fn chart_by_route(rows: Str, routes: Str) -> Text {
-  missed = sheet.parse("route,cost,causes\n{rows}")
-  schedule = schedules.read(sheet.parse("route,pickups\n{routes}"), missed, none, [])
-  draw(analysis.analyze(missed, schedule, Rules { cutoff: 100 }, 1))
+  inputs = inputs_of("route,cost,causes\n{rows}", "route,pickups\n{routes}")
+  draw(analysis.analyze(inputs, Rules { cutoff: 100 }, 1))
 }
 
 test "routes whose names begin alike can be told apart" {
@@ -144,8 +144,8 @@ fn y_of(picture: Str, words: Str) -> Text {
 }
 
 test "each note under a bar is level with its name" {
-  missed = sheet.parse("job,route,cost,causes\n" + ",R,1,A\n".repeat(7))
-  picture = draw(analysis.analyze(missed, none, Rules {}, 1, ["job"]))
+  inputs = inputs_of("job,route,cost,causes\n" + ",R,1,A\n".repeat(7))
+  picture = draw(analysis.analyze(inputs, Rules {}, 1, ["job"]))
   notes = ["$7.00", "7", "firm", "dependable"]
   for at, name in ["Cost", "Events", "Rank", "Leader"] {
     expect y_of(picture, name) == y_of(picture, notes[at])
@@ -165,10 +165,11 @@ fn span_of(line: Str) -> (Int, Int) {
 
 test "however long the counts, a row's events clear them, the next panel and the page's edge" {
   (pickups, causes) = (each(2000, 30_000_000, Int.max_value() / 2), each("A", "A;B", "A;B;C"))
-  missed = sheet.parse("job,route,cost,causes\n" + ",R1,1,{causes}\n".repeat(100))
-  routes = sheet.parse("route,pickups\nR1,{pickups}\nR2,{pickups}")
-  schedule = schedules.read(routes, missed, none, [])
-  picture = draw(analysis.analyze(missed, schedule, Rules { cutoff: 100 }, 1, ["job"]))
+  inputs = inputs_of(
+    "job,route,cost,causes\n" + ",R1,1,{causes}\n".repeat(100),
+    "route,pickups\nR1,{pickups}\nR2,{pickups}",
+  )
+  picture = draw(analysis.analyze(inputs, Rules { cutoff: 100 }, 1, ["job"]))
   lines = picture.lines()
   edges = lines.filter(line => line.contains("y1=\"8\"")).map(line => {
     (number_in(line, "<line", "x1"), number_in(line, "<line", "x2"))
@@ -190,11 +191,16 @@ test "however long the counts, a row's events clear them, the next panel and the
   expect panel == edges.size
 }
 
+fn chart_of_period(list: [u8], period: Period) -> Text {
+  var missed = sheet.parse(list)
+  cut = periods.cut_list(edit missed, period)
+  draw(analysis.analyze(Inputs { missed, cut }, Rules {}, 1))
+}
+
 test "the period's line goes under the count, and all that follows moves down for it" {
-  var missed = sheet.parse("date,route,cost,causes\n2026-09-01,R,1,A")
-  plain = draw(analysis.analyze(missed, none, Rules {}, 1))
-  cut = periods.cut_list(edit missed, :from(Date { year: 2026, month: 9, day: 1 }))
-  picture = draw(analysis.analyze(missed, none, Rules {}, 1, [], cut))
+  list = "date,route,cost,causes\n2026-09-01,R,1,A"
+  plain = draw(analysis.analyze(inputs_of(list), Rules {}, 1))
+  picture = chart_of_period(list, :from(Date { year: 2026, month: 9, day: 1 }))
   count = "1 missed pickup cost $1.00. One with several causes is shared equally among them."
   expect [count, "From 2026-09-01 (0 left out).", "Lesser cause", "Running total"].map(
     words => y_of(picture, words)
@@ -246,10 +252,8 @@ fn touched_by_cutoff(picture: Str) -> List<Text> {
 const sample: [u8] = embed "../examples/missed.csv"
 
 test "the dashed line doesn't touch the 73% in the sample's November" {
-  var missed = sheet.parse(sample)
   first = Date { year: 2026, month: 11, day: 1 }
-  cut = periods.cut_list(edit missed, :between(first, first.with_day(30)))
-  picture = draw(analysis.analyze(missed, none, Rules {}, 1, [], cut))
+  picture = chart_of_period(sample, :between(first, first.with_day(30)))
   expect picture.contains(">73%</text>") and touched_by_cutoff(picture) == []
 }
 

@@ -63,7 +63,7 @@ pub fn read(missed: Sheet) -> History {
   History { causes: names.labels, incidents }
 }
 
-// Call this before a list is cut, since `read` only sees the rows that are kept.
+// Checks each row as `read` does, but keeps nothing and doesn't add up the costs.
 pub fn refuse_unreadable(missed: Sheet) {
   claim if succeeds { is_readable(missed) }
 

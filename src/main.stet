@@ -3,7 +3,7 @@ import cli
 import io
 import system
 import time { Date }
-import ./analysis
+import ./analysis { Inputs }
 import ./chart
 import ./counts
 import ./incidents
@@ -51,17 +51,17 @@ type Failure =
   | write_failed(Text)
 
 fn run(options: Options) {
-  // Nothing is printed or saved if either file was refused.
-  claim before io.save_or_print(_, _) { analysis.analyze returned _ }
+  // Nothing is printed or saved if the schedule was refused.
   claim before io.save_or_print(_, _) { options.pickups is none or schedules.read returned _ }
 
   // That's the only way to write a file, and it comes after the check on the inputs.
   claim never uses files except [files.read, io.save_or_print]
   claim before io.save_or_print(_, _) { refuse_to_overwrite returned _ }
 
-  // The missed pickups that are charted and those left out add up to the whole list.
+  // The list was accepted too, and the missed pickups that are charted and those left out add up
+  // to all of it.
   claim before io.save_or_print(_, _) {
-    any analysis.analyze(_, _, _, _, _, _) returned shown {
+    any analysis.analyze(_, _, _, _) returned shown {
       any read_sheet(_, name) returned whole {
         name == options.missed.text()
           and shown.incident_count + (shown.cut?.left_out else 0) == whole.rows.size
@@ -83,15 +83,12 @@ fn run(options: Options) {
   }
 
   refuse_to_overwrite(options)
+  period = Period.of(options.from, options.to)
+  (missed, cut) = load_list(options.missed, period)
+  inputs = Inputs { schedule: load_schedule(options, missed, period), missed, cut }
   rules = Rules { measure: options.measure, top: options.top, cutoff: options.cutoff }
-  missed_name = options.missed.text()
-  var missed = read_sheet(options.missed.path(), missed_name)
-  cut = cut_list(options, edit missed)
-  schedule = read_schedule(options, missed, cut?.period)
-  found = analysis.analyze(
-    missed, schedule, rules, options.seed, options.events, cut,
-  ) catch problem {
-    fail Failure.bad_data(missed_name, problem)
+  found = analysis.analyze(inputs, rules, options.seed, options.events) catch problem {
+    fail Failure.bad_data(options.missed.text(), problem)
   }
 
   output = if options.text { text_report.write(found) } else { chart.draw(found) }
@@ -122,18 +119,22 @@ fn read_sheet(path: Path?, name: Str) -> Sheet {
   sheet.parse(bytes) catch problem { fail Failure.bad_data(name, problem) }
 }
 
-// Returns none if no period was named.
-fn cut_list(options: Options, edit missed: Sheet) -> Cut? {
-  period = try Period.of(options.from, options.to)
-  {
+// Returns the rows to chart, and how they were cut if a period was named.
+fn load_list(file: cli.FileOrDash, period: Period?) -> (Sheet, Cut?) {
+  var missed = read_sheet(file.path(), file.text())
+  days = period else return (missed, none)
+  cut = {
+    // The analysis only sees the rows that are kept, so it can't refuse the others.
     incidents.refuse_unreadable(missed)
-    periods.cut_list(edit missed, period)
+    periods.cut_list(edit missed, days)
   } catch problem {
-    fail Failure.bad_data(options.missed.text(), problem)
+    fail Failure.bad_data(file.text(), problem)
   }
+
+  (missed, cut)
 }
 
-fn read_schedule(options: Options, missed: Sheet, period: Period?) -> Schedule? {
+fn load_schedule(options: Options, missed: Sheet, period: Period?) -> Schedule? {
   file = try options.pickups
   table = read_sheet(file.path(), file.text())
   schedules.read(table, missed, period, options.fields) catch problem {
