@@ -20,51 +20,65 @@ pub fn write(found: Analysis) -> Text uses nothing {
   sections.join("\n")
 }
 
-fn cause_table(found: Analysis) -> Text {
-  ranking = found.ranking
-  measure = wording.measure_name(found.rules.measure)
-  var rows: List<List<Text>> = [["Cause", measure, "Events", "Running", "Rank", "Leader", "Led in"]]
-  for at, bar in ranking.bars {
-    standing = found.standings.get(at)
-    is_leader = at < ranking.leader_count
-    rows.push([
-      printf.replace_control_chars(bar.label),
-      wording.amount(bar.amount, found.rules.measure),
-      if standing is some(named) { named.events.with_commas() } else { "" },
-      wording.percent(ranking.running_total(at + 1), ranking.total),
-      if standing is some(named) { "{at + 1}, {wording.rank_note(named)}" } else { "" },
-      if is_leader { wording.lead_note(found.standings[at].lead_verdict()) } else { "" },
-      if is_leader { wording.time_in_lead(found.standings[at]) } else { "" },
-    ])
-  }
+// A column may end early, and is blank from there on.
+data Column { alignment: unicode.Align, cells: List<Text> }
 
-  var alignments: List<unicode.Align> = [:left, :right, :right, :right, :left, :left, :right]
-  if not found.shows_events() { remove_column(edit rows, edit alignments, 2) }
-  unicode.format_table(rows, alignments)
+fn Column.new(alignment: unicode.Align, take cells: List<Text>) -> Column {
+  Column { alignment, cells }
 }
 
-fn remove_column(edit rows: List<List<Text>>, edit alignments: List<unicode.Align>, column: Size) {
-  for edit row in rows { _ = row.remove(column) }
-  _ = alignments.remove(column)
+// The first column has a cell in every row.
+fn lay_out(columns: [Column]) -> Text {
+  rows = List.filled_by(columns[0].cells.size, row => {
+    columns.map(column => copy column.cells.get(row) else "")
+  })
+
+  unicode.format_table(rows, columns.map(column => column.alignment))
+}
+
+fn cause_table(found: Analysis) -> Text {
+  ranking = found.ranking
+  measure = found.rules.measure
+  named = found.standings
+  leaders = named[..ranking.leader_count]
+  amounts = ranking.bars.map(bar => wording.amount(bar.amount, measure))
+  running = List.filled_by(ranking.bars.size, at => {
+    wording.percent(ranking.running_total(at + 1), ranking.total)
+  })
+
+  ranks = List.filled_by(named.size, at => "{at + 1}, {wording.rank_note(named[at])}")
+  var columns: List<Column> = [
+    Column(:left, ["Cause"] + ranking.bars.map(bar => printf.replace_control_chars(bar.label))),
+    Column(:right, [wording.measure_name(measure)] + amounts),
+  ]
+  if found.shows_events() {
+    columns.push(Column(:right, ["Events"] + named.map(cause => cause.events.with_commas())))
+  }
+
+  columns.append([
+    Column(:right, ["Running"] + running),
+    Column(:left, ["Rank"] + ranks),
+    Column(:left, ["Leader"] + leaders.map(cause => copy wording.lead_note(cause.lead_verdict()))),
+    Column(:right, ["Led in"] + leaders.map(cause => wording.time_in_lead(cause))),
+  ])
+  lay_out(columns)
 }
 
 fn breakdown_table(cause: Str, found: Breakdown, shows_events: Bool) -> Text {
-  var rows: List<List<Text>> = found.all_bars().map(bar => [
-    "  {printf.replace_control_chars(bar.label)}",
-    wording.rate(bar.rate),
-    wording.counts(bar.rate),
-    wording.event_count(bar.batches.count),
-    if bar.is_hot_spot { "stands out" } else { "" },
-  ])
-  rows.push([
-    "  Whole fleet",
-    wording.rate(found.fleet),
-    wording.counts(found.fleet),
-    wording.event_count(found.fleet_events),
-    "",
-  ])
-  var alignments: List<unicode.Align> = [:left, :right, :right, :right, :left]
-  if not shows_events { remove_column(edit rows, edit alignments, 3) }
+  bars = found.all_bars()
+  labels = bars.map(bar => printf.replace_control_chars(bar.label)) + ["Whole fleet"]
+  rates = bars.map(bar => bar.rate) + [found.fleet]
+  var columns: List<Column> = [
+    Column(:left, labels.map(label => "  {label}")),
+    Column(:right, rates.map(rate => wording.rate(rate))),
+    Column(:right, rates.map(rate => wording.counts(rate))),
+  ]
+  if shows_events {
+    events = bars.map(bar => bar.batches.count) + [found.fleet_events]
+    columns.push(Column(:right, events.map(count => wording.event_count(count))))
+  }
+
+  columns.push(Column(:left, bars.map(bar => if bar.is_hot_spot { "stands out" } else { "" })))
   title = printf.replace_control_chars("{cause}. {wording.finding(found, shows_events)}")
-  "{title}\n{unicode.format_table(rows, alignments)}"
+  "{title}\n{lay_out(columns)}"
 }
