@@ -2,7 +2,8 @@
 import markup
 import ./analysis { Analysis }
 import ./panels
-import ./resampling { Verdict }
+import ./ranking { Bar }
+import ./resampling { Standing, Verdict }
 import ./svg { Paint, Section }
 import ./wording
 
@@ -73,64 +74,91 @@ fn height_of(amount: i128, total: i128) -> Int {
   Int(amount.mul_div(plot_height, total, :half_up) else panic("an amount is a part of the total"))
 }
 
-fn plot(found: Analysis, width: Int) -> Section {
-  ranking = found.ranking
-  slot = (width - margin - plot_left) / ranking.bars.size
-  bar_width = min(slot - 16, 160)
-  labels = ranking.bars.map(bar => svg.wrap(bar.label, :strong, slot - 8))
+// Each bar has a slot of the same width. Its label is under it, and its notes are under that.
+data Layout { slot: Int, labels: List<List<Text>>, notes_top: Int }
+
+fn Layout.new(bars: [Bar], right: Int) -> Layout {
+  slot = (right - plot_left) / bars.size
+  labels = bars.map(bar => svg.wrap(bar.label, :strong, slot - 8))
   notes_top = baseline + 30 + line_height * (labels.map(lines => lines.size).max() else 0)
-
-  var shapes = grid(width - margin), points = List<(Int, Int)>()
-  for at, bar in ranking.bars {
-    x = plot_left + slot * at + slot / 2
-    height = height_of(bar.amount, ranking.total)
-    var column: List<Html> = [
-      svg.box(x - bar_width / 2, baseline - height, bar_width, height, key_of(found, at).paint),
-    ]
-    for row, words in labels[at] {
-      column.push(svg.text(x, baseline + 22 + line_height * row, words, :strong, :ink, :middle))
-    }
-
-    for row, (words, paint) in notes(found, at) {
-      column.push(svg.text(x, notes_top + note_height * row, words, :small, paint, :middle))
-    }
-
-    shapes.push(
-      svg.titled("{bar.label}: {wording.amount(bar.amount, found.rules.measure)}", column)
-    )
-    points.push((x, baseline - height_of(ranking.running_total(at + 1), ranking.total)))
-  }
-
-  var note_names: List<Str> = [
-    wording.measure_name(found.rules.measure),
-    "Rank",
-    "Leader",
-    "Led in",
-  ]
-  if found.shows_events() { note_names.insert(1, "Events") }
-  for row, name in note_names {
-    shapes.push(svg.text(margin, notes_top + note_height * row, name, :small, :muted))
-  }
-
-  shapes.append(cutoff_line(found, width - margin))
-  shapes.append(cumulative_line(found, points))
-  Section { height: notes_top + note_height * note_names.size, shapes }
+  Layout { slot, labels, notes_top }
 }
 
-// Returns the lines under a bar: its amount, its events, and the verdicts on its rank and its lead.
-fn notes(found: Analysis, at: Size) -> List<(Text, Paint)> {
-  amount = wording.amount(found.ranking.bars[at].amount, found.rules.measure)
-  var lines: List<(Text, Paint)> = [(amount, :ink)]
-  standing = found.standings.get(at) else return lines
-  if found.shows_events() { lines.push((standing.events.with_commas(), :ink)) }
-  lines.push((wording.rank_note(standing), verdict_paint(standing.rank_verdict())))
-  if at < found.ranking.leader_count {
-    verdict = standing.lead_verdict()
-    lines.push((wording.lead_note(verdict), verdict_paint(verdict)))
-    lines.push((wording.time_in_lead(standing), verdict_paint(verdict)))
+fn Layout.center_of(self, at: Size) -> Int { plot_left + @slot * at + @slot / 2 }
+
+fn Layout.note_y(self, row: Size) -> Int { @notes_top + note_height * row }
+
+fn plot(found: Analysis, width: Int) -> Section {
+  right = width - margin
+  layout = Layout(found.ranking.bars, right)
+  rows = note_rows(found)
+  var shapes = grid(right)
+  for at in 0..found.ranking.bars.size { shapes.push(draw_bar(found, at, rows, layout)) }
+  for at, row in rows {
+    shapes.push(svg.text(margin, layout.note_y(at), row.name, :small, :muted))
   }
 
-  lines
+  shapes.append(cutoff_line(found, right))
+  shapes.append(cumulative_line(found, layout))
+  Section { height: layout.note_y(rows.size), shapes }
+}
+
+// Draws a bar with its label and its notes.
+fn draw_bar(found: Analysis, at: Size, rows: [NoteRow], layout: Layout) -> Html {
+  bar = found.ranking.bars[at]
+  x = layout.center_of(at)
+  width = min(layout.slot - 16, 160)
+  height = height_of(bar.amount, found.ranking.total)
+  var shapes: List<Html> = [
+    svg.box(x - width / 2, baseline - height, width, height, key_of(found, at).paint),
+  ]
+  for line, words in layout.labels[at] {
+    shapes.push(svg.text(x, baseline + 22 + line_height * line, words, :strong, :ink, :middle))
+  }
+
+  for position, row in rows {
+    note = row.notes.get(at) else continue
+    shapes.push(svg.text(x, layout.note_y(position), note.words, :small, note.paint, :middle))
+  }
+
+  svg.titled("{bar.label}: {wording.amount(bar.amount, found.rules.measure)}", shapes)
+}
+
+data Note { words: Text, paint: Paint = :ink }
+
+// The notes are in the order of the bars, and stop at the last bar that has one.
+data NoteRow { name: Text, notes: List<Note> }
+
+fn note_rows(found: Analysis) -> List<NoteRow> {
+  measure = found.rules.measure
+  named = found.standings
+  leaders = named[..found.ranking.leader_count]
+  amounts = found.ranking.bars.map(bar => Note { words: wording.amount(bar.amount, measure) })
+  var rows: List<NoteRow> = [NoteRow { name: wording.measure_name(measure), notes: amounts }]
+  if found.shows_events() {
+    rows.push(NoteRow { name: "Events", notes: named.map(events_note) })
+  }
+
+  rows + [
+    NoteRow { name: "Rank", notes: named.map(rank_note) },
+    NoteRow { name: "Leader", notes: leaders.map(lead_note) },
+    NoteRow { name: "Led in", notes: leaders.map(time_in_lead_note) },
+  ]
+}
+
+fn events_note(standing: Standing) -> Note { Note { words: standing.events.with_commas() } }
+
+fn rank_note(standing: Standing) -> Note {
+  Note { words: wording.rank_note(standing), paint: verdict_paint(standing.rank_verdict()) }
+}
+
+fn lead_note(standing: Standing) -> Note {
+  verdict = standing.lead_verdict()
+  Note { words: wording.lead_note(verdict), paint: verdict_paint(verdict) }
+}
+
+fn time_in_lead_note(standing: Standing) -> Note {
+  Note { words: wording.time_in_lead(standing), paint: verdict_paint(standing.lead_verdict()) }
 }
 
 fn verdict_paint(verdict: Verdict) -> Paint {
@@ -165,7 +193,12 @@ fn cutoff_line(found: Analysis, right: Int) -> List<Html> {
   ]
 }
 
-fn cumulative_line(found: Analysis, points: [(Int, Int)]) -> List<Html> {
+fn cumulative_line(found: Analysis, layout: Layout) -> List<Html> {
+  ranking = found.ranking
+  points = List.filled_by(ranking.bars.size, at => {
+    (layout.center_of(at), baseline - height_of(ranking.running_total(at + 1), ranking.total))
+  })
+
   var shapes = List<Html>()
   for at in 1..points.size {
     shapes.push(svg.line(points[at - 1], points[at], :accent, 2))
@@ -173,7 +206,7 @@ fn cumulative_line(found: Analysis, points: [(Int, Int)]) -> List<Html> {
 
   dashed = cutoff_y(found)
   for at, (x, y) in points {
-    share = wording.percent(found.ranking.running_total(at + 1), found.ranking.total)
+    share = wording.percent(ranking.running_total(at + 1), ranking.total)
     shapes.push(svg.dot((x, y), :accent))
 
     // A percentage that the dashed line would touch goes just above it.
