@@ -1,7 +1,7 @@
 // Draws the Pareto chart. The bars and the cumulative line share one scale, the share of the total.
 import markup
 import ./analysis { Analysis }
-import ./panels
+import ./panels { Panel }
 import ./ranking { Bar }
 import ./resampling { Standing, Verdict }
 import ./svg { Paint, Section }
@@ -21,8 +21,10 @@ const clear_below = 16  // or this far below.
 const space = Section { height: 12, shapes: [] }
 
 pub fn draw(found: Analysis) -> Text uses nothing {
+  smaller =
+    found.breakdowns.map(((cause, by_field)) => Panel(cause, by_field, found.shows_events()))
   for_bars = plot_left + narrowest_slot * found.ranking.bars.size + margin
-  for_panels = margin + panels.room_needed(found.breakdowns, found.shows_events()) + margin
+  for_panels = margin + panels.room_needed(smaller) + margin
   width = max(narrowest_page, max(for_bars, for_panels))
   var sections: List<Section> = [
     heading(found),
@@ -31,7 +33,7 @@ pub fn draw(found: Analysis) -> Text uses nothing {
   ]
   for note in wording.large_event_notes(found) { sections.push(paragraph(note, width)) }
   sections.append([paragraph(wording.breakdown_note(found), width), space])
-  sections.append(panels.draw(found.breakdowns, found.shows_events(), margin, width - margin))
+  sections.append(panels.draw(smaller, margin, width - margin))
   sections.push(space)
   svg.document(wording.headline(found), width, sections)
 }

@@ -15,20 +15,53 @@ const title_height = 20
 const line_height = 14
 const row_height = 22
 
+// What one smaller chart shows.
+pub type Panel {
+  cause: Text,
+  finding: Text,
+  finding_paint: Paint,
+  rows: List<Row>,
+  fleet: Rate,
+  fleet_caption: List<Text>,  // the lines under the fleet's dashed line
+}
+
+data Row { bar: Bar, paint: Paint, events: Text? = none }
+
+pub fn Panel.new(cause: Str, found: Breakdown, shows_events: Bool) -> Panel {
+  var rows = found.all_bars().map(bar => Row { bar, paint: paint_of(bar) })
+  var fleet_caption: List<Text> = ["fleet {wording.rate(found.fleet)}"]
+  if shows_events {
+    for edit row in rows { row.events = wording.event_count(row.bar.batches.count) }
+    fleet_caption.push(wording.event_count(found.fleet_events))
+  }
+
+  Panel {
+    cause,
+    finding: wording.finding(found, shows_events),
+    finding_paint: if found.hot_spot_count > 0 { :accent } else { :muted },
+    rows,
+    fleet: found.fleet,
+    fleet_caption,
+  }
+}
+
+fn paint_of(bar: Bar) -> Paint {
+  if bar.group is none { :leftover } else if bar.is_hot_spot { :accent } else { :minor }
+}
+
 // Returns the width that lets the panels stand two to a row.
-pub fn room_needed(breakdowns: [(Text, Breakdown)], shows_events: Bool) -> Int {
-  width = width_of_each(breakdowns, shows_events)
-  if breakdowns.size >= 2 { width + gap + width } else { width }
+pub fn room_needed(panels: [Panel]) -> Int {
+  width = width_of_each(panels)
+  if panels.size >= 2 { width + gap + width } else { width }
 }
 
 // The events are at the right edge, so the panels widen until every row has room for them.
-fn width_of_each(breakdowns: [(Text, Breakdown)], shows_events: Bool) -> Int {
-  if not shows_events { return narrowest_panel }
+fn width_of_each(panels: [Panel]) -> Int {
   var width = narrowest_panel
-  for (_, found) in breakdowns {
-    for bar in found.all_bars() {
-      words = "{counts_of(bar)}  {wording.event_count(bar.batches.count)}"
-      width = max(width, counts_left + svg.text_width(words, :small))
+  for panel in panels {
+    for row in panel.rows {
+      events = row.events else continue
+      width = max(width, counts_left + svg.text_width("{counts_of(row.bar)}  {events}", :small))
     }
   }
 
@@ -38,79 +71,52 @@ fn width_of_each(breakdowns: [(Text, Breakdown)], shows_events: Bool) -> Int {
 fn counts_of(bar: Bar) -> Text { "({wording.counts(bar.rate)})" }
 
 // Returns a section for each row of panels that fits between `left` and `right`.
-pub fn draw(
-  breakdowns: [(Text, Breakdown)],
-  shows_events: Bool,
-  left: Int,
-  right: Int,
-) -> List<Section> {
-  panel_width = width_of_each(breakdowns, shows_events)
-  per_row = (right - left + gap) / (panel_width + gap)
-  breakdowns.chunks(per_row).map(row => {
+pub fn draw(panels: [Panel], left: Int, right: Int) -> List<Section> {
+  width = width_of_each(panels)
+  per_row = (right - left + gap) / (width + gap)
+  panels.chunks(per_row).map(side_by_side => {
     var shapes = List<Html>(), height = 0
-    for column, (cause, found) in row {
-      panel =
-        draw_panel(cause, found, shows_events, left + column * (panel_width + gap), panel_width)
-      shapes.append(panel.shapes)
-      height = max(height, panel.height)
+    for column, panel in side_by_side {
+      drawn = draw_panel(panel, left + column * (width + gap), width)
+      shapes.append(drawn.shapes)
+      height = max(height, drawn.height)
     }
 
     Section { height, shapes }
   })
 }
 
-fn draw_panel(
-  cause: Str,
-  found: Breakdown,
-  shows_events: Bool,
-  left: Int,
-  panel_width: Int,
-) -> Section {
-  var shapes: List<Html> = [svg.line((left, 8), (left + panel_width, 8), :grid)]
+fn draw_panel(panel: Panel, left: Int, width: Int) -> Section {
+  var shapes: List<Html> = [svg.line((left, 8), (left + width, 8), :grid)]
   var y = 12
-  for line in svg.wrap(cause, :heading, panel_width) {
+  for line in svg.wrap(panel.cause, :heading, width) {
     y += title_height
     shapes.push(svg.text(left, y, line, :heading, :ink))
   }
 
-  finding_paint: Paint = if found.hot_spot_count > 0 { :accent } else { :muted }
-  for line in svg.wrap(wording.finding(found, shows_events), :body, panel_width) {
+  for line in svg.wrap(panel.finding, :body, width) {
     y += title_height
-    shapes.push(svg.text(left, y, line, :body, finding_paint))
+    shapes.push(svg.text(left, y, line, :body, panel.finding_paint))
   }
 
   bars_top = y + 14
   var bottom = bars_top
-  bars = found.all_bars()
-  highest = bars.map(bar => bar.rate.per_thousand()).max() else panic("a field has groups")
-  events_right: Int? = if shows_events { left + panel_width } else { none }
-  for row, bar in bars {
-    paint: Paint = if row == found.bars.size {
-      :leftover
-    } else if bar.is_hot_spot {
-      :accent
-    } else {
-      :minor
-    }
-
-    drawn = draw_bar(bar, length_of(bar.rate, highest), paint, left, bottom, events_right)
+  highest =
+    panel.rows.map(row => row.bar.rate.per_thousand()).max() else panic("a field has groups")
+  for row in panel.rows {
+    drawn = draw_row(row, length_of(row.bar.rate, highest), left, left + width, bottom)
     shapes.append(drawn.shapes)
     bottom += drawn.height
   }
 
-  x = left + label_width + length_of(found.fleet, highest)
+  x = left + label_width + length_of(panel.fleet, highest)
   shapes.push(svg.line((x, bars_top - 4), (x, bottom), :ink, dash: 3))
-  shapes.push(
-    svg.text(x, bottom + 13, "fleet {wording.rate(found.fleet)}", :small, :muted, :middle)
-  )
-  if shows_events {
+  for line in panel.fleet_caption {
+    shapes.push(svg.text(x, bottom + 13, line, :small, :muted, :middle))
     bottom += line_height
-    shapes.push(
-      svg.text(x, bottom + 13, wording.event_count(found.fleet_events), :small, :muted, :middle)
-    )
   }
 
-  Section { height: bottom + 30, shapes }
+  Section { height: bottom + 16, shapes }
 }
 
 fn length_of(rate: Rate, highest: F64) -> Int {
@@ -118,30 +124,24 @@ fn length_of(rate: Rate, highest: F64) -> Int {
     else panic("a leader has misses, so the highest rate isn't zero")
 }
 
-fn draw_bar(
-  bar: Bar,
-  length: Int,
-  paint: Paint,
-  left: Int,
-  top: Int,
-  events_right: Int?,
-) -> Section {
+fn draw_row(row: Row, length: Int, left: Int, right: Int, top: Int) -> Section {
+  bar = row.bar
   start = left + label_width
   y = top + 12
   font: svg.Font = if bar.is_hot_spot { :strong } else { :small }
   label = svg.wrap(bar.label, font, label_width - 8)
   var shapes = List<Html>()
-  for row, line in label {
-    shapes.push(svg.text(start - 8, y + row * line_height, line, font, :ink, :end))
+  for at, line in label {
+    shapes.push(svg.text(start - 8, y + at * line_height, line, font, :ink, :end))
   }
 
   shapes.append([
-    svg.box(start, top, length, 16, paint),
+    svg.box(start, top, length, 16, row.paint),
     svg.text(start + longest_bar + 56, y, wording.rate(bar.rate), font, :ink, :end),
     svg.text(left + counts_left, y, counts_of(bar), :small, :muted),
   ])
-  if events_right is some(right) {
-    shapes.push(svg.text(right, y, wording.event_count(bar.batches.count), :small, :muted, :end))
+  if row.events is some(events) {
+    shapes.push(svg.text(right, y, events, :small, :muted, :end))
   }
 
   Section {
