@@ -264,7 +264,7 @@ test "four events never make a cause firm or dependable, or a group stand out" (
     expect not row.any(cell => cell.contains("firm") or cell.contains("dependable"))
   }
 
-  expect found.breakdowns.all(((_, by_field)) => by_field.hot_spot_count == 0)
+  expect found.breakdowns.all(((_, by_field)) => by_field.standout_count == 0)
 }
 
 test "events change no amount, place, leader or rate" (runs: Runs, measure: ranking.Measure) {

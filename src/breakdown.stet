@@ -8,7 +8,7 @@ import ./rates { Rate, exceeds }
 const most_bars = 7
 
 // `group` is a position in the field's groups, or none for the leftover group.
-pub data Bar { group: Size?, label: Text, rate: Rate, batches: Batches, is_hot_spot: Bool = false }
+pub data Bar { group: Size?, label: Text, rate: Rate, batches: Batches, stands_out: Bool = false }
 
 pub data Breakdown {
   field: Text,
@@ -16,9 +16,10 @@ pub data Breakdown {
   fleet_events: Size,  // an event counts once, however many groups it touches
   bars: List<Bar>,     // highest rate first
   leftover: Bar?,      // the groups that have no bar of their own
-  hot_spot_count: Size,
-  // the groups that don't stand out, but are no better than one that does
-  spared_count: Size,
+  // the groups that stand out, with or without a bar
+  standout_count: Size,
+  // the groups that don't stand out, but did no better than one that does
+  unmarked_no_better_count: Size,
 }
 
 // Returns the bars in the order that they're shown.
@@ -35,7 +36,7 @@ pub fn Breakdown.all_bars(self) -> List<Bar> {
 spec fn goes_by_rate(found: Breakdown) -> Bool {
   (every at in 1..found.bars.size { not exceeds(found.bars[at].rate, found.bars[at - 1].rate) })
     and every bar in found.bars {
-      if bar.is_hot_spot { exceeds(bar.rate, found.fleet) and bar.batches.count >= 5 }
+      if bar.stands_out { exceeds(bar.rate, found.fleet) and bar.batches.count >= 5 }
     }
 }
 
@@ -121,10 +122,11 @@ fn break_down(
   )
 }
 
-// The score only decides between fields of the same strength. So a hot spot is never passed over
-// for a field without one, and nor is any difference for a field whose rates are all the same.
+// The score only decides between fields of the same strength. So a group that stands out is never
+// passed over for a field without one, and nor is any difference for a field whose rates are all
+// the same.
 fn Breakdown.strength(self) -> Int {
-  if @hot_spot_count > 0 { 2 } else if @bars[0].rate.is_above(@fleet) { 1 } else { 0 }
+  if @standout_count > 0 { 2 } else if @bars[0].rate.is_above(@fleet) { 1 } else { 0 }
 }
 
 // Returns, for each group, the event of each of its misses. An incident counts in full for each of
@@ -190,12 +192,12 @@ fn rank_groups(field: Str, groups: [Bar], misses: [List<Size>], field_count: Siz
   claim every bar in result.bars { is_one_of(bar, groups) }
 
   fleet = rates.combine(groups.map(group => group.rate))
-  var bars = mark_hot_spots(groups, fleet, field_count)
-  hot_spot_count = bars.count(bar => bar.is_hot_spot)
-  spared_count = count_spared(bars)
+  var bars = mark_standouts(groups, fleet, field_count)
+  standout_count = bars.count(bar => bar.stands_out)
+  unmarked_no_better_count = count_unmarked_no_better(bars)
 
-  // Hot spots get bars first, or tiny groups with one unlucky miss could crowd them out.
-  bars.sort_by(bar => not bar.is_hot_spot)
+  // Groups that stand out get bars first, or tiny ones with one unlucky miss could crowd them out.
+  bars.sort_by(bar => not bar.stands_out)
 
   // These steps keep the proof of `adds_up` short.
   prove bars.sum(bar => bar.rate.missed) == fleet.missed
@@ -208,22 +210,22 @@ fn rank_groups(field: Str, groups: [Bar], misses: [List<Size>], field_count: Siz
     fleet_events: events.count_distinct(misses.join([])),
     bars,
     leftover: leftover_bar(rest, misses),
-    hot_spot_count,
-    spared_count,
+    standout_count,
+    unmarked_no_better_count,
   }
 }
 
 // More than half of the other groups are unmarked, and have a rate at least as high as this one's.
 spec fn most_did_no_better(marked: Bar, all: [Bar]) -> Bool {
-  all.count(other => not other.is_hot_spot and not exceeds(marked.rate, other.rate)) * 2
+  all.count(other => not other.stands_out and not exceeds(marked.rate, other.rate)) * 2
     > all.size - 1
 }
 
 // Returns all the groups, highest rate first.
-fn mark_hot_spots(groups: [Bar], fleet: Rate, field_count: Size) -> List<Bar> {
-  claim every bar in result { not (bar.is_hot_spot and most_did_no_better(bar, result)) }
+fn mark_standouts(groups: [Bar], fleet: Rate, field_count: Size) -> List<Bar> {
+  claim every bar in result { not (bar.stands_out and most_did_no_better(bar, result)) }
   claim every bar in result {
-    if bar.is_hot_spot { exceeds(bar.rate, fleet) and bar.batches.count >= 5 }
+    if bar.stands_out { exceeds(bar.rate, fleet) and bar.batches.count >= 5 }
   }
 
   claim every bar in result { is_one_of(bar, groups) }
@@ -233,15 +235,12 @@ fn mark_hot_spots(groups: [Bar], fleet: Rate, field_count: Size) -> List<Bar> {
 
   comparisons = field_count * groups.size
   var bars = groups.map(group => {
-    Bar {
-      ..group,
-      is_hot_spot: rates.is_beyond_luck(group.rate, group.batches, fleet, comparisons),
-    }
+    Bar { ..group, stands_out: rates.is_beyond_luck(group.rate, group.batches, fleet, comparisons) }
   })
 
   sort_by_rate(edit bars)
-  marked = excuse_groups(bars)
-  prove every at, bar in marked { not (bar.is_hot_spot and most_did_no_better(bar, marked)) } by {
+  marked = withdraw_marks(bars)
+  prove every at, bar in marked { not (bar.stands_out and most_did_no_better(bar, marked)) } by {
     one_pass_is_enough(bars, marked, at)
   }
 
@@ -249,34 +248,35 @@ fn mark_hot_spots(groups: [Bar], fleet: Rate, field_count: Size) -> List<Bar> {
 }
 
 // A group loses its mark if most of the others have none, and did no better.
-fn excuse_groups(highest_first: [Bar]) -> List<Bar> {
+fn withdraw_marks(highest_first: [Bar]) -> List<Bar> {
   proved require is_by_rate(highest_first)
-  claim is_excused_from(result, highest_first)
+  claim has_marks_withdrawn(result, highest_first)
   claim result.sum(bar => bar.rate.missed) == highest_first.sum(bar => bar.rate.missed)
   claim result.sum(bar => bar.rate.pickups) == highest_first.sum(bar => bar.rate.pickups)
 
-  unmarked = highest_first.filter(bar => not bar.is_hot_spot)
+  unmarked = highest_first.filter(bar => not bar.stands_out)
   highest_first.map(bar => {
     Bar {
       ..bar,
-      is_hot_spot: bar.is_hot_spot and count_no_better(bar.rate, unmarked) * 2 < highest_first.size,
+      stands_out: bar.stands_out and count_no_better(bar.rate, unmarked) * 2 < highest_first.size,
     }
   })
 }
 
-spec fn is_excused_from(after: [Bar], before: [Bar]) -> Bool {
+spec fn has_marks_withdrawn(after: [Bar], before: [Bar]) -> Bool {
   after.size == before.size and every at, bar in before {
     has_same_counts(after[at], bar)
-      and after[at].is_hot_spot == (bar.is_hot_spot and not most_did_no_better(bar, before))
+      and after[at].stands_out == (bar.stands_out and not most_did_no_better(bar, before))
   }
 }
 
-// The groups that lose their marks did better than any that keeps one, so they excuse no others.
+// The groups that lose their marks did better than any that keeps one, so they cost no other group
+// its mark.
 proof fn one_pass_is_enough(before: [Bar], after: [Bar], kept: Int) {
-  require is_excused_from(after, before), 0 <= kept < after.size
-  claim not (after[kept].is_hot_spot and most_did_no_better(after[kept], after))
+  require has_marks_withdrawn(after, before), 0 <= kept < after.size
+  claim not (after[kept].stands_out and most_did_no_better(after[kept], after))
 
-  if after[kept].is_hot_spot {
+  if after[kept].stands_out {
     own = before[kept].rate
     prove every bar in before {
       exceeds(own, bar.rate) or not most_did_no_better(bar, before)
@@ -297,9 +297,9 @@ spec fn is_by_rate(bars: [Bar]) -> Bool {
   }
 }
 
-fn count_spared(highest_first: [Bar]) -> Size {
-  mildest = highest_first.last_where(bar => bar.is_hot_spot) else return 0
-  highest_first.count(bar => not bar.is_hot_spot and not mildest.rate.is_above(bar.rate))
+fn count_unmarked_no_better(highest_first: [Bar]) -> Size {
+  mildest = highest_first.last_where(bar => bar.stands_out) else return 0
+  highest_first.count(bar => not bar.stands_out and not mildest.rate.is_above(bar.rate))
 }
 
 fn sort_by_rate(edit bars: List<Bar>) {

@@ -17,10 +17,10 @@ fn breakdown_of(rows: [(Text, Text, Int, Int)]) -> Breakdown? {
   choose(incidents.read(missed), events.read(missed, []), 0, matched)
 }
 
-// Lists the bars in order, with a ! after each hot spot.
+// Lists the bars in order, with a ! after each group that stands out.
 fn outline(rows: [(Text, Text, Int, Int)]) -> Text {
   found = breakdown_of(rows) else return "none"
-  var labels = found.bars.map(bar => "{bar.label}{if bar.is_hot_spot { "!" } else { "" }}")
+  var labels = found.bars.map(bar => "{bar.label}{if bar.stands_out { "!" } else { "" }}")
   if found.leftover is some(rest) {
     labels.push("{rest.label} ({rest.rate.missed}/{rest.rate.pickups})")
   }
@@ -57,7 +57,7 @@ test "a bad route is chosen over the truck that drives it" {
     == "route: R1!, R2, R3"
 }
 
-test "tiny routes don't crowd out a hot spot, and the leftover is last though its rate is higher" {
+test "tiny routes don't crowd out one that stands out, and the leftover is last despite its rate" {
   var rows: List<(Text, Text, Int, Int)> = [("Bad", "T1", 1000, 60), ("Good", "T1", 14_000, 20)]
   for number in 1..=7 { rows.push(("t{number}", "T1", 5, 1)) }
   for number in 1..=6 { rows.push(("fine{number}", "T1", 1000, 0)) }
@@ -143,7 +143,7 @@ fn with_jobs(shifts: [Shift], seed: Int) -> List<Shift> {
 fn has_jobs(shifts: [Shift]) -> Bool { shifts.any(shift => shift.jobs != [""]) }
 
 // Most shifts miss in exact proportion to their size, so that some fields have no differences at
-// all, some have small ones, and some have hot spots.
+// all, some have small ones, and some have groups that stand out.
 fn made_up_fleet(seed: Int) -> List<Shift> {
   var rng = random.new(seed)
   (routes, trucks, crews) = (rng.between(1, 14), rng.between(1, 4), rng.between(1, 2))
@@ -236,7 +236,7 @@ test "an incident counts in full for each of its causes, in its own group" (seed
 
     labels = Set.of(found.bars.map(bar => copy bar.label))
     expect labels.size == found.bars.size
-    for bar in found.bars { expect groups.has(Bar { ..bar, is_hot_spot: false }) }
+    for bar in found.bars { expect groups.has(Bar { ..bar, stands_out: false }) }
 
     rest = shifts.filter(shift => not labels.has("G{shift.groups[field]}"))
     leftover: Bar? = if rest.is_empty() {
@@ -304,7 +304,7 @@ fn model_bayes_factor(groups: [Bar], fleet: Rate) -> F64 {
 }
 
 // In order, from the last to be chosen to the first.
-type Evidence = equal_rates | unequal_rates | hot_spot
+type Evidence = equal_rates | unequal_rates | standout
 
 data Candidate { field: Size, groups: List<Bar>, evidence: Evidence, bayes_factor: F64 }
 
@@ -315,12 +315,12 @@ fn model_candidates(shifts: [Shift], cause: Str) -> List<Candidate> {
     unmarked = model_groups(shifts, cause, field)
     comparisons = usable.size * unmarked.size
     groups = unmarked.map(group => {
-      Bar { ..group, is_hot_spot: model_stands_out(group, unmarked, fleet, comparisons) }
+      Bar { ..group, stands_out: model_stands_out(group, unmarked, fleet, comparisons) }
     })
 
     var evidence = Evidence.equal_rates
     if groups.any(group => fraction(group.rate) != fraction(fleet)) { evidence = :unequal_rates }
-    if groups.any(group => group.is_hot_spot) { evidence = :hot_spot }
+    if groups.any(group => group.stands_out) { evidence = :standout }
     Candidate { field, groups, evidence, bayes_factor: model_bayes_factor(groups, fleet) }
   })
 }
@@ -343,23 +343,23 @@ fn check_choices(shifts: [Shift]) -> List<Evidence> {
       }
     }
 
-    by_priority = winner.groups.sorted_by(bar => (not bar.is_hot_spot, -fraction(bar.rate)))
+    by_priority = winner.groups.sorted_by(bar => (not bar.stands_out, -fraction(bar.rate)))
     kept = by_priority.first_items(if by_priority.size > 7 { 6 } else { 7 })
     expect found.bars == kept.sorted_by(bar => -fraction(bar.rate))
-    expect found.hot_spot_count == winner.groups.count(bar => bar.is_hot_spot)
+    expect found.standout_count == winner.groups.count(bar => bar.stands_out)
     seen.push(winner.evidence)
   }
 
   seen
 }
 
-test "the field with the best evidence is chosen, and its hot spots are marked" (seed: Int) {
+test "the field with the best evidence is chosen, and the right groups stand out" (seed: Int) {
   _ = check_choices(made_up_fleet(seed))
 }
 
-// Checks each cause's finding, and returns how many of them had groups that were spared.
+// Checks each cause's finding, and returns how many of them had a caveat.
 fn check_findings(shifts: [Shift]) -> Int {
-  var with_spared = 0
+  var with_caveat = 0
   for (cause, chosen) in breakdowns_of(shifts) {
     found = chosen else continue
     groups = model_candidates(shifts, cause)
@@ -367,29 +367,29 @@ fn check_findings(shifts: [Shift]) -> Int {
       else panic("a field with one group was chosen")
 
     // These groups did no better than one that stands out, and only their size or their batches
-    // spared them.
-    var spared = Set<Text>()
-    for blamed in groups.filter(group => group.is_hot_spot) {
+    // kept them from a mark.
+    var no_better = Set<Text>()
+    for blamed in groups.filter(group => group.stands_out) {
       for other in groups {
-        if other.is_hot_spot or fraction(other.rate) < fraction(blamed.rate) { continue }
+        if other.stands_out or fraction(other.rate) < fraction(blamed.rate) { continue }
         expect has_jobs(shifts) or other.rate.pickups < blamed.rate.pickups
-        _ = spared.add(other.label)
+        _ = no_better.add(other.label)
       }
     }
 
     finding = wording.finding(found, has_jobs(shifts))
-    if spared.is_empty() {
+    if no_better.is_empty() {
       expect not finding.contains("but")
     } else {
-      others = if spared.size == 1 { "other has" } else { "others have" }
+      others = if no_better.size == 1 { "other has" } else { "others have" }
       expect finding.contains(
-        ", but {spared.size} {if has_jobs(shifts) { others } else { "with fewer pickups" }} "
+        ", but {no_better.size} {if has_jobs(shifts) { others } else { "with fewer pickups" }} "
       )
-      with_spared += 1
+      with_caveat += 1
     }
   }
 
-  with_spared
+  with_caveat
 }
 
 // Sizes differ a thousandfold, and the rates are often level.
@@ -437,7 +437,7 @@ test "the lopsided fleets often leave some or all of those groups unmarked" {
       model_is_beyond_luck(route, model_rate(shifts, "Late"), candidates.size * routes.size)
     })
 
-    marked = routes.count(route => route.is_hot_spot)
+    marked = routes.count(route => route.stands_out)
     if 0 < marked < beyond_luck { some_unmarked += 1 }
     if 0 == marked < beyond_luck { all_unmarked += 1 }
   }
@@ -459,7 +459,7 @@ test "the jobs often cost a group its mark, and often leave a mark on a group wi
     singly = model_candidates(uneven_fleet(seed), "Late")[0].groups
     for at, route in model_candidates(with_jobs(uneven_fleet(seed), seed), "Late")[0].groups {
       if route.batches.count < 5 or route.batches.count == route.rate.missed { continue }
-      if route.is_hot_spot { kept += 1 } else if singly[at].is_hot_spot { lost += 1 }
+      if route.stands_out { kept += 1 } else if singly[at].stands_out { lost += 1 }
     }
   }
 
@@ -471,7 +471,7 @@ test "the made-up fleets have every kind of evidence" {
   for kind in Evidence.all { expect seen.count(found => found == kind) >= 100 }
 }
 
-test "a field with a hot spot is chosen over one with a better score" {
+test "a field with a group that stands out is chosen over one with a better score" {
   // The routes differ widely, but none by enough to stand out among so many.
   shifts = List.filled_by(40, route => {
     misses = if route % 2 == 0 { 8 } else { 0 }
@@ -521,7 +521,7 @@ test "luck alone blames someone for at most 1 cause in 20, however many fields t
   for _ in 0..200 {
     drawn = List.filled_by(field_count, at => field_by_luck(sizes[..2 + at % 5], misses, edit rng))
     found = choose(history, singly, 0, drawn) else panic("each field has two groups")
-    if found.hot_spot_count > 0 { false_alarms += 1 }
+    if found.standout_count > 0 { false_alarms += 1 }
   }
 
   expect false_alarms <= 10
@@ -540,22 +540,22 @@ fn false_alarms_with_batches(breakdowns: Size, sizes: [Size]) -> (Int, Int) {
       Field { ..field, group_of: event_of.map(event => field.group_of[event]) }
     })
 
-    if has_hot_spot(drawn, List.filled_by(event_of.size, at => at)) { singly += 1 }
-    if has_hot_spot(drawn, event_of) { by_event += 1 }
+    if has_standout(drawn, List.filled_by(event_of.size, at => at)) { singly += 1 }
+    if has_standout(drawn, event_of) { by_event += 1 }
   }
 
   (singly, by_event)
 }
 
 // All the misses have one cause.
-fn has_hot_spot(drawn: [Field], event_of: [Size]) -> Bool {
+fn has_standout(drawn: [Field], event_of: [Size]) -> Bool {
   history = History {
     causes: ["Late"],
     incidents: List.filled(event_of.size, Incident { cents: 1, causes: [0] }),
   }
 
   grouped = Events { first_lines: Set.of(event_of).keys(), event_of }
-  (choose(history, grouped, 0, drawn) else panic("each field has two groups")).hot_spot_count > 0
+  (choose(history, grouped, 0, drawn) else panic("each field has two groups")).standout_count > 0
 }
 
 // README.md gives these rates. Those by event have to stay under 1 in 20.
@@ -569,7 +569,7 @@ test "batches of misses nearly always raise a false alarm, unless they're named 
 test "one very large event can cost a group its mark, wherever it falls" {
   bad = Shift { groups: [0, 0, 0], pickups: 1000, misses: [20, 0, 0, 0] }
   good = Shift { groups: [1, 0, 0], pickups: 3000, misses: [5, 0, 0, 0] }
-  expect breakdowns_of([bad, good])[0].1?.hot_spot_count == 1
+  expect breakdowns_of([bad, good])[0].1?.standout_count == 1
   storm = Shift {
     groups: [each(0, 1), 0, 0],
     pickups: 1000,
@@ -577,7 +577,7 @@ test "one very large event can cost a group its mark, wherever it falls" {
     jobs: ["storm"],
   }
 
-  expect breakdowns_of([bad, good, storm])[0].1?.hot_spot_count == 0
+  expect breakdowns_of([bad, good, storm])[0].1?.standout_count == 0
 }
 
 // Returns the exact chance that a group of `size` stands out by luck, in a field with one other.
@@ -592,7 +592,7 @@ fn chance_of_blame(size: Int, other_size: Int, misses: Size, field_count: Size) 
   for own in 0..=misses {
     ids = [List.filled_by(own, at => Size(at)), List.filled_by(misses - own, at => Size(own + at))]
     found = rank_groups("luck", bar_for_each_group(field, ids), ids, field_count)
-    if found.bars.any(bar => bar.label == "own" and bar.is_hot_spot) {
+    if found.bars.any(bar => bar.label == "own" and bar.stands_out) {
       chance += ways * share.powi(own) * (1.0 - share).powi(misses - own)
     }
 

@@ -27,7 +27,7 @@ test "bars are drawn to scale with the leftover last, under a line that ends at 
   expect attributes(picture, "<circle", "cy")[1..] == ["228", "188", "28"]
 }
 
-test "a leader's smaller chart is drawn by rate, and marks only the hot spot" {
+test "a leader's smaller chart is drawn by rate, and marks only the group that stands out" {
   inputs = inputs_of(
     "route,cost,causes\n" + "Big,1,A\n".repeat(40) + "Small,1,A\n".repeat(20),
     "route,pickups\nBig,10000\nSmall,500",

@@ -265,7 +265,7 @@ test "a route still stands out if just half of the others did no better" with sc
   })
 }
 
-test "routes that stand out don't excuse each other" with scenarios {
+test "routes that stand out don't cost each other their marks" with scenarios {
   expected = """
     Late. By route: 4 stand out
       East         23.0   23 of 1,000  stands out

@@ -38,7 +38,7 @@ pub fn Panel.new(cause: Str, found: Breakdown, shows_events: Bool) -> Panel {
   Panel {
     cause,
     finding: wording.finding(found, shows_events),
-    finding_paint: if found.hot_spot_count > 0 { :accent } else { :muted },
+    finding_paint: if found.standout_count > 0 { :accent } else { :muted },
     rows,
     fleet: found.fleet,
     fleet_caption,
@@ -46,7 +46,7 @@ pub fn Panel.new(cause: Str, found: Breakdown, shows_events: Bool) -> Panel {
 }
 
 fn paint_of(bar: Bar) -> Paint {
-  if bar.group is none { :leftover } else if bar.is_hot_spot { :accent } else { :minor }
+  if bar.group is none { :leftover } else if bar.stands_out { :accent } else { :minor }
 }
 
 // Returns the width that lets the panels stand two to a row.
@@ -128,7 +128,7 @@ fn draw_row(row: Row, length: Int, left: Int, right: Int, top: Int) -> Section {
   bar = row.bar
   start = left + label_width
   y = top + 12
-  font: svg.Font = if bar.is_hot_spot { :strong } else { :small }
+  font: svg.Font = if bar.stands_out { :strong } else { :small }
   label = svg.wrap(bar.label, font, label_width - 8)
   var shapes = List<Html>()
   for at, line in label {

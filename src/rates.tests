@@ -46,7 +46,7 @@ test "misses in proportion to size are no sign of concentration" (sizes: List<u8
   expect concentration(groups) < 1e-9
 }
 
-test "luck alone seldom makes a hot spot, whatever the groups' sizes" {
+test "luck alone seldom makes a group stand out, whatever the groups' sizes" {
   sizes = [50_000, 9000, 4000, 2000, 900, 400, 90, 40]
   misses = each(8, 60, 600)
   var rng = random.new(5), false_alarms = 0

@@ -7,8 +7,8 @@ import ./ranking { Measure, Ranking, Rules, hundredths, parts_per_incident }
 
 pub const resamples = 1000
 
-// A verdict has to hold in 95% of the resamples.
-const allowed_misses = resamples / 20
+// A verdict has to hold in 95% of the resamples, so this many may go against it.
+const allowed_stray_resamples = resamples / 20
 
 // A resample can't show what a list lacks: one event would lead in every resample of itself.
 pub const fewest_events = 5
@@ -23,7 +23,7 @@ pub type Verdict = dependable | could_be_luck | too_few
 pub fn Standing.lead_verdict(self) -> Verdict {
   claim (result is :dependable) == (@events >= 5 and @times_leading * 100 >= resamples * 95)
 
-  @verdict(@times_leading >= resamples - allowed_misses)
+  @verdict(@times_leading >= resamples - allowed_stray_resamples)
 }
 
 // Judges the cause's exact place.
@@ -226,7 +226,7 @@ fn summarize(trials: [Place], charted: (Size, Size), event_count: Size) -> Stand
     (higher + lower) * 100 <= trials.size * 5
   }
 
-  tail = allowed_misses / 2
+  tail = allowed_stray_resamples / 2
   best = nth_smallest(trials.map(place => place.best_rank), tail)
   worst = nth_smallest(trials.map(place => place.worst_rank), trials.size - 1 - tail)
   Standing {

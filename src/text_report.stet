@@ -78,7 +78,7 @@ fn breakdown_table(cause: Str, found: Breakdown, shows_events: Bool) -> Text {
     columns.push(Column(:right, events.map(count => wording.event_count(count))))
   }
 
-  columns.push(Column(:left, bars.map(bar => if bar.is_hot_spot { "stands out" } else { "" })))
+  columns.push(Column(:left, bars.map(bar => if bar.stands_out { "stands out" } else { "" })))
   title = printf.replace_control_chars("{cause}. {wording.finding(found, shows_events)}")
   "{title}\n{lay_out(columns)}"
 }

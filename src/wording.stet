@@ -56,13 +56,13 @@ fn scope(found: Analysis) -> Text {
   }
 
   other = found.ranking.logged_as_other()
-  left_out = if other == 0 {
+  other_note = if other == 0 {
     ""
   } else {
     " The cutoff leaves out {amount(other, found.rules.measure)} logged as Other."
   }
 
-  "{missed}{bill}. One with several causes is shared equally among them.{left_out}"
+  "{missed}{bill}. One with several causes is shared equally among them.{other_note}"
 }
 
 fn period_line(cut: Cut) -> Text {
@@ -139,31 +139,31 @@ pub fn counts(value: Rate) -> Text {
 pub fn event_count(count: Size) -> Text { count.with_noun("event") }
 
 pub fn finding(found: Breakdown, shows_events: Bool) -> Text {
-  verdict = match found.hot_spot_count {
+  verdict = match found.standout_count {
     0 => "none stands out beyond luck"
     1 => {
-      hot_spot =
-        found.bars.first_where(bar => bar.is_hot_spot) else panic("hot spots get bars first")
-      "{hot_spot.label} stands out"
+      standout = found.bars.first_where(bar => bar.stands_out)
+        else panic("groups that stand out get bars first")
+      "{standout.label} stands out"
     }
-    else => "{found.hot_spot_count.with_commas()} stand out"
+    else => "{found.standout_count.with_commas()} stand out"
   }
 
-  "By {found.field}: {verdict}{mark_caveat(found.spared_count, shows_events)}"
+  "By {found.field}: {verdict}{mark_caveat(found.unmarked_no_better_count, shows_events)}"
 }
 
 // It takes many pickups to rule out luck, so a large group can stand out without being the worst.
-// With events, a larger group can be spared too, if its misses came in a few batches.
-fn mark_caveat(spared_count: Size, shows_events: Bool) -> Text {
-  if spared_count == 0 { return "" }
-  verb = if spared_count == 1 { "has" } else { "have" }
-  spared = if shows_events {
-    spared_count.with_noun("other")
+// With events, a larger group can go unmarked too, if its misses came in a few batches.
+fn mark_caveat(count: Size, shows_events: Bool) -> Text {
+  if count == 0 { return "" }
+  verb = if count == 1 { "has" } else { "have" }
+  unmarked = if shows_events {
+    count.with_noun("other")
   } else {
-    "{spared_count.with_commas()} with fewer pickups"
+    "{count.with_commas()} with fewer pickups"
   }
 
-  ", but {spared} {verb} a rate at least as high"
+  ", but {unmarked} {verb} a rate at least as high"
 }
 
 pub fn breakdown_note(found: Analysis) -> Text {
