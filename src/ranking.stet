@@ -1,6 +1,6 @@
 // Totals the causes, ranks them as bars, and finds the few that lead.
-import unicode
 import ./incidents { History, Incident }
+import ./names
 import ./shares { Amount }
 
 pub type Measure = cost | count
@@ -73,9 +73,7 @@ pub fn hundredths(amount: Amount, measure: Measure) -> Int {
 }
 
 // Incidents that were logged as Other belong to the leftover group from the start.
-pub fn is_leftover(cause: Str) -> Bool {
-  unicode.name_key(cause) == unicode.name_key(leftover_label)
-}
+pub fn is_leftover(cause: Str) -> Bool { names.key(cause) == names.key(leftover_label) }
 
 fn bar_for_each_cause(history: History, measure: Measure) -> List<Bar> {
   claim height(result) == history.incidents.sum(each => amount_of(each, measure))
@@ -154,7 +152,7 @@ fn tallest_first(causes: [Bar]) -> List<Bar> {
   claim is_permutation(result, causes)
   claim every at in 1..result.size { result[at - 1].amount >= result[at].amount }
 
-  causes.sorted_by(bar => unicode.name_key(bar.label)).sorted_by(bar => -bar.amount)
+  causes.sorted_by(bar => names.key(bar.label)).sorted_by(bar => -bar.amount)
 }
 
 // Keeps the first `top` causes, and adds up the rest in a last bar.
