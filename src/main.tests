@@ -16,6 +16,19 @@ fn refusal(exit_code: u8, message: Str) -> CommandResult {
   CommandResult { exit_code, stderr: "pareto: {message}\n" }
 }
 
+// Returns the text report on files that are accepted. The schedule is saved as p.csv.
+fn report_on(list: Str, schedule: Str? = none, options: Str = "") -> Text {
+  var command = "- --text {options}"
+  if schedule is some(rows) {
+    write_file("p.csv", rows)
+    command.add(" --pickups p.csv")
+  }
+
+  ran = run_command(command, input: list)
+  expect ran.exit_code == 0 and ran.stderr == ""
+  ran.stdout
+}
+
 test "ranks by cost" with scenarios {
   expected = """
     3 of 3 causes account for 93% of the cost of missed pickups
@@ -35,6 +48,7 @@ test "ranks by cost" with scenarios {
   with_tool(() => {
     expect run_command("missed.csv --text") == CommandResult { stdout: expected }
     expect run_command("- --text", input: missed) == CommandResult { stdout: expected }
+    expect report_on(missed, options: "--by cost") == expected
   })
 }
 
@@ -50,13 +64,13 @@ test "the headline follows the options, and admits to falling short" with scenar
 }
 
 // Returns the headline, the line under it and the table of causes.
-fn top_of_report(options: Str, rows: Str) -> Text {
-  report = run_command("- --text {options}".trim(), input: "route,cost,causes\n{rows}").stdout
-  copy report.cut_text("\nThe incidents were resampled").0
-}
+fn top_of(report: Str) -> Text { copy report.cut_text("\nThe incidents were resampled").0 }
 
 test "fifty cents doesn't lead just because much was logged as Other" with scenarios {
-  rows = "R,100,Blocked\n".repeat(50) + "R,100,Other\n".repeat(30) + "R,0.10,Dog\n".repeat(5)
+  list = "route,cost,causes\n"
+    + "R,100,Blocked\n".repeat(50)
+    + "R,100,Other\n".repeat(30)
+    + "R,0.10,Dog\n".repeat(5)
   expected = """
     1 of 2 causes accounts for 62% of the cost of missed pickups
     85 missed pickups cost $8,000.50. One with several causes is shared equally among them. The cutoff leaves out $3,000.00 logged as Other.
@@ -67,11 +81,12 @@ test "fifty cents doesn't lead just because much was logged as Other" with scena
     Other    $3,000.00     100%
 
     """
-  with_tool(() => { expect top_of_report("", rows) == expected })
+  with_tool(() => { expect top_of(report_on(list)) == expected })
 }
 
 test "the cutoff counts causes that have no bar, but no share of Other's" with scenarios {
-  rows = "R,1,Blocked\n".repeat(70)
+  list = "route,cost,causes\n"
+    + "R,1,Blocked\n".repeat(70)
     + "R,1,Dog\n".repeat(15)
     + "R,1,Gate\n".repeat(14)
     + "R,1,Gate;other\n".repeat(2)
@@ -85,10 +100,13 @@ test "the cutoff counts causes that have no bar, but no share of Other's" with s
     Other        70     100%
 
     """
-  with_tool(() => { expect top_of_report("--by count --top 1", rows) == expected })
+  with_tool(() => {
+    expect top_of(report_on(list, options: "--by count --top 1")) == expected
+  })
 }
 
 test "a leader that just reaches its share of the named causes isn't short" with scenarios {
+  list = "route,cost,causes\nR,60,A\nR,40,B\nR,100,Other"
   expected = """
     1 of 2 causes accounts for 30% of the cost of missed pickups
     3 missed pickups cost $200.00. One with several causes is shared equally among them. The cutoff leaves out $100.00 logged as Other.
@@ -100,7 +118,7 @@ test "a leader that just reaches its share of the named causes isn't short" with
 
     """
   with_tool(() => {
-    expect top_of_report("--cutoff 60", "R,60,A\nR,40,B\nR,100,Other") == expected
+    expect top_of(report_on(list, options: "--cutoff 60")) == expected
   })
 }
 
@@ -122,9 +140,7 @@ test "a repeated cause counts once, the first gets the odd cent, and a tie goes 
     There are no breakdowns, since a rate per pickup needs the schedule. Name it with --pickups.
 
     """
-  with_tool(() => {
-    expect run_command("- --text --top 3", input: list) == CommandResult { stdout: expected }
-  })
+  with_tool(() => { expect report_on(list, options: "--top 3") == expected })
 }
 
 test "a list in which nothing cost anything can't be ranked by cost" with scenarios {
@@ -135,6 +151,7 @@ test "a list in which nothing cost anything can't be ranked by cost" with scenar
 }
 
 test "by cost, a free incident doesn't make four into five" with scenarios {
+  list = "route,cost,causes\n" + "R,100,A\n".repeat(4) + "R,0,A\n" + "R,1,B\n".repeat(10)
   expected = """
     1 of 2 causes accounts for 97% of the cost of missed pickups
     15 missed pickups cost $410.00. One with several causes is shared equally among them.
@@ -144,12 +161,11 @@ test "by cost, a free incident doesn't make four into five" with scenarios {
     B       $10.00     100%  2, firm
 
     """
-  with_tool(() => {
-    expect top_of_report("", "R,100,A\n".repeat(4) + "R,0,A\n" + "R,1,B\n".repeat(10)) == expected
-  })
+  with_tool(() => { expect top_of(report_on(list)) == expected })
 }
 
 test "by count, a free incident is one of the five" with scenarios {
+  list = "route,cost,causes\n" + "R,100,A\n".repeat(4) + "R,0,A"
   expected = """
     1 of 1 cause accounts for 100% of missed pickups
     5 missed pickups. One with several causes is shared equally among them.
@@ -159,7 +175,7 @@ test "by count, a free incident is one of the five" with scenarios {
 
     """
   with_tool(() => {
-    expect top_of_report("--by count", "R,100,A\n".repeat(4) + "R,0,A") == expected
+    expect top_of(report_on(list, options: "--by count")) == expected
   })
 }
 
@@ -205,21 +221,26 @@ test "a schedule adds a breakdown for each leader" with scenarios {
   })
 }
 
-// Each route has a name, a number of misses and its pickups. Returns the text of the smaller chart.
-fn smaller_chart(routes: [(Str, Int, Int)]) -> Text {
+// Each route has a name, a number of misses and its pickups. Returns the list and the schedule.
+fn files_for(routes: [(Str, Int, Int)]) -> (Text, Text) {
   var list = "route,cost,causes\n", schedule = "route,pickups\n"
   for (route, misses, pickups) in routes {
     list.add("{route},1,Late\n".repeat(misses))
     schedule.add("{route},{pickups}\n")
   }
 
-  write_file("p.csv", schedule)
-  report = run_command("- --text --pickups p.csv", input: list).stdout
-  (_, some(table_text)) = report.cut_text("per 1,000 pickups.\n\n") else panic("there's no chart")
-  copy table_text
+  (list, schedule)
 }
 
 test "a large route isn't blamed when most of the others did no better" with scenarios {
+  (list, schedule) = files_for([
+    ("S1", 6, 500),
+    ("S2", 6, 500),
+    ("S3", 6, 500),
+    ("S4", 6, 500),
+    ("Big", 60, 6000),
+    ("Rural", 0, 6000),
+  ])
   expected = """
     Late. By route: none stands out beyond luck
       S1           12.0      6 of 500
@@ -232,18 +253,18 @@ test "a large route isn't blamed when most of the others did no better" with sce
 
     """
   with_tool(() => {
-    expect smaller_chart([
-      ("S1", 6, 500),
-      ("S2", 6, 500),
-      ("S3", 6, 500),
-      ("S4", 6, 500),
-      ("Big", 60, 6000),
-      ("Rural", 0, 6000),
-    ]) == expected
+    expect report_on(list, schedule).ends_with("1,000 pickups.\n\n{expected}")
   })
 }
 
 test "a route still stands out if just half of the others did no better" with scenarios {
+  (list, schedule) = files_for([
+    ("S1", 6, 500),
+    ("S2", 6, 500),
+    ("Big", 60, 6000),
+    ("Farm", 0, 2500),
+    ("Rural", 0, 2500),
+  ])
   expected = """
     Late. By route: Big stands out, but 2 with fewer pickups have a rate at least as high
       S1           12.0      6 of 500
@@ -255,17 +276,18 @@ test "a route still stands out if just half of the others did no better" with sc
 
     """
   with_tool(() => {
-    expect smaller_chart([
-      ("S1", 6, 500),
-      ("S2", 6, 500),
-      ("Big", 60, 6000),
-      ("Farm", 0, 2500),
-      ("Rural", 0, 2500),
-    ]) == expected
+    expect report_on(list, schedule).ends_with("1,000 pickups.\n\n{expected}")
   })
 }
 
 test "routes that stand out don't cost each other their marks" with scenarios {
+  (list, schedule) = files_for([
+    ("East", 23, 1000),
+    ("North", 22, 1000),
+    ("South", 21, 1000),
+    ("West", 20, 1000),
+    ("Rural", 0, 16_000),
+  ])
   expected = """
     Late. By route: 4 stand out
       East         23.0   23 of 1,000  stands out
@@ -277,13 +299,7 @@ test "routes that stand out don't cost each other their marks" with scenarios {
 
     """
   with_tool(() => {
-    expect smaller_chart([
-      ("East", 23, 1000),
-      ("North", 22, 1000),
-      ("South", 21, 1000),
-      ("West", 20, 1000),
-      ("Rural", 0, 16_000),
-    ]) == expected
+    expect report_on(list, schedule).ends_with("1,000 pickups.\n\n{expected}")
   })
 }
 
@@ -318,7 +334,7 @@ test "the list's dates are matched with the schedule's weekdays" with scenarios 
       Whole fleet  4.67  14 of 3,000
 
     """
-  with_tool(() => { expect report_on(list, schedule, "--by cost") == expected })
+  with_tool(() => { expect report_on(list, schedule) == expected })
 }
 
 test "there are no breakdowns if everything was logged as Other" with scenarios {
@@ -336,7 +352,7 @@ test "there are no breakdowns if everything was logged as Other" with scenarios 
 
     """
   with_tool(() => {
-    expect report_on(list, "route,pickups\nA,100\nB,200\n", "--by cost") == expected
+    expect report_on(list, "route,pickups\nA,100\nB,200\n") == expected
   })
 }
 
@@ -437,16 +453,7 @@ test "by cost, an event in which the cause cost nothing doesn't make four into f
     There are no breakdowns, since a rate per pickup needs the schedule. Name it with --pickups.
 
     """
-  with_tool(() => {
-    expect run_command("- --text --event job", input: list) == CommandResult { stdout: expected }
-  })
-}
-
-fn report_on(list: Str, schedule: Str, options: Str) -> Text {
-  write_file("p.csv", schedule)
-  ran = run_command("- --text --pickups p.csv {options}", input: list)
-  expect ran.exit_code == 0 and ran.stderr == ""
-  ran.stdout
+  with_tool(() => { expect report_on(list, options: "--event job") == expected })
 }
 
 test "one breakdown that misses a dozen stops is one piece of evidence" with scenarios {
@@ -749,9 +756,7 @@ test "a month's chart has the month's bill, and says what it left out" with scen
     There are no breakdowns, since a rate per pickup needs the schedule. Name it with --pickups.
 
     """
-  with_tool(() => {
-    expect run_command("- --text {september}", input: year) == CommandResult { stdout: expected }
-  })
+  with_tool(() => { expect report_on(year, options: september) == expected })
 }
 
 test "each form of the period's line is in the text and in the picture" with scenarios {
@@ -831,8 +836,7 @@ test "an event that crosses an end keeps its rows inside, with their own lines" 
 
     """
   with_tool(() => {
-    expect run_command("- --text --event job --from 2026-09-01 --to 2026-09-01", input: list)
-      == CommandResult { stdout: expected }
+    expect report_on(list, options: "--event job --from 2026-09-01 --to 2026-09-01") == expected
   })
 }
 
@@ -988,7 +992,7 @@ test "a year's schedule beside a week's list gets a warning, in the text and the
   }
 
   note = "per 1,000 pickups.{warning(98, "2027-01-01", "2027-01-07")}"
-  options = each("--from 2027-01-01", "--by cost")
+  options = each("--from 2027-01-01", "")
   with_tool(() => {
     report = report_on(list, schedule, options)
     expect report.contains("{note}\n\nLate. By date: 7 stand out\n") and report.contains(" 0.0959 ")
@@ -1065,7 +1069,7 @@ test "the rates get a warning just when over a tenth of the pickups lie beyond t
     ""
   }
 
-  options = if from is none { "--by cost" } else { "--from {dates[start]}" }
+  options = if from is none { "" } else { "--from {dates[start]}" }
   with_tool(() => {
     expect report_on(list, schedule, options).contains("per 1,000 pickups.{expected}\n")
   })
@@ -1207,13 +1211,10 @@ test "a column that's blank throughout both files does no harm" with scenarios {
   list = "Big,1,Late,\n".repeat(30) + "Small,1,Late,\n".repeat(20)
   schedule = "Big,9000,\nSmall,500,\n"
   with_tool(() => {
-    without = report_on("route,cost,causes,\n{list}", "route,pickups,\n{schedule}", "--by cost")
+    without = report_on("route,cost,causes,\n{list}", "route,pickups,\n{schedule}")
     expect without.contains("Small stands out")
-    expect report_on(
-      "route,cost,causes,{column}\n{list}",
-      "route,pickups,{column}\n{schedule}",
-      "--by cost",
-    ) == without.replace("out of: route", "out of: {fields}")
+    expect report_on("route,cost,causes,{column}\n{list}", "route,pickups,{column}\n{schedule}")
+      == without.replace("out of: route", "out of: {fields}")
   })
 }
 
@@ -1237,7 +1238,7 @@ test "a column is still blank throughout if only a row with no pickups fills it 
       Whole fleet   1.52  7 of 4,600
 
     """
-  with_tool(() => { expect report_on(list, schedule, "--by cost") == expected })
+  with_tool(() => { expect report_on(list, schedule) == expected })
 }
 
 test "a column that's blank throughout one file is refused there" with scenarios {
@@ -1254,9 +1255,12 @@ test "a column that's blank throughout one file is refused there" with scenarios
 }
 
 test "extra spacing doesn't split the top cause" with scenarios {
-  rows = "A,30,Snow\n".repeat(45) + "A,30,Late start\n".repeat(30) + "A,30,Late  start\n".repeat(30)
+  list = "route,cost,causes\n"
+    + "A,30,Snow\n".repeat(45)
+    + "A,30,Late start\n".repeat(30)
+    + "A,30,Late  start\n".repeat(30)
   with_tool(() => {
-    expect top_of_report("", rows).lines()[4].starts_with("Late start  $1,800.00 ")
+    expect report_on(list).lines()[4].starts_with("Late start  $1,800.00 ")
   })
 }
 
@@ -1412,9 +1416,7 @@ test "a route that has a miss isn't a total, though it equals last month's picku
 
 test "two equal routes aren't totals because of their hauler's name" with scenarios {
   schedule = "route,hauler,pickups\nR1,Total Waste,500\nR2,Total Waste,500"
-  with_tool(() => {
-    expect report_on(missed, schedule, "--by cost").contains("2 of 1,000\n")
-  })
+  with_tool(() => { expect report_on(missed, schedule).contains("2 of 1,000\n") })
 }
 
 // With so few sizes, a row often equals the sum of the others, or of those above it.
@@ -1433,7 +1435,7 @@ test "the word total in the names of real routes and their one hauler changes no
     schedule.add("{date},Total Wine {at},{hauler},{size + 1}\n")
   }
 
-  options = if has_period { september } else { "--by cost" }
+  options = if has_period { september } else { "" }
   with_tool(() => {
     renamed = report_on(list.replace("Total", "Motel"), schedule.replace("Total", "Motel"), options)
     expect report_on(list, schedule, options) == renamed.replace("Motel", "Total")
