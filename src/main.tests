@@ -1,23 +1,47 @@
-// These tests run the real main on a simulated machine.
+// These tests run the real main on a simulated machine. Those here are about its input and output.
+// The rest are in command/, by subject, and share these helpers.
 import server/scenarios { CommandResult, check_all_or_nothing, run_command, write_file }
 
-const missed = """
+pub const missed = """
   route,cost,causes
   R1,100.00,Blocked;Snow;Late
   R2,50.00,blocked
   R2,10.00,Other
   """
 
-fn with_tool(scene: fn()) {
+pub const year = """
+  date,route,cost,causes
+  2026-10-01,North,900.00,Snow
+  2026-09-30,North,40.01,Blocked;Late
+  2026-08-31,South,70.00,Other
+  2026-09-01,South,60.00,Blocked
+  2025-09-15,North,50.00,Late
+  2026-09-15,North,9.99,Dog
+
+  """
+
+pub const september = "--from 2026-09-01 --to 2026-09-30"
+
+pub const dates: List<Text> = ["2025-12-31", "2026-01-01", "2026-02-28", "2026-03-01", "2027-01-01"]
+
+pub type Day = Int where 0 <= it <= 4
+pub type Choice = Int where 0 <= it <= 2
+
+pub fn with_tool(scene: fn()) {
   scenarios.run(main, autostart: false, files: [("missed.csv", missed)], scene)
 }
 
-fn refusal(exit_code: u8, message: Str) -> CommandResult {
+pub fn refusal(exit_code: u8, message: Str) -> CommandResult {
   CommandResult { exit_code, stderr: "pareto: {message}\n" }
 }
 
+pub fn blank_refusal(file: Str, line: Int, column: Str) -> CommandResult {
+  advice = "fill it in, or choose other fields with --field"
+  refusal(1, "{file}, line {line}: the {column} is blank; {advice}")
+}
+
 // Returns the text report on files that are accepted. The schedule is saved as p.csv.
-fn report_on(list: Str, schedule: Str? = none, options: Str = "") -> Text {
+pub fn report_on(list: Str, schedule: Str? = none, options: Str = "") -> Text {
   var command = "- --text {options}"
   if schedule is some(rows) {
     write_file("p.csv", rows)
@@ -27,156 +51,6 @@ fn report_on(list: Str, schedule: Str? = none, options: Str = "") -> Text {
   ran = run_command(command, input: list)
   expect ran.exit_code == 0 and ran.stderr == ""
   ran.stdout
-}
-
-test "ranks by cost" with scenarios {
-  expected = """
-    3 of 3 causes account for 93% of the cost of missed pickups
-    3 missed pickups cost $160.00. One with several causes is shared equally among them. The cutoff leaves out $10.00 logged as Other.
-
-    Cause      Cost  Running  Rank                Leader           Led in
-    Blocked  $83.34      52%  1, too few to tell  too few to tell
-    Late     $33.33      72%  2, too few to tell  too few to tell
-    Snow     $33.33      93%  3, too few to tell  too few to tell
-    Other    $10.00     100%
-
-    The incidents were resampled 1,000 times (seed 1). A firm rank or a dependable leader held in at least 95% of the resamples.
-
-    There are no breakdowns, since a rate per pickup needs the schedule. Name it with --pickups.
-
-    """
-  with_tool(() => {
-    expect run_command("missed.csv --text") == CommandResult { stdout: expected }
-    expect run_command("- --text", input: missed) == CommandResult { stdout: expected }
-    expect report_on(missed, options: "--by cost") == expected
-  })
-}
-
-test "the headline follows the options, and admits to falling short" with scenarios {
-  with_tool(() => {
-    expect run_command("missed.csv --text --by count --top 1").stdout
-      .starts_with("1 of 3 causes accounts for only 44% of missed pickups\n")
-    expect run_command("missed.csv --text --cutoff 50").stdout
-      .starts_with("1 of 3 causes accounts for 52% of the cost")
-    expect run_command("- --text", input: "route,cost,causes\nR1,1,other").stdout
-      .starts_with("No named cause leads\n")
-  })
-}
-
-// Returns the headline, the line under it and the table of causes.
-fn top_of(report: Str) -> Text { copy report.cut_text("\nThe incidents were resampled").0 }
-
-test "fifty cents doesn't lead just because much was logged as Other" with scenarios {
-  list = "route,cost,causes\n"
-    + "R,100,Blocked\n".repeat(50)
-    + "R,100,Other\n".repeat(30)
-    + "R,0.10,Dog\n".repeat(5)
-  expected = """
-    1 of 2 causes accounts for 62% of the cost of missed pickups
-    85 missed pickups cost $8,000.50. One with several causes is shared equally among them. The cutoff leaves out $3,000.00 logged as Other.
-
-    Cause         Cost  Running  Rank     Leader      Led in
-    Blocked  $5,000.00      62%  1, firm  dependable    100%
-    Dog          $0.50      62%  2, firm
-    Other    $3,000.00     100%
-
-    """
-  with_tool(() => { expect top_of(report_on(list)) == expected })
-}
-
-test "the cutoff counts causes that have no bar, but no share of Other's" with scenarios {
-  list = "route,cost,causes\n"
-    + "R,1,Blocked\n".repeat(70)
-    + "R,1,Dog\n".repeat(15)
-    + "R,1,Gate\n".repeat(14)
-    + "R,1,Gate;other\n".repeat(2)
-    + "R,1,Other\n".repeat(39)
-  expected = """
-    1 of 3 causes accounts for only 50% of missed pickups
-    140 missed pickups. One with several causes is shared equally among them. The cutoff leaves out 40 logged as Other.
-
-    Cause    Missed  Running  Rank     Leader      Led in
-    Blocked      70      50%  1, firm  dependable    100%
-    Other        70     100%
-
-    """
-  with_tool(() => {
-    expect top_of(report_on(list, options: "--by count --top 1")) == expected
-  })
-}
-
-test "a leader that just reaches its share of the named causes isn't short" with scenarios {
-  list = "route,cost,causes\nR,60,A\nR,40,B\nR,100,Other"
-  expected = """
-    1 of 2 causes accounts for 30% of the cost of missed pickups
-    3 missed pickups cost $200.00. One with several causes is shared equally among them. The cutoff leaves out $100.00 logged as Other.
-
-    Cause     Cost  Running  Rank                Leader           Led in
-    A       $60.00      30%  1, too few to tell  too few to tell
-    B       $40.00      50%  2, too few to tell
-    Other  $100.00     100%
-
-    """
-  with_tool(() => {
-    expect top_of(report_on(list, options: "--cutoff 60")) == expected
-  })
-}
-
-test "a repeated cause counts once, the first gets the odd cent, and a tie goes by name"
-    with scenarios {
-  list = "route,cost,causes\nA,\"$1,200.01\",Snow;Late;snow\nA,5,Gate\nA,$5.00,Dog\nA,3,Works\n"
-  expected = """
-    2 of 5 causes account for 98% of the cost of missed pickups
-    4 missed pickups cost $1,213.01. One with several causes is shared equally among them.
-
-    Cause     Cost  Running  Rank                Leader           Led in
-    Snow   $600.01      49%  1, too few to tell  too few to tell
-    Late   $600.00      98%  2, too few to tell  too few to tell
-    Dog      $5.00      99%  3, too few to tell
-    Other    $8.00     100%
-
-    The incidents were resampled 1,000 times (seed 1). A firm rank or a dependable leader held in at least 95% of the resamples.
-
-    There are no breakdowns, since a rate per pickup needs the schedule. Name it with --pickups.
-
-    """
-  with_tool(() => { expect report_on(list, options: "--top 3") == expected })
-}
-
-test "a list in which nothing cost anything can't be ranked by cost" with scenarios {
-  with_tool(() => {
-    expect run_command("- --text", input: "route,cost,causes\nA,0,Late\nB,0.00,Snow\n")
-      == refusal(1, "-: every cost is zero; try --by count")
-  })
-}
-
-test "by cost, a free incident doesn't make four into five" with scenarios {
-  list = "route,cost,causes\n" + "R,100,A\n".repeat(4) + "R,0,A\n" + "R,1,B\n".repeat(10)
-  expected = """
-    1 of 2 causes accounts for 97% of the cost of missed pickups
-    15 missed pickups cost $410.00. One with several causes is shared equally among them.
-
-    Cause     Cost  Running  Rank                Leader           Led in
-    A      $400.00      97%  1, too few to tell  too few to tell
-    B       $10.00     100%  2, firm
-
-    """
-  with_tool(() => { expect top_of(report_on(list)) == expected })
-}
-
-test "by count, a free incident is one of the five" with scenarios {
-  list = "route,cost,causes\n" + "R,100,A\n".repeat(4) + "R,0,A"
-  expected = """
-    1 of 1 cause accounts for 100% of missed pickups
-    5 missed pickups. One with several causes is shared equally among them.
-
-    Cause  Missed  Running  Rank     Leader      Led in
-    A           5     100%  1, firm  dependable    100%
-
-    """
-  with_tool(() => {
-    expect top_of(report_on(list, options: "--by count")) == expected
-  })
 }
 
 test "the chart is the same whether it's printed or saved" with scenarios {
@@ -205,173 +79,12 @@ test "each kind of failure has its exit code, and saves nothing" with scenarios 
   })
 }
 
-test "a schedule adds a breakdown for each leader" with scenarios {
-  list = "route,cost,causes\n" + "Big,1,Blocked\n".repeat(30) + "Small,1,Blocked\n".repeat(20)
-  expected = """
-    Blocked. By route: Small stands out
-      Small        40.0    20 of 500  stands out
-      Big          3.33  30 of 9,000
-      Whole fleet  5.26  50 of 9,500
-
-    """
-  with_tool(() => {
-    write_file("pickups.csv", "route,pickups\nBig,9000\nSmall,500")
-    report = run_command("- --text -p pickups.csv", input: list + "Big,1,Dog").stdout
-    expect report.ends_with("out of: route. Rates are misses per 1,000 pickups.\n\n{expected}")
-  })
-}
-
-// Each route has a name, a number of misses and its pickups. Returns the list and the schedule.
-fn files_for(routes: [(Str, Int, Int)]) -> (Text, Text) {
-  var list = "route,cost,causes\n", schedule = "route,pickups\n"
-  for (route, misses, pickups) in routes {
-    list.add("{route},1,Late\n".repeat(misses))
-    schedule.add("{route},{pickups}\n")
-  }
-
-  (list, schedule)
-}
-
-test "a large route isn't blamed when most of the others did no better" with scenarios {
-  (list, schedule) = files_for([
-    ("S1", 6, 500),
-    ("S2", 6, 500),
-    ("S3", 6, 500),
-    ("S4", 6, 500),
-    ("Big", 60, 6000),
-    ("Rural", 0, 6000),
-  ])
-  expected = """
-    Late. By route: none stands out beyond luck
-      S1           12.0      6 of 500
-      S2           12.0      6 of 500
-      S3           12.0      6 of 500
-      S4           12.0      6 of 500
-      Big          10.0   60 of 6,000
-      Rural           0    0 of 6,000
-      Whole fleet  6.00  84 of 14,000
-
-    """
-  with_tool(() => {
-    expect report_on(list, schedule).ends_with("1,000 pickups.\n\n{expected}")
-  })
-}
-
-test "a route still stands out if just half of the others did no better" with scenarios {
-  (list, schedule) = files_for([
-    ("S1", 6, 500),
-    ("S2", 6, 500),
-    ("Big", 60, 6000),
-    ("Farm", 0, 2500),
-    ("Rural", 0, 2500),
-  ])
-  expected = """
-    Late. By route: Big stands out, but 2 with fewer pickups have a rate at least as high
-      S1           12.0      6 of 500
-      S2           12.0      6 of 500
-      Big          10.0   60 of 6,000  stands out
-      Farm            0    0 of 2,500
-      Rural           0    0 of 2,500
-      Whole fleet  6.00  72 of 12,000
-
-    """
-  with_tool(() => {
-    expect report_on(list, schedule).ends_with("1,000 pickups.\n\n{expected}")
-  })
-}
-
-test "routes that stand out don't cost each other their marks" with scenarios {
-  (list, schedule) = files_for([
-    ("East", 23, 1000),
-    ("North", 22, 1000),
-    ("South", 21, 1000),
-    ("West", 20, 1000),
-    ("Rural", 0, 16_000),
-  ])
-  expected = """
-    Late. By route: 4 stand out
-      East         23.0   23 of 1,000  stands out
-      North        22.0   22 of 1,000  stands out
-      South        21.0   21 of 1,000  stands out
-      West         20.0   20 of 1,000  stands out
-      Rural           0   0 of 16,000
-      Whole fleet  4.30  86 of 20,000
-
-    """
-  with_tool(() => {
-    expect report_on(list, schedule).ends_with("1,000 pickups.\n\n{expected}")
-  })
-}
-
-test "the list's dates are matched with the schedule's weekdays" with scenarios {
-  list = "date,route,cost,causes\n"
-    + "2027-01-08,North,15.00,Late\n2027-01-08,South,15.00,Late\n".repeat(6)
-    + "2027-01-04,North,15.00,Late\n2027-01-05,South,15.00,Late\n"
-  schedule = """
-    route,weekday,pickups
-    North,Monday,500
-    North,Tuesday,500
-    North,Friday,500
-    South,Monday,500
-    South,Tuesday,500
-    South,Friday,500
-    """
-  expected = """
-    1 of 1 cause accounts for 100% of the cost of missed pickups
-    14 missed pickups cost $210.00. One with several causes is shared equally among them.
-
-    Cause     Cost  Running  Rank     Leader      Led in
-    Late   $210.00     100%  1, firm  dependable    100%
-
-    The incidents were resampled 1,000 times (seed 1). A firm rank or a dependable leader held in at least 95% of the resamples.
-
-    Each leader is shown by the field that concentrates it most, out of: route, weekday. Rates are misses per 1,000 pickups.
-
-    Late. By weekday: Friday stands out
-      Friday       12.0  12 of 1,000  stands out
-      Monday       1.00   1 of 1,000
-      Tuesday      1.00   1 of 1,000
-      Whole fleet  4.67  14 of 3,000
-
-    """
-  with_tool(() => { expect report_on(list, schedule) == expected })
-}
-
-test "there are no breakdowns if everything was logged as Other" with scenarios {
-  list = "route,cost,causes\nA,4.00,other\nB,6.00,Other\n"
-  expected = """
-    No named cause leads
-    2 missed pickups cost $10.00. One with several causes is shared equally among them. The cutoff leaves out $10.00 logged as Other.
-
-    Cause    Cost  Running  Rank  Leader  Led in
-    Other  $10.00     100%
-
-    The incidents were resampled 1,000 times (seed 1). A firm rank or a dependable leader held in at least 95% of the resamples.
-
-    There are no breakdowns, since no named cause leads.
-
-    """
-  with_tool(() => {
-    expect report_on(list, "route,pickups\nA,100\nB,200\n") == expected
-  })
-}
-
 test "a route's misses can't outnumber its pickups, whatever their causes" with scenarios {
   list = "route,cost,causes\nA,1,Late\nB,1,Late\nA,1,Snow\nA,1,Dog\n"
   with_tool(() => {
     write_file("p.csv", "route,pickups\nA,2\nB,50\n")
     expect run_command("- --text -p p.csv", input: list)
       == refusal(1, "-, line 5: route \"A\" missed more pickups than it was scheduled for")
-  })
-}
-
-test "--seed and --field reach the analysis" with scenarios {
-  list = "route,truck,cost,causes\n" + "R1,T1,1,A\n".repeat(30) + "R2,T1,1,B\n".repeat(9)
-  with_tool(() => {
-    write_file("p.csv", "route,truck,pickups\nR1,T1,500\nR2,T1,4000\nR2,T2,500")
-    expect run_command("- --text -p p.csv", input: list).stdout.contains("A. By route: ")
-    report = run_command("- --text -p p.csv --field truck --seed 7", input: list).stdout
-    expect report.contains("(seed 7)") and report.contains("A. By truck: ")
   })
 }
 
@@ -417,251 +130,6 @@ test "whatever fails, the saved file is the old one or the new one" with scenari
     check_all_or_nothing("missed.csv -o out")
   })
 }
-
-test "a column for --event that the list lacks is refused by name" with scenarios {
-  with_tool(() => {
-    expect run_command("missed.csv --text --event route --event workorder")
-      == refusal(1, "missed.csv: there is no \"workorder\" column for --event")
-  })
-}
-
-test "--event reaches the verdicts, and needs no schedule" with scenarios {
-  list = "job,route,cost,causes\n" + "J1,R,1,A\n".repeat(12)
-  with_tool(() => {
-    expect run_command("- --text", input: list).stdout.contains("1, firm")
-    expect run_command("- --text --event job", input: list).stdout.contains("1, too few to tell")
-  })
-}
-
-test "by cost, an event in which the cause cost nothing doesn't make four into five"
-    with scenarios {
-  var list = "job,route,cost,causes\n"
-  for job, cost in [150, 50, 50, 50, 0] {
-    list.add("J{job},R,{cost},A\n".repeat(2) + "J{job},R,1,B\n")
-  }
-
-  expected = """
-    1 of 2 causes accounts for 99% of the cost of missed pickups
-    15 missed pickups cost $605.00. One with several causes is shared equally among them.
-
-    Cause     Cost  Events  Running  Rank                Leader           Led in
-    A      $600.00       4      99%  1, too few to tell  too few to tell
-    B        $5.00       5     100%  2, firm
-
-    The missed pickups came in 5 events. Whole events were resampled 1,000 times (seed 1). A firm rank or a dependable leader held in at least 95% of the resamples.
-
-    There are no breakdowns, since a rate per pickup needs the schedule. Name it with --pickups.
-
-    """
-  with_tool(() => { expect report_on(list, options: "--event job") == expected })
-}
-
-test "one breakdown that misses a dozen stops is one piece of evidence" with scenarios {
-  list = "job,route,cost,causes\nD0,South,1,Dog\nD1,South,1,Dog\nB7,North,1,Dog\n"
-    + "B7,North,100.01,Lift arm;Late\n".repeat(12)
-    + "L1,South,30,Lift arm\n"
-    + List.filled_by(7, at => "D{at + 2},South,1,Dog\n").join("")
-    + "X,South,5,Other\n"
-  expected = """
-    2 of 3 causes account for 98% of the cost of missed pickups
-    24 missed pickups cost $1,245.12. One with several causes is shared equally among them. The cutoff leaves out $5.00 logged as Other.
-
-    Cause        Cost  Events  Running  Rank                Leader           Led in
-    Lift arm  $630.12       2      50%  1, too few to tell  too few to tell
-    Late      $600.00       1      98%  2, too few to tell  too few to tell
-    Dog        $10.00      10      99%  3, could be 1 to 3
-    Other       $5.00             100%
-
-    The missed pickups came in 12 events. Whole events were resampled 1,000 times (seed 1). A firm rank or a dependable leader held in at least 95% of the resamples.
-    Lift arm: $600.12 of $630.12 is one event, starting on line 4.
-    Late: $600.00 of $600.00 is one event, starting on line 4.
-
-    Each leader is shown by the field that concentrates it most, out of: route. Rates are misses per 1,000 pickups.
-
-    Lift arm. By route: none stands out beyond luck
-      North         12.0   12 of 1,000   1 event
-      South        0.111    1 of 9,000   1 event
-      Whole fleet   1.30  13 of 10,000  2 events
-
-    Late. By route: none stands out beyond luck
-      North        12.0   12 of 1,000   1 event
-      South           0    0 of 9,000  0 events
-      Whole fleet  1.20  12 of 10,000   1 event
-
-    """
-  with_tool(() => {
-    expect report_on(list, "route,pickups\nNorth,1000\nSouth,9000", "--event job") == expected
-  })
-}
-
-test "five batches can stand out, wherever their rows lie and however they're spelled"
-    with scenarios {
-  week = ["North", "NORTH", " north "].flat_map(route => {
-    List.filled_by(5, day => "2026-09-0{day + 1},{route},1,Blocked\n")
-  })
-
-  list = "date,route,cost,causes\n{week.join("").repeat(2)}2026-09-01,South,1,Blocked\n"
-  expected = """
-    1 of 1 cause accounts for 100% of the cost of missed pickups
-    31 missed pickups cost $31.00. One with several causes is shared equally among them.
-
-    Cause      Cost  Events  Running  Rank     Leader      Led in
-    Blocked  $31.00       6     100%  1, firm  dependable    100%
-
-    The missed pickups came in 6 events. Whole events were resampled 1,000 times (seed 1). A firm rank or a dependable leader held in at least 95% of the resamples.
-
-    Each leader is shown by the field that concentrates it most, out of: route. Rates are misses per 1,000 pickups.
-
-    Blocked. By route: North stands out
-      North         30.0   30 of 1,000  5 events  stands out
-      South        0.111    1 of 9,000   1 event
-      Whole fleet   3.10  31 of 10,000  6 events
-
-    """
-  with_tool(() => {
-    expect report_on(list, "route,pickups\nNorth,1000\nSouth,9000", "--event Date --event route")
-      == expected
-  })
-}
-
-test "one large batch among small ones keeps a group from standing out" with scenarios {
-  var list = "job,route,cost,causes\n"
-  for job, size in [2, 2, 20, 2, 2, 2] { list.add("J{job},North,1,Blocked\n".repeat(size)) }
-  expected = """
-    1 of 1 cause accounts for 100% of missed pickups
-    30 missed pickups. One with several causes is shared equally among them.
-
-    Cause    Missed  Events  Running  Rank     Leader      Led in
-    Blocked      30       6     100%  1, firm  dependable    100%
-
-    The missed pickups came in 6 events. Whole events were resampled 1,000 times (seed 1). A firm rank or a dependable leader held in at least 95% of the resamples.
-    Blocked: 20 of 30 is one event, starting on line 6.
-
-    Each leader is shown by the field that concentrates it most, out of: route. Rates are misses per 1,000 pickups.
-
-    Blocked. By route: none stands out beyond luck
-      North        30.0  30 of 1,000  6 events
-      South           0   0 of 1,000  0 events
-      Whole fleet  15.0  30 of 2,000  6 events
-
-    """
-  with_tool(() => {
-    expect report_on(list, "route,pickups\nNorth,1000\nSouth,1000", "--by count --event job")
-      == expected
-  })
-}
-
-test "the caveat counts a larger group whose misses were one event" with scenarios {
-  list = "job,route,cost,causes\n"
-    + "B1,Big,1,Late\n".repeat(40)
-    + ",Small,1,Late\n".repeat(15)
-    + "F0,Farm,1,Late\nF1,Farm,1,Late\n"
-  schedule = "route,pickups\nBig,2000\nSmall,1000\nFarm,10000\nRural,12000"
-  expected = """
-    1 of 1 cause accounts for 100% of the cost of missed pickups
-    57 missed pickups cost $57.00. One with several causes is shared equally among them.
-
-    Cause    Cost  Events  Running  Rank     Leader      Led in
-    Late   $57.00      18     100%  1, firm  dependable    100%
-
-    The missed pickups came in 18 events. Whole events were resampled 1,000 times (seed 1). A firm rank or a dependable leader held in at least 95% of the resamples.
-    Late: $40.00 of $57.00 is one event, starting on line 2.
-
-    Each leader is shown by the field that concentrates it most, out of: route. Rates are misses per 1,000 pickups.
-
-    Late. By route: Small stands out, but 1 other has a rate at least as high
-      Big           20.0   40 of 2,000    1 event
-      Small         15.0   15 of 1,000  15 events  stands out
-      Farm         0.200   2 of 10,000   2 events
-      Rural            0   0 of 12,000   0 events
-      Whole fleet   2.28  57 of 25,000  18 events
-
-    """
-  with_tool(() => { expect report_on(list, schedule, "--event job") == expected })
-}
-
-test "a storm counts once in the leftover group and once in the fleet" with scenarios {
-  var list = "storm,route,cost,causes\n", schedule = "route,pickups\n"
-  for storm in 1..=3 {
-    for route in 1..=8 { list.add("S{storm},R{route},1,Snow\n") }
-  }
-
-  list.add(",R8,1,Snow\n".repeat(2))
-  for route in 1..=8 {
-    schedule.add("R{route},{if route == 8 { 2000 } else { route * 100 }}\n")
-  }
-
-  expected = """
-    1 of 1 cause accounts for 100% of missed pickups
-    26 missed pickups. One with several causes is shared equally among them.
-
-    Cause  Missed  Events  Running  Rank     Leader      Led in
-    Snow       26       5     100%  1, firm  dependable    100%
-
-    The missed pickups came in 5 events. Whole events were resampled 1,000 times (seed 1). A firm rank or a dependable leader held in at least 95% of the resamples.
-
-    Each leader is shown by the field that concentrates it most, out of: route. Rates are misses per 1,000 pickups.
-
-    Snow. By route: none stands out beyond luck
-      R1           30.0     3 of 100  3 events
-      R2           15.0     3 of 200  3 events
-      R3           10.0     3 of 300  3 events
-      R4           7.50     3 of 400  3 events
-      R5           6.00     3 of 500  3 events
-      R6           5.00     3 of 600  3 events
-      2 others     2.96   8 of 2,700  5 events
-      Whole fleet  5.42  26 of 4,800  5 events
-
-    """
-  with_tool(() => {
-    expect report_on(list, schedule, "--by count --event storm") == expected
-  })
-}
-
-test "one Friday's storm doesn't hide a bad truck" with scenarios {
-  days = ["Monday", "Tuesday", "Wednesday", "Thursday", "Friday"]
-  var list = "job,route,truck,weekday,cost,causes\n", schedule = "truck,weekday,pickups\n"
-  for at, size in [9, 10, 9, 8] {
-    list.add("Storm,R,T{at + 1},Friday,1,Late\n".repeat(size))
-    for day in days { schedule.add("T{at + 1},{day},500\n") }
-  }
-
-  list.add(days.map(day => ",R,T1,{day},1,Late\n").join("").repeat(6))
-  expected = """
-    1 of 1 cause accounts for 100% of the cost of missed pickups
-    66 missed pickups cost $66.00. One with several causes is shared equally among them.
-
-    Cause    Cost  Events  Running  Rank     Leader      Led in
-    Late   $66.00      31     100%  1, firm  dependable    100%
-
-    The missed pickups came in 31 events. Whole events were resampled 1,000 times (seed 1). A firm rank or a dependable leader held in at least 95% of the resamples.
-    Late: $36.00 of $66.00 is one event, starting on line 2.
-
-    Each leader is shown by the field that concentrates it most, out of: truck, weekday. Rates are misses per 1,000 pickups.
-
-    Late. By truck: T1 stands out
-      T1           15.6   39 of 2,500  31 events  stands out
-      T2           4.00   10 of 2,500    1 event
-      T3           3.60    9 of 2,500    1 event
-      T4           3.20    8 of 2,500    1 event
-      Whole fleet  6.60  66 of 10,000  31 events
-
-    """
-  with_tool(() => { expect report_on(list, schedule, "--event job") == expected })
-}
-
-const year = """
-  date,route,cost,causes
-  2026-10-01,North,900.00,Snow
-  2026-09-30,North,40.01,Blocked;Late
-  2026-08-31,South,70.00,Other
-  2026-09-01,South,60.00,Blocked
-  2025-09-15,North,50.00,Late
-  2026-09-15,North,9.99,Dog
-
-  """
-
-const september = "--from 2026-09-01 --to 2026-09-30"
 
 test "--from and --to choose the rows, together or alone" with scenarios {
   (options, bill) = each(
@@ -916,10 +384,6 @@ test "a total of the whole schedule is refused in a period that has no end" with
   })
 }
 
-const dates: List<Text> = ["2025-12-31", "2026-01-01", "2026-02-28", "2026-03-01", "2027-01-01"]
-
-type Day = Int where 0 <= it <= 4
-type Choice = Int where 0 <= it <= 2
 type Copies = Int where 1 <= it <= 9
 
 data Misses { day: Day, route: Choice, cause: Choice, cents: u8, copies: Copies }
@@ -1098,11 +562,6 @@ test "the warning needs rates, and a readable date on every row" with scenarios 
     expect report_on(list, schedule + "2027-01-04,B,5\n{date},B,{each(0, 5)}", "--field route")
       .contains("per 1,000 pickups.\n")
   })
-}
-
-fn blank_refusal(file: Str, line: Int, column: Str) -> CommandResult {
-  advice = "fill it in, or choose other fields with --field"
-  refusal(1, "{file}, line {line}: the {column} is blank; {advice}")
 }
 
 const sample_list: Str = embed "../examples/missed.csv"
