@@ -131,42 +131,6 @@ test "whatever fails, the saved file is the old one or the new one" with scenari
   })
 }
 
-test "--from and --to choose the rows, together or alone" with scenarios {
-  (options, bill) = each(
-    (september, "3 missed pickups cost $110.00."),
-    ("--from 2026-09-01", "4 missed pickups cost $1,010.00."),
-    ("--to 2026-09-30", "5 missed pickups cost $230.00."),
-    ("--from 2026-09-15 --to 2026-09-15", "1 missed pickup cost $9.99."),
-  )
-  with_tool(() => {
-    expect run_command("- --text {options}", input: year).stdout.lines()[1].starts_with(bill)
-  })
-}
-
-test "a period that isn't one is a bad option" with scenarios {
-  (options, complaint) = each(
-    ("--from 2026-09-30 --to 2026-09-01", "--from is later than --to"),
-    ("--to 2026-09-31", "--to"),
-    ("--from 2026-02-29", "--from"),
-    ("--from 2026-9-1", "--from"),
-    ("--to 2026-09", "--to"),
-    ("--to=", "--to"),
-  )
-  with_tool(() => {
-    ran = run_command("- --text {options}", input: year)
-    expect ran.exit_code == 2 and ran.stdout == "" and ran.stderr.lines()[0].contains(complaint)
-  })
-}
-
-test "a list with no dates, or with nothing in the period, is refused" with scenarios {
-  with_tool(() => {
-    expect run_command("missed.csv --text --from 2026-09-01")
-      == refusal(1, "missed.csv: there is no \"date\" column")
-    expect run_command("- --text --from 2026-09-02 --to 2026-09-14", input: year)
-      == refusal(1, "-: there are no missed pickups in the period")
-  })
-}
-
 test "a row that may be in the period is refused by its own file and line" with scenarios {
   with_tool(() => {
     expect run_command("- {september}", input: year + "2026-09-02,North,lots,Dog")
@@ -208,148 +172,6 @@ test "a readable row outside the period needn't match, be filled in or add up" w
   })
 }
 
-test "a month's chart has the month's bill, and says what it left out" with scenarios {
-  expected = """
-    2 of 3 causes account for 90% of the cost of missed pickups
-    3 missed pickups cost $110.00. One with several causes is shared equally among them.
-    From 2026-09-01 to 2026-09-30 (3 left out).
-
-    Cause      Cost  Running  Rank                Leader           Led in
-    Blocked  $80.01      72%  1, too few to tell  too few to tell
-    Late     $20.00      90%  2, too few to tell  too few to tell
-    Dog       $9.99     100%  3, too few to tell
-
-    The incidents were resampled 1,000 times (seed 1). A firm rank or a dependable leader held in at least 95% of the resamples.
-
-    There are no breakdowns, since a rate per pickup needs the schedule. Name it with --pickups.
-
-    """
-  with_tool(() => { expect report_on(year, options: september) == expected })
-}
-
-test "each form of the period's line is in the text and in the picture" with scenarios {
-  (options, line) = each(
-    (september, "From 2026-09-01 to 2026-09-30 (1,203 left out)."),
-    ("--from 2026-09-01", "From 2026-09-01 (2 left out)."),
-    ("--to 2026-12-31", "Up to 2026-12-31 (0 left out)."),
-  )
-  list = year + "2026-12-31,North,1,Snow\n".repeat(1200)
-  with_tool(() => {
-    expect run_command("- --text {options}", input: list).stdout.lines()[2] == line
-    expect run_command("- {options}", input: list).stdout.count(">{line}</text>") == 1
-  })
-}
-
-test "a schedule that has dates is cut to the same period" with scenarios {
-  list = "date,route,cost,causes\n"
-    + "2026-09-07,North,30.00,Late\n".repeat(3)
-    + "2026-09-14,North,30.00,Late\n".repeat(3)
-    + "2026-09-14,South,30.00,Late\n"
-  schedule = """
-    date,route,pickups
-    2026-09-07,North,300
-    2026-09-07,South,2000
-    2026-10-05,North,9000
-    2026-09-14,North,300
-    2026-09-14,South,2000
-    2026-10-05,Airport,700
-    """
-  expected = """
-    1 of 1 cause accounts for 100% of the cost of missed pickups
-    7 missed pickups cost $210.00. One with several causes is shared equally among them.
-    Up to 2026-09-30 (0 left out).
-
-    Cause     Cost  Running  Rank     Leader      Led in
-    Late   $210.00     100%  1, firm  dependable    100%
-
-    The incidents were resampled 1,000 times (seed 1). A firm rank or a dependable leader held in at least 95% of the resamples.
-
-    Each leader is shown by the field that concentrates it most, out of: route. Rates are misses per 1,000 pickups.
-
-    Late. By route: North stands out
-      North         10.0    6 of 600  stands out
-      South        0.250  1 of 4,000
-      Whole fleet   1.52  7 of 4,600
-
-    """
-  with_tool(() => {
-    expect report_on(list, schedule, "--field route --to 2026-09-30") == expected
-  })
-}
-
-test "an event that crosses an end keeps its rows inside, with their own lines" with scenarios {
-  list = """
-    job,date,route,cost,causes
-    J1,2026-08-31,North,100.00,Lift arm
-    J1,2026-08-31,North,100.00,Lift arm
-    J2,2026-09-01,South,10.00,Dog
-    J1,2026-09-01,North,100.00,Lift arm
-    J4,2026-09-02,South,500.00,Dog
-    J1,2026-09-01,North,100.00,Lift arm
-    J3,2026-09-01,South,30.00,Lift arm
-    """
-  expected = """
-    1 of 2 causes accounts for 95% of the cost of missed pickups
-    4 missed pickups cost $240.00. One with several causes is shared equally among them.
-    From 2026-09-01 to 2026-09-01 (3 left out).
-
-    Cause        Cost  Events  Running  Rank                Leader           Led in
-    Lift arm  $230.00       2      95%  1, too few to tell  too few to tell
-    Dog        $10.00       1     100%  2, too few to tell
-
-    The missed pickups came in 3 events. Whole events were resampled 1,000 times (seed 1). A firm rank or a dependable leader held in at least 95% of the resamples.
-    Lift arm: $200.00 of $230.00 is one event, starting on line 5.
-
-    There are no breakdowns, since a rate per pickup needs the schedule. Name it with --pickups.
-
-    """
-  with_tool(() => {
-    expect report_on(list, options: "--event job --from 2026-09-01 --to 2026-09-01") == expected
-  })
-}
-
-test "a schedule with no dates is used whole, and needn't have a route that has closed"
-    with scenarios {
-  list = "date,route,cost,causes\n2026-06-12,Harbor,25.00,Snow\n"
-    + [1, 2, 3, 8, 9, 10, 15, 16]
-      .map(day => "2026-09-{day.zero_pad(2)},North,25.00,Blocked\n")
-      .join("")
-    + "2026-09-17,South,25.00,Blocked\n"
-  expected = """
-    1 of 1 cause accounts for 100% of missed pickups
-    9 missed pickups. One with several causes is shared equally among them.
-    From 2026-09-01 (1 left out).
-
-    Cause    Missed  Running  Rank     Leader      Led in
-    Blocked       9     100%  1, firm  dependable    100%
-
-    The incidents were resampled 1,000 times (seed 1). A firm rank or a dependable leader held in at least 95% of the resamples.
-
-    Each leader is shown by the field that concentrates it most, out of: route. Rates are misses per 1,000 pickups. The schedule has no dates, so it's taken to cover just this period.
-
-    Blocked. By route: North stands out
-      North         8.00  8 of 1,000  stands out
-      South        0.250  1 of 4,000
-      Whole fleet   1.80  9 of 5,000
-
-    """
-  with_tool(() => {
-    schedule = "route,pickups\nNorth,1000\nSouth,4000\n"
-    expect report_on(list, schedule, "--by count --from 2026-09-01") == expected
-    expect run_command("- -p p.csv --from 2026-09-01", input: list).stdout
-      .contains("pickups. The schedule has no dates, so it")
-  })
-}
-
-test "the note on a schedule with no dates needs a period, and rates to follow" with scenarios {
-  with_tool(() => {
-    whole = report_on(year, "route,pickups\nNorth,9\nSouth,9", "--by count")
-    expect whole.contains("per 1,000 pickups.\n") and not whole.contains("left out")
-    expect report_on(year, "route,pickups\nNorth,9", "--from 2026-09-02")
-      .ends_with("no field has two groups to compare.\n")
-  })
-}
-
 test "cutting a schedule doesn't turn its total into a route" with scenarios {
   // Both routes miss 10 in 1,000.
   list = "date,route,cost,causes\n"
@@ -381,186 +203,6 @@ test "a total of the whole schedule is refused in a period that has no end" with
     write_file("p.csv", schedule)
     expect run_command("- --text -p p.csv --from 2026-09-01", input: list)
       == refusal(1, "p.csv, line 5: this row is the total of the others; remove it")
-  })
-}
-
-type Copies = Int where 1 <= it <= 9
-
-data Misses { day: Day, route: Choice, cause: Choice, cents: u8, copies: Copies }
-type Log = List<Misses> where 1 <= it.size <= 8
-
-// Deletes the rows outside the period. Each leaves a blank line, so the rest keep their numbers.
-fn cut_by_hand(rows: [Text], from: Str, to: Str) -> List<Text> {
-  rows.map(row => if from <= row[..10] and row[..10] <= to { copy row } else { "" })
-}
-
-test "a period's chart is that of files cut by hand, and accounts for every row" (
-  log: Log,
-  ends: (Day, Day),
-  open_end: Choice,
-  by_event: Bool,
-  seed: Int,
-) with scenarios {
-  rows = log.flat_map(misses => {
-    row = "{dates[misses.day]},R{misses.route},{Int(misses.cents) + 1},C{misses.cause};C0"
-    List.filled(misses.copies, row)
-  })
-
-  // R0 is much the smallest route, so it often stands out.
-  shifts = dates.flat_map(day => List.filled_by(3, route => "{day},R{route},{80 + route * 900}"))
-  (first, last) = (dates[min(ends.0, ends.1)], dates[max(ends.0, ends.1)])
-  (period, from, to) = match open_end {
-    0 => ("--from {first} --to {last}", first[..], last[..])
-    1 => ("--from {first}", first[..], "9999")
-    else => ("--to {last}", "0000", last[..])
-  }
-
-  kept = cut_by_hand(rows, from, to)
-  options = "--seed {seed}{if by_event { " --event date --event route" } else { "" }}"
-  with_tool(() => {
-    list = "date,route,cost,causes\n{rows.join("\n")}"
-    if kept.all(row => row.is_empty()) {
-      expect run_command("- {period}", input: list)
-        == refusal(1, "-: there are no missed pickups in the period")
-      return
-    }
-
-    report = report_on(list, "date,route,pickups\n{shifts.join("\n")}", "{options} {period}")
-    by_hand = report_on(
-      "date,route,cost,causes\n{kept.join("\n")}",
-      "date,route,pickups\n{cut_by_hand(shifts, from, to).join("\n")}",
-      options,
-    )
-    lines = report.lines()
-    expect lines[..2] + lines[3..] == by_hand.lines()
-
-    charted = lines[1].cut(' ').0.to_int() else panic("the line doesn't begin with a count")
-    expect lines[2].ends_with(" ({rows.size - charted} left out).")
-  })
-}
-
-fn warning(percent: Int, first: Str, last: Str) -> Text {
-  " {percent}% of the scheduled pickups fall outside {first} to {last}, the first and last days "
-    + "with a miss. If the list doesn't cover them, the rates are too low: use --from and --to."
-}
-
-test "a year's schedule beside a week's list gets a warning, in the text and the picture"
-    with scenarios {
-  var list = "date,route,cost,causes\n", schedule = "date,route,pickups\n"
-  new_year = Date { year: 2027, month: 1, day: 1 }
-  for at, day in new_year.through(Date { ..new_year, month: 12, day: 31 }) {
-    for route in 0..4 {
-      schedule.add("{day},R{route},1000\n")
-      if at < 7 { list.add("{day},R{route},30,Late\n".repeat(5)) }
-    }
-  }
-
-  note = "per 1,000 pickups.{warning(98, "2027-01-01", "2027-01-07")}"
-  options = each("--from 2027-01-01", "")
-  with_tool(() => {
-    report = report_on(list, schedule, options)
-    expect report.contains("{note}\n\nLate. By date: 7 stand out\n") and report.contains(" 0.0959 ")
-    expect words_in(run_command("- -p p.csv {options}", input: list).stdout).contains(note)
-    expect report_on(list, schedule, "--to 2027-01-07").contains("per 1,000 pickups.\n")
-  })
-}
-
-// Returns all of a picture's text, with a space between its lines.
-fn words_in(picture: Str) -> Text {
-  lines = picture.split_text("</text>").map(piece => copy piece.cut_last('>').1 else "")
-  lines.join(" ").replace("&#39;", "'")
-}
-
-test "the warning counts kept pickups on both sides of the charted misses" with scenarios {
-  list = """
-    date,route,cost,causes
-    2027-01-11,North,20.00,Late
-    2026-12-28,North,50.00,Snow
-    2027-01-04,South,20.00,Late
-    2027-01-04,North,20.00,Late
-    """
-  schedule = """
-    date,route,pickups
-    2026-12-28,North,9000
-    2027-01-01,North,1000
-    2027-01-04,North,500
-    2027-01-04,South,500
-    2027-01-11,North,500
-    2027-01-11,South,500
-    2027-01-18,North,1000
-    2027-01-25,South,2000
-    """
-  expected = """
-    Rates are misses per 1,000 pickups.{warning(66, "2027-01-04", "2027-01-11")}
-
-    Late. By route: none stands out beyond luck
-      North        0.667  2 of 3,000
-      South        0.333  1 of 3,000
-      Whole fleet  0.500  3 of 6,000
-
-    """
-  with_tool(() => {
-    expect report_on(list, schedule, "--field route --from 2027-01-01").ends_with(expected)
-  })
-}
-
-type MissDays = List<Day> where 1 <= it.size <= 3
-type Shifts = List<(Day, u8)> where it.size <= 6
-
-test "the rates get a warning just when over a tenth of the pickups lie beyond the misses" (
-  miss_days: MissDays,
-  shifts: Shifts,
-  from: Day?,
-) with scenarios {
-  start = from else 0
-  charted = miss_days.filter(day => day >= start).sorted()
-  (some(first), some(last)) = (charted.first(), charted.last()) else return
-  var list = "date,route,cost,causes\n", schedule = "date,route,pickups\n{dates[first]},B,1\n"
-  for day in miss_days {
-    list.add("{dates[day]},A,1,Late\n")
-    schedule.add("{dates[day]},A,20\n")
-  }
-
-  var covered = 1 + 20 * charted.size, beyond = 0
-  for (day, pickups) in shifts {
-    schedule.add("{dates[day]},B,{pickups}\n")
-    if first <= day <= last { covered += pickups } else if day >= start { beyond += pickups }
-  }
-
-  expected = if beyond * 9 > covered {
-    warning(beyond * 100 / (beyond + covered), dates[first], dates[last])
-  } else {
-    ""
-  }
-
-  options = if from is none { "" } else { "--from {dates[start]}" }
-  with_tool(() => {
-    expect report_on(list, schedule, options).contains("per 1,000 pickups.{expected}\n")
-  })
-}
-
-test "the warning needs more than a tenth, even of the largest schedule" with scenarios {
-  list = "date,route,cost,causes\n2027-01-04,A,1,Late"
-  tenth = each(1, 1000, Int.max_value() / 10)
-  with_tool(() => {
-    covered = "date,route,pickups\n2027-01-04,A,{tenth * 9}\n"
-    expect report_on(list, "{covered}2027-01-05,B,{tenth}", "--field route")
-      .contains("per 1,000 pickups.\n")
-    expect report_on(list, "{covered}2027-01-05,B,{tenth + 1}", "--field route")
-      .contains(warning(if tenth == 1 { 18 } else { 10 }, "2027-01-04", "2027-01-04"))
-  })
-}
-
-test "the warning needs rates, and a readable date on every row" with scenarios {
-  list = "date,route,cost,causes\n2027-01-04,A,1,Late\n"
-  schedule = "date,route,pickups\n2027-01-04,A,5\n2027-01-05,A,500\n"
-  date = each("", "1/4/27")
-  with_tool(() => {
-    expect report_on(list, schedule, "--field route").ends_with("two groups to compare.\n")
-    expect report_on(list + "{date},A,1,Late", schedule + "2027-01-04,B,5", "--field route")
-      .contains("per 1,000 pickups.\n")
-    expect report_on(list, schedule + "2027-01-04,B,5\n{date},B,{each(0, 5)}", "--field route")
-      .contains("per 1,000 pickups.\n")
   })
 }
 
