@@ -1,7 +1,7 @@
 import ./schedules
 import ./sheet { Problem }
 
-fn fields_of(schedule: Str, missed: Str, asked_for: [Text] = []) -> List<Field> {
+pub fn fields_of(schedule: Str, missed: Str, asked_for: [Text] = []) -> List<Field> {
   list = sheet.parse(missed)
   scheduled = schedules.read(sheet.parse(schedule), list, none, asked_for)
   scheduled.fields.map(field => field.match_incidents(list))
@@ -55,42 +55,6 @@ test "a miss that the schedule can't account for is refused" {
   expect fields_of(schedule, "route\nR1\n{each("R1", "R2", "R3")}") fails Problem { line: 3, .. }
 }
 
-type Sizes = List<u8> where 2 <= it.size <= 6
-
-test "a schedule gives just the pickups that were due, or is refused at the row that isn't a route" (
-  sizes: Sizes,
-  position: u8,
-) {
-  counts = sizes.map(size => Int(size) + 1)
-  rows = List.filled_by(counts.size, at => "R{at},T{at % 2},{counts[at]}")
-  asked_for: List<Text> = [each("route", "truck")]
-  list = "route,truck\nR0,T0"
-  [field] = fields_of("route,truck,pickups\n{rows.join("\n")}", list, asked_for)
-    else panic("one field was asked for")
-  expect field.groups.sum(group => group.pickups) == counts.sum()
-
-  // A spreadsheet may add a total or a subtotal, and leave out a route that's repeated.
-  at = Int(position) % (rows.size + 1)
-  sum = if at == 0 or each(true, false) { counts.sum() } else { counts[..at].sum() }
-  label = each(",", ",T0", "Total,", "GRAND TOTAL,", "R0 Total,", "R0,Subtotal")
-  with_sum = rows[..at] + ["{label},{sum}"] + rows[at..]
-  expect fields_of("route,truck,pickups\n{with_sum.join("\n")}", list, asked_for) fails Problem {
-    line: some(line),
-    ..,
-  } and line == at + 2
-}
-
-test "a route isn't taken for a total by its name alone, or by its size alone" {
-  last = each("Total Wine Plaza,7", "R3,30", ",0", "Total,0")
-  expect fields_of("route,pickups\nR1,10\nR2,20\n{last}", "route\nR1").size == 1
-}
-
-test "a bad number of pickups is refused" {
-  count = each("", "-1", "1.5", "many", "9223372036854775807", "9223372036854775808")
-  expect fields_of("route,pickups\nR1,1\nR2,{count}", "route\nR1") fails Problem { line: 3, .. }
-}
-
-expect fields_of("route,stops\nR1,1", "route\nR1") fails Problem { line: none, .. }
 expect fields_of("truck,pickups\nT1,1", "route\nR1") fails Problem { line: none, .. }
 
 expect fields_of("route,pickups\nR1,1", "route\nR1", ["truck"]) fails Problem {
