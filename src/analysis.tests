@@ -1,4 +1,5 @@
 import ./chart
+import ./picture { Picture, words_of }
 import ./sheet
 import ./text_report
 
@@ -53,14 +54,8 @@ fn printed_rows(found: Analysis) -> List<List<Text>> {
 
 // Returns the words that go with each bar of the picture.
 fn drawn_rows(found: Analysis) -> List<List<Text>> {
-  picture = chart.draw(found)
-  picture.split_text("<g><title>").list()[1..].map(piece => {
-    texts = piece.cut_text("</g>").0.split_text("<text ").list()
-    texts[1..].map(text => copy text.split_in(brackets).list()[1])
-  })
+  Picture(chart.draw(found)).bars.map(shapes => words_of(shapes))
 }
-
-const brackets = ascii_set("<>")
 
 test "each bar gets its own verdicts, in the text and in the picture" {
   rows = "R,1,A\n".repeat(100) + "R,1,B;C\n".repeat(60) + "R,1,D\n".repeat(4) + "R,10,Other"
@@ -93,7 +88,8 @@ test "each named bar gives its events after its amount, in the text and in the p
     == ["A|$1,200.00|1,200|firm|dependable|100%", "B|$9.00|1|too few to tell", "Other|$5.00"]
 
   note = "The missed pickups came in 1,202 events. Whole events were resampled 1,000 times"
-  expect text_report.write(found).contains(note) and chart.draw(found).contains(note)
+  expect text_report.write(found).contains(note)
+  expect Picture(chart.draw(found)).words().any(line => line.starts_with(note))
 }
 
 test "only leaders that are mostly one event get a line, in order, and only with --event" {
@@ -104,8 +100,7 @@ test "only leaders that are mostly one event get a line, in order, and only with
   second = "Late\u{fffd}: $5.00 of $5.00 is one event, starting on line 3."
   expect text_report.write(found).contains("of the resamples.\n{first}\n{second}\n\n")
 
-  paragraphs =
-    chart.draw(found).split_text("</text>").map(text => copy text.cut_last('>').1 else "")
+  paragraphs = Picture(chart.draw(found)).words()
   at = paragraphs.find(first) else panic("the first line isn't drawn")
   expect paragraphs[at - 1].ends_with("of the resamples.") and paragraphs[at + 1] == second
   expect paragraphs[at + 2].starts_with("There are no breakdowns")
@@ -201,7 +196,7 @@ test "each row of a smaller chart is drawn with its events, and so is the fleet"
     "R4|2.00|(1 of 500)|1 event",
     "2 others|1.54|(2 of 1,300)|1 event",
   ]
-  expect chart.draw(found).cut_text(">fleet 3.06</text>").1?.contains(">4 events</text>") == true
+  expect words_of(Picture(chart.draw(found)).all_after("fleet 3.06", "text")) == ["4 events"]
 }
 
 test "in a smaller chart, free incidents count toward the five misses" {

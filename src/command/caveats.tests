@@ -2,6 +2,7 @@
 import time { Date }
 import server/scenarios { run_command }
 import ../main { Day, dates, report_on, with_tool, year }
+import ../picture { Picture }
 
 test "a schedule with no dates is used whole, and needn't have a route that has closed"
     with scenarios {
@@ -66,15 +67,10 @@ test "a year's schedule beside a week's list gets a warning, in the text and the
   with_tool(() => {
     report = report_on(list, schedule, options)
     expect report.contains("{note}\n\nLate. By date: 7 stand out\n") and report.contains(" 0.0959 ")
-    expect words_in(run_command("- -p p.csv {options}", input: list).stdout).contains(note)
+    picture = Picture(run_command("- -p p.csv {options}", input: list).stdout)
+    expect picture.words().join(" ").contains(note)
     expect report_on(list, schedule, "--to 2027-01-07").contains("per 1,000 pickups.\n")
   })
-}
-
-// Returns all of a picture's text, with a space between its lines.
-fn words_in(picture: Str) -> Text {
-  lines = picture.split_text("</text>").map(piece => copy piece.cut_last('>').1 else "")
-  lines.join(" ").replace("&#39;", "'")
 }
 
 test "the warning counts kept pickups on both sides of the charted misses" with scenarios {

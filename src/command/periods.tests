@@ -1,6 +1,7 @@
 // Charting one period, with --from and --to.
 import server/scenarios { run_command }
 import ../main { Choice, Day, dates, refusal, report_on, september, with_tool, year }
+import ../picture { Picture }
 
 test "--from and --to choose the rows, together or alone" with scenarios {
   (options, bill) = each(
@@ -66,7 +67,8 @@ test "each form of the period's line is in the text and in the picture" with sce
   list = year + "2026-12-31,North,1,Snow\n".repeat(1200)
   with_tool(() => {
     expect run_command("- --text {options}", input: list).stdout.lines()[2] == line
-    expect run_command("- {options}", input: list).stdout.count(">{line}</text>") == 1
+    picture = Picture(run_command("- {options}", input: list).stdout)
+    expect picture.words().count(words => words == line) == 1
   })
 }
 
