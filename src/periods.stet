@@ -78,7 +78,7 @@ pub fn keep(edit table: Sheet, period: Period) -> List<Size> {
 
   column = table.required_column("date")
   var kept = List<Size>()
-  for at, row in replace(edit table.rows, []) {
+  for at, row in take replace(edit table.rows, []) {
     invariant table.rows == (old table.rows)[..at].filter(each => is_inside(each, column, period))
 
     if period.has(row.date(column)) {
