@@ -98,7 +98,7 @@ pub fn analyze(inputs: Inputs, rules: Rules, seed: Int, event_columns: [Text] = 
     incident_count: history.incidents.size,
     cut: inputs.cut,
     event_count: if event_columns.is_empty() { none } else { grouped.count() },
-    cause_count: history.causes.count(cause => not ranking.is_leftover(cause)),
+    cause_count: ranked.causes.size,
     standings: resampling.standings(history, grouped, ranked, rules, seed),
     large_events: large,
     ranking: ranked,

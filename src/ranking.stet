@@ -11,6 +11,7 @@ pub type Percent = Int where 1 <= it <= 100
 pub const parts_per_incident = 720_720
 
 pub const leftover_label = "Other"
+const leftover_key = names.key(leftover_label)
 
 // `cause` is a position in the history's causes, or none for the leftover group. The amount is in
 // cents or in parts of an incident.
@@ -73,7 +74,7 @@ pub fn hundredths(amount: Amount, measure: Measure) -> Int {
 }
 
 // Incidents that were logged as Other belong to the leftover group from the start.
-pub fn is_leftover(cause: Str) -> Bool { names.key(cause) == names.key(leftover_label) }
+pub fn is_leftover(cause: Str) -> Bool { names.key(cause) == leftover_key }
 
 fn bar_for_each_cause(history: History, measure: Measure) -> List<Bar> {
   claim height(result) == history.incidents.sum(each => amount_of(each, measure))

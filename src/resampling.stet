@@ -96,9 +96,9 @@ pub fn standings(
   claim no_tie_is_firm(result, ranked, rules.measure)
   claim handfuls_are_too_few(result, ranked, history, grouped, rules.measure)
 
-  named_bars = ranked.causes.first_items(rules.top)
-  shown = named_bars.map(bar => bar.cause else panic("only named causes are ranked"))
-  rivals = rival_causes(history)
+  by_rank = ranked.causes.map(bar => bar.cause else panic("only named causes are ranked"))
+  shown = by_rank.first_items(rules.top)
+  rivals = by_rank.sorted()  // Each resample's totals are then read in order, which is quicker.
   shares = fine_shares(history, grouped, rules)
 
   // Each resample has its own stream, so the result doesn't depend on the number of cores.
@@ -130,15 +130,6 @@ fn count_evidence(history: History, grouped: Events, cause: Size, measure: Measu
   }
 
   events.count_distinct(ids)
-}
-
-fn rival_causes(history: History) -> List<Size> {
-  var rivals = List<Size>()
-  for id, cause in history.causes {
-    if not ranking.is_leftover(cause) { rivals.push(id) }
-  }
-
-  rivals
 }
 
 data Share { event: Size, cause: Size, amount: i128 }
