@@ -48,7 +48,8 @@
 - An incident is shared equally among its causes. Odd cents go to the causes listed first, but are
   ignored in resampling. A cause that's listed twice in a row counts once.
 - Causes that tie are in order of name.
-- If the named bars can't reach the cutoff, the headline says "only".
+- If the named bars can't reach the cutoff, all of them that aren't zero lead, and the headline says
+  "only".
 - Causes that show the same amount are tied, even if only odd cents or rounding made them so. Each
   one's range of ranks covers the whole tie. Whether it's a dependable leader goes by the resamples
   alone.
